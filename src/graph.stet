@@ -1,0 +1,71 @@
+// A set of events that includes every ancestor of each of them.
+import ./events { Event, Id }
+
+pub type Graph {
+  // In the order in which they were added, so parents come before their children.
+  pub readonly events: Map<Id, Event> = Map(),
+  // The newest events: those that no event here names as a parent.
+  pub readonly heads: List<Id> = [],
+}
+  claim every id, event in @events { event.id == id }
+  claim every _, event in @events { event.parents.all(parent => @events.has(parent)) }
+  claim every head in @heads { @events.has(head) }
+  claim every at in 0..@events.size { @heads.has(@events.key_at(at)) or has_child(@events, at) }
+
+spec fn has_child(events: Map<Id, Event>, at: Int) -> Bool {
+  at >= 0
+    and any later in at + 1..events.size { events.value_at(later).parents.has(events.key_at(at)) }
+}
+
+pub fn Graph.new() -> Graph { Graph {} }
+
+pub fn Graph.has(self, id: Id) -> Bool { @events.has(id) }
+
+pub fn Graph.has_all(self, ids: [Id]) -> Bool { ids.all(id => @events.has(id)) }
+
+pub fn Graph.add(edit self, take event: Event) {
+  proved require not @has(event.id) and @has_all(event.parents)
+  claim @events.get(old event.id) == old event
+  claim every other: Id {
+    other == old event.id or @events.get(other) == (old @events).get(other)
+  }
+
+  @heads.retain(head => not event.parents.has(head))
+  @heads.push(event.id)
+  @events.put(event.id, event)
+}
+
+// Whether each id after the first is a parent of the one before it.
+pub spec fn Graph.is_lineage(self, ids: [Id]) -> Bool {
+  every at in 1..ids.size {
+    if @events.get(ids[at - 1]) is some(child) { child.parents.has(ids[at]) }
+  }
+}
+
+// However far back you follow an event's parents, you never come to one that's missing.
+pub proof fn has_entire_ancestry(graph: Graph, lineage: [Id]) {
+  require lineage.size > 0 and graph.has(lineage[0]) and graph.is_lineage(lineage)
+  claim graph.has_all(lineage)
+}
+
+// Whether the two mean the same event by each id that they share. Only a hash collision could make
+// this false.
+pub spec fn Graph.agrees_with(self, other: Graph) -> Bool {
+  every id, event in other.events { not @has(id) or @events.get(id) == event }
+}
+
+// Whoever has another's newest events has all of their events, so announcing the heads is enough.
+pub proof fn heads_stand_for_everything(mine: Graph, theirs: Graph) {
+  require mine.agrees_with(theirs) and mine.has_all(theirs.heads)
+  claim every id, _ in theirs.events { mine.has(id) }
+
+  has_events_from(mine, theirs, 0)
+}
+
+proof fn has_events_from(mine: Graph, theirs: Graph, first: Int) {
+  require mine.agrees_with(theirs) and mine.has_all(theirs.heads) and first >= 0
+  claim every at in first..theirs.events.size { mine.has(theirs.events.key_at(at)) }
+  decreases max(theirs.events.size - first, 0)
+
+  if first < theirs.events.size { has_events_from(mine, theirs, first + 1) }
+}

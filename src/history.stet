@@ -1,0 +1,94 @@
+// The events on one laptop. An event is shown once all of its parents are, and hidden until then.
+import ./events { Action, Event, Id }
+import ./graph { Graph }
+
+pub type History {
+  pub readonly shown: Graph = Graph(),
+  pub readonly hidden: Map<Id, Event> = Map(),
+  // For each id that isn't shown, the hidden events that name it as a parent.
+  waiting_for: Map<Id, List<Id>> = Map(),
+}
+  claim every id, event in @hidden { event.id == id and not @shown.has(id) }
+  // Nothing stays hidden once its parents are shown.
+  claim every _, event in @hidden { not @shown.has_all(event.parents) }
+  claim @is_indexed()
+
+// Whether each hidden event is listed under every parent that it waits for.
+spec fn History.is_indexed(self) -> Bool {
+  every id, event in @hidden {
+    every parent in event.parents { @shown.has(parent) or is_listed(@waiting_for, parent, id) }
+  }
+}
+
+spec fn is_listed(waiting_for: Map<Id, List<Id>>, parent: Id, child: Id) -> Bool {
+  waiting_for.get(parent) is some(children) and children.has(child)
+}
+
+pub fn History.new() -> History { History {} }
+
+// Whether the event has arrived, even if it's still hidden.
+pub fn History.has(self, id: Id) -> Bool { @shown.has(id) or @hidden.has(id) }
+
+// Whether every event of `earlier` is still here, unchanged, and still shown if it was.
+pub spec fn History.extends(self, earlier: History) -> Bool {
+  (every id, event in earlier.shown.events { @shown.events.get(id) == event })
+    and every id, event in earlier.hidden {
+      @shown.events.get(id) == event or @hidden.get(id) == event
+    }
+}
+
+// Keeps the event, and shows all that was waiting for it. Returns false if it was already here.
+pub fn History.add(edit self, event: Event) -> ignorable Bool {
+  claim result == not (old self).has(event.id)
+  claim @has(event.id)
+  claim if result {
+    @shown.events.get(event.id) == event or @hidden.get(event.id) == event
+  }
+
+  claim @extends(old self)
+
+  if @has(event.id) { return false }
+  list_under_missing_parents(edit @waiting_for, event, @shown)
+  @hidden[event.id] = event
+
+  var candidates: List<Id> = [event.id]
+  while candidates.pop() is some(id) {
+    invariant every key, kept in @hidden { kept.id == key and not @shown.has(key) }
+    invariant every key, kept in @hidden { candidates.has(key) or not @shown.has_all(kept.parents) }
+    invariant @is_indexed()
+    invariant @shown.events.get(event.id) == event or @hidden.get(event.id) == event
+    invariant @extends(old self)
+
+    if @hidden.get(id) is some(ready) and @shown.has_all(ready.parents) {
+      @shown.add(ready)
+      @hidden.swap_remove(id)
+      candidates.append(@waiting_for.swap_remove(id) else [])
+    }
+  }
+
+  true
+}
+
+fn list_under_missing_parents(edit waiting_for: Map<Id, List<Id>>, event: Event, shown: Graph) {
+  claim every parent in event.parents {
+    shown.has(parent) or is_listed(waiting_for, parent, event.id)
+  }
+
+  claim every parent: Id, child: Id {
+    if is_listed(old waiting_for, parent, child) { is_listed(waiting_for, parent, child) }
+  }
+
+  for parent in event.parents {
+    if not shown.has(parent) { waiting_for.get_or_insert(parent, []).push(event.id) }
+  }
+}
+
+// Adds a new event, which follows everything that's shown.
+pub fn History.write(edit self, author: Str, take action: Action) -> ignorable Id {
+  claim @has(result)
+  claim @extends(old self)
+
+  event = Event(@shown.heads, author, action)
+  @add(event)
+  event.id
+}

@@ -1,0 +1,34 @@
+// Branching histories for the tests, and a slow model of ancestry.
+import ./events { Event, Id }
+
+// Each item makes an event, and chooses up to two parents among the four before it.
+pub type Shape = List<(u8?, u8?)>
+
+pub fn events_of(shape: Shape) -> List<Event> {
+  var made = List<Event>()
+  for index, (first, second) in shape {
+    var parents = List<Id>()
+    for choice in [first, second] {
+      if choice is some(n) and index > 0 {
+        parents.push_unique(made[index - 1 - Int(n) % min(index, 4)].id)
+      }
+    }
+
+    made.push(Event(parents, "ann", :open("issue {index}")))
+  }
+
+  made
+}
+
+// The ids, and those of all their ancestors among `all`.
+pub fn with_ancestors(all: [Event], ids: [Id]) -> Set<Id> {
+  var found = Set.of(ids), size = -1
+  while found.size != size {
+    size = found.size
+    for event in all {
+      if found.has(event.id) { found.extend(event.parents) }
+    }
+  }
+
+  found
+}
