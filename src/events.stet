@@ -18,6 +18,14 @@ pub type Action =
   | close(issue: Id)
   | reopen(issue: Id)
 
+// The issue that the action adds to, or none if it opens one.
+pub fn Action.issue(self) -> Id? {
+  match self {
+    :open(_) => none
+    :comment(issue, _) | :close(issue) | :reopen(issue) => issue
+  }
+}
+
 // Only `Event.new` can build one, so the id always matches the contents.
 pub type Event {
   pub readonly id: Id,

@@ -83,12 +83,20 @@ fn list_under_missing_parents(edit waiting_for: Map<Id, List<Id>>, event: Event,
   }
 }
 
-// Adds a new event, which follows everything that's shown.
+pub type UnknownIssue {}
+
+// Adds a new event, which follows everything that's shown. Unless it opens an issue, its issue has
+// to be shown.
 pub fn History.write(edit self, author: Str, take action: Action) -> ignorable Id {
-  claim @has(result)
+  claim if succeeds { @has(result) }
   claim @extends(old self)
 
+  if action.issue() is some(issue) and not @shows_issue(issue) { fail UnknownIssue {} }
   event = Event(@shown.heads, author, action)
   @add(event)
   event.id
+}
+
+fn History.shows_issue(self, issue: Id) -> Bool {
+  @shown.events.get(issue) is some(event) and event.action is :open(_)
 }

@@ -40,3 +40,16 @@ test "shows exactly the events whose ancestors have all arrived" (shape: Shape, 
     expect history.shown.heads.sorted() == complete.difference(parents).keys().sorted()
   }
 }
+
+test "only an issue that's shown can be added to" {
+  root = Event([], "ann", :open("Crash"))
+  hidden = Event([root.id], "ann", :open("Hang"))
+  var history = History()
+  history.add(hidden)
+  expect history.write("bob", :close(root.id)) fails UnknownIssue {}
+  expect history.write("bob", :close(hidden.id)) fails UnknownIssue {}
+
+  history.add(root)
+  comment = history.write("bob", :comment(hidden.id, "Me too"))
+  expect history.write("bob", :close(comment)) fails UnknownIssue {}
+}
