@@ -35,6 +35,28 @@ pub fn Graph.add(edit self, take event: Event) {
   @events.put(event.id, event)
 }
 
+// Returns `heads` and their ancestors, without `known` and theirs, parents first. It walks back
+// only as far as the oldest event that it returns. `known` may name events that aren't here.
+pub fn Graph.events_since(self, known: [Id], heads: [Id]) -> List<Id> {
+  require @has_all(heads)
+
+  var excluded = Set.of(known), found = List<Id>()
+  var to_visit = Set.of(heads).difference(excluded)
+  for at in reverse 0..@events.size {
+    if to_visit.is_empty() { break }
+    event = @events.value_at(at)
+    if excluded.has(event.id) {
+      excluded.extend(event.parents)
+      for parent in event.parents { to_visit.swap_remove(parent) }
+    } else if to_visit.swap_remove(event.id) {
+      found.push(event.id)
+      to_visit.extend(event.parents.filter(parent => not excluded.has(parent)))
+    }
+  }
+
+  found.reversed()
+}
+
 // Whether each id after the first is a parent of the one before it.
 pub spec fn Graph.is_lineage(self, ids: [Id]) -> Bool {
   every at in 1..ids.size {

@@ -83,6 +83,20 @@ fn list_under_missing_parents(edit waiting_for: Map<Id, List<Id>>, event: Event,
   }
 }
 
+// The events that keep `heads` from being shown, as far as this laptop can tell: each is one of
+// `heads` or a parent of a hidden ancestor, and hasn't arrived.
+pub fn History.holes(self, heads: [Id]) -> List<Id> {
+  claim every id in result { not @has(id) }
+
+  var to_visit = copy heads, visited = Set<Id>(), holes = List<Id>()
+  while to_visit.pop() is some(id) {
+    if @shown.has(id) or not visited.add(id) { continue }
+    if @hidden.get(id) is some(event) { to_visit.extend(event.parents) } else { holes.push(id) }
+  }
+
+  holes
+}
+
 pub type UnknownIssue {}
 
 // Adds a new event, which follows everything that's shown. Unless it opens an issue, its issue has

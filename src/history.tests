@@ -53,3 +53,22 @@ test "only an issue that's shown can be added to" {
   comment = history.write("bob", :comment(hidden.id, "Me too"))
   expect history.write("bob", :close(comment)) fails UnknownIssue {}
 }
+
+test "the holes are the absent events that lead to a head through hidden ones" {
+  root = Event([], "ann", :open("Crash"))
+  gap = Event([root.id], "ann", :comment(root.id, "gap"))
+  left = Event([gap.id], "ann", :comment(root.id, "left"))
+  right = Event([gap.id], "bob", :comment(root.id, "right"))
+  other = Event([], "cat", :open("Hang"))
+
+  var history = History()
+  for event in [left, right] { history.add(event) }
+  expect history.holes([left.id, right.id]) == [gap.id]
+  expect history.holes([other.id]) == [other.id]
+
+  history.add(gap)
+  expect history.holes([left.id, right.id]) == [root.id]
+
+  history.add(root)
+  expect history.holes([left.id, right.id]).is_empty()
+}

@@ -1,12 +1,6 @@
 import random
 import ./history { History }
-import ./samples { Shape, events_of, with_ancestors }
-
-fn history_of(arrivals: [Event]) -> History {
-  var history = History()
-  for event in arrivals { history.add(event) }
-  history
-}
+import ./samples { Shape, events_of, graph_of, with_ancestors }
 
 test "an issue lists its own events, and is open or closed as the last of them left it" {
   var history = History()
@@ -25,8 +19,7 @@ test "a close and a reopen on different branches end the same way everywhere" {
   root = Event([], "ann", :open("Crash"))
   close = Event([root.id], "ann", :close(root.id))
   reopen = Event([root.id], "bob", :reopen(root.id))
-  expect list(history_of([root, close, reopen]).shown)
-    == list(history_of([reopen, close, root]).shown)
+  expect list(graph_of([root, close, reopen])) == list(graph_of([reopen, close, root]))
 }
 
 test "events are listed after their ancestors, however they arrived" (shape: Shape, seed: u32) {
@@ -34,8 +27,8 @@ test "events are listed after their ancestors, however they arrived" (shape: Sha
   var shuffled = copy all, rng = random.new(seed)
   rng.shuffle(edit shuffled)
 
-  issues = list(history_of(shuffled).shown)
-  expect issues == list(history_of(all).shown) and issues.size == all.size
+  issues = list(graph_of(shuffled))
+  expect issues == list(graph_of(all)) and issues.size == all.size
 
   var listed = Set<Id>()
   for issue in issues {

@@ -1,5 +1,7 @@
 // Branching histories for the tests, and a slow model of ancestry.
 import ./events { Event, Id }
+import ./graph { Graph }
+import ./history { History }
 
 // Each item makes an event, and chooses up to two parents among the four before it.
 pub type Shape = List<(u8?, u8?)>
@@ -31,4 +33,15 @@ pub fn with_ancestors(all: [Event], ids: [Id]) -> Set<Id> {
   }
 
   found
+}
+
+// The events at these positions, counted round and round.
+pub fn pick(all: [Event], positions: [u8]) -> List<Id> {
+  if all.is_empty() { [] } else { positions.map(at => all[Int(at) % all.size].id) }
+}
+
+pub fn graph_of(arrivals: [Event]) -> Graph {
+  var history = History()
+  for event in arrivals { history.add(event) }
+  history.shown
 }
