@@ -69,6 +69,13 @@ pub fn History.add(edit self, event: Event) -> ignorable Bool {
   true
 }
 
+pub fn History.add_all(edit self, events: [Event]) {
+  claim every event in events { @has(event.id) }
+  claim @extends(old self)
+
+  for event in events { @add(event) }
+}
+
 fn list_under_missing_parents(edit waiting_for: Map<Id, List<Id>>, event: Event, shown: Graph) {
   claim every parent in event.parents {
     shown.has(parent) or is_listed(waiting_for, parent, event.id)

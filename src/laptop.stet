@@ -1,0 +1,214 @@
+// The rules that each laptop follows. They use no clock or network: each takes what happened, and
+// returns what to send.
+import ./bloom { BitsPerEvent }
+import ./events { Action, Event, Id }
+import ./history { History }
+import ./messages { Address, Kind, Message, SyncId }
+import ./summary { Summary }
+
+pub type Tries = Int where it >= 1, "must be at least 1"
+
+pub data Settings {
+  filter_bits: BitsPerEvent = 10,
+  // How many times a request is sent before its sync is given up.
+  tries: Tries = 20,
+}
+
+// A sync that this laptop started. Its peer keeps nothing between requests.
+pub data Call {
+  own_heads: List<Id>,
+  // It's none until the peer's welcome comes.
+  peer_heads: List<Id>? = none,
+  // The request that awaits a reply.
+  request: Message,
+  times_sent: Int = 1,
+}
+
+// What each side of a completed sync had announced.
+pub data Meeting { caller_heads: List<Id>, peer_heads: List<Id> }
+
+pub type Reaction =
+  | nothing
+  | reply(Message)
+  // Send this, and call `time_out` once its reply is overdue.
+  | request(Message)
+  | complete(Meeting, goodbye: Message)
+  | give_up
+
+pub fn Reaction.message(self) -> read Message? {
+  match self {
+    :reply(message) | :request(message) | :complete(_, message) => message
+    :nothing | :give_up => none
+  }
+}
+
+pub type Laptop {
+  pub readonly address: Address,
+  pub readonly history: History = History(),
+  pub readonly calls: Map<SyncId, Call> = Map(),
+  // For each peer, heads that both held when they last met. These only make filters smaller.
+  last_meetings: Map<Address, List<Id>> = Map(),
+  settings: Settings,
+}
+  claim every _, call in @calls {
+    call.request.from == @address and call.request.confirmed == []
+  }
+  claim every _, call in @calls { @history.shown.has_all(call.own_heads) }
+
+pub fn Laptop.new(address: Address, settings: Settings) -> Laptop {
+  claim result.address == address
+
+  Laptop { address, settings }
+}
+
+// Whether the message is this laptop's, and confirms only what it shows.
+pub spec fn Laptop.stands_by(self, message: Message) -> Bool {
+  message.from == @address and @history.shown.has_all(message.confirmed)
+}
+
+pub fn Laptop.write(edit self, author: Str, take action: Action) -> ignorable Id {
+  @history.write(author, action)
+}
+
+// Starts a sync, and returns its first request.
+pub fn Laptop.call(edit self, peer: Address, sync: SyncId) -> Message {
+  claim result.kind is :hello(summary) and summary.heads == @history.shown.heads
+  claim @calls.get(sync) is some(call) and call.own_heads == @history.shown.heads
+  claim @stands_by(result)
+
+  kind = Kind.hello(@summary_for(peer))
+  request = Message { from: @address, to: peer, sync, round: 1, kind }
+  @calls[sync] = Call { own_heads: @history.shown.heads, request }
+  request
+}
+
+// Drops all that the laptop knows about its peers, including the syncs that it has under way.
+pub fn Laptop.forget(edit self) {
+  @calls.clear()
+  @last_meetings.clear()
+}
+
+// Sends a request again, unless it has had its reply or its last try.
+pub fn Laptop.time_out(edit self, sync: SyncId, round: Int) -> Reaction {
+  claim result is not :complete(_, _)
+  claim if result.message() is some(sent) { @stands_by(sent) }
+
+  edit call = @calls.get(sync) else return :nothing
+  if call.request.round != round { return :nothing }
+  if call.times_sent >= @settings.tries {
+    @calls.swap_remove(sync)
+    return :give_up
+  }
+
+  call.times_sent += 1
+  :request(call.request)
+}
+
+pub fn Laptop.receive(edit self, message: Message) -> Reaction {
+  proved require message.to == @address
+  claim @history.extends(old @history)
+  claim every event in message.events { @history.has(event.id) }
+  claim if result.message() is some(sent) { @stands_by(sent) }
+  claim if result is :complete(meeting, _) {
+    (old @calls).get(message.sync) is some(call)
+      and call.request.to == message.from
+      and meeting.caller_heads == call.own_heads
+      and meeting.peer_heads == announced_by_peer(call, message)
+      and meeting.caller_heads.all(head => message.confirmed.has(head))
+      and @history.shown.has_all(meeting.peer_heads)
+  }
+
+  claim if result is :reply(sent) and sent.kind is :welcome(summary) {
+    summary.heads == @history.shown.heads
+  }
+
+  // What a call has to achieve is never changed, except by a welcome that announces it.
+  claim every sync, call in @calls {
+    (old @calls).get(sync) is some(was)
+      and call.own_heads == was.own_heads
+      and (call.peer_heads == was.peer_heads or call.peer_heads == announced_by_peer(was, message))
+  }
+
+  // Events are worth keeping even if the message is too late for its sync.
+  @history.add_all(message.events)
+
+  match message.kind {
+    :hello(summary) => :reply(@welcome(message, summary))
+    :chase(announced) => :reply(@answer(message, announced))
+    :welcome(_) | :answer => @continue_call(message)
+    :goodbye => {
+      @last_meetings[message.from] = message.confirmed
+      :nothing
+    }
+  }
+}
+
+fn Laptop.welcome(self, hello: Message, summary: Summary) -> Message {
+  shown = @history.shown
+  Message {
+    ..hello.response(:welcome(@summary_for(hello.from))),
+    events: events_to_send(@history, summary.likely_missing(shown, shown.heads)),
+    wanted: @history.holes(summary.heads),
+    confirmed: summary.heads.filter(head => shown.has(head)),
+  }
+}
+
+fn Laptop.answer(self, chase: Message, announced: [Id]) -> Message {
+  Message {
+    ..chase.response(:answer),
+    events: events_to_send(@history, chase.wanted),
+    wanted: @history.holes(announced),
+    confirmed: announced.filter(head => @history.shown.has(head)),
+  }
+}
+
+// Completes the call if neither side has a hole left, and otherwise chases the holes.
+fn Laptop.continue_call(edit self, reply: Message) -> Reaction {
+  proved require reply.to == @address
+
+  edit call = @calls.get(reply.sync) else return :nothing
+  if call.request.to != reply.from or call.request.round != reply.round { return :nothing }
+  peer_heads = announced_by_peer(call, reply) else return :nothing
+
+  is_confirmed = call.own_heads.all(head => reply.confirmed.has(head))
+  if is_confirmed and @history.shown.has_all(peer_heads) {
+    meeting = Meeting { caller_heads: call.own_heads, peer_heads }
+    confirmed = call.own_heads + peer_heads.filter(head => not call.own_heads.has(head))
+    @calls.swap_remove(reply.sync)
+    @last_meetings[reply.from] = confirmed
+    return :complete(meeting, Message { ..reply.response(:goodbye), confirmed })
+  }
+
+  call.request = next_request(@history, reply, call.own_heads, peer_heads)
+  call.peer_heads = peer_heads
+  call.times_sent = 1
+  :request(call.request)
+}
+
+fn next_request(history: History, reply: Message, own_heads: [Id], peer_heads: [Id]) -> Message {
+  likely_missing: List<Id> = match reply.kind {
+    :welcome(summary) => summary.likely_missing(history.shown, own_heads)
+    else => []
+  }
+
+  Message {
+    ..reply.response(:chase(own_heads)),
+    round: reply.round + 1,
+    events: events_to_send(history, likely_missing + reply.wanted),
+    wanted: history.holes(peer_heads),
+  }
+}
+
+pub fn announced_by_peer(call: Call, reply: Message) -> List<Id>? {
+  if reply.kind is :welcome(summary) { summary.heads } else { call.peer_heads }
+}
+
+fn Laptop.summary_for(self, peer: Address) -> Summary {
+  Summary.of(@history.shown, @last_meetings.get(peer) else [], @settings.filter_bits)
+}
+
+// Lists each event once. A peer only asks for the ancestry of heads that this laptop announced, so
+// one that asks for anything else is mistaken, and there's nothing to send it.
+fn events_to_send(history: History, ids: [Id]) -> List<Event> {
+  Set.of(ids).filter_map(id => history.shown.events.get(id))
+}

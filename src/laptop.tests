@@ -1,0 +1,93 @@
+// A laptop that has opened this many issues.
+fn laptop(address: Address, issue_count: Size, settings: Settings = Settings {}) -> Laptop {
+  var made = Laptop(address, settings)
+  for n in 0..issue_count { made.write("maintainer {address}", :open("issue {n}")) }
+  made
+}
+
+fn sent_by(reaction: Reaction) -> Message { reaction.message() else panic("nothing was sent") }
+
+// Runs a sync in which nothing is lost, and returns how many events each message carried.
+fn run_sync(edit caller: Laptop, edit peer: Laptop) -> List<Int> {
+  var message = caller.call(peer.address, 0), carried = List<Int>()
+  while message.kind is not :goodbye {
+    carried.push(message.events.size)
+    edit receiver = if message.to == peer.address { peer } else { caller }
+    message = sent_by(receiver.receive(message))
+  }
+
+  expect peer.receive(message) is :nothing
+  expect caller.history.shown.events == peer.history.shown.events and caller.calls.is_empty()
+  carried
+}
+
+fn filter_bytes(edit caller: Laptop, peer: Address) -> Int {
+  :hello(summary) = caller.call(peer, 0).kind else panic("a call starts with a hello")
+  summary.gained.byte_count()
+}
+
+test "a sync takes one round trip if the caller has no news, and two if it has" {
+  var ann = laptop(0, 0), bob = laptop(1, 3)
+  expect run_sync(edit ann, edit bob) == [0, 3]
+  expect run_sync(edit ann, edit bob) == [0, 0]
+
+  for n in 0..4 { ann.write("ann", :open("more {n}")) }
+  bob.write("bob", :open("more"))
+  expect run_sync(edit ann, edit bob) == [0, 1, 4, 0]
+}
+
+test "two empty laptops sync" {
+  var ann = laptop(0, 0), bob = laptop(1, 0)
+  expect run_sync(edit ann, edit bob) == [0, 0]
+}
+
+test "both sides chase their holes at once, even if the filters conceal everything" {
+  blind = Settings { filter_bits: 0 }
+  var ann = laptop(0, 2, blind), bob = laptop(1, 3, blind)
+  expect run_sync(edit ann, edit bob) == [0, 0, 1, 1, 1, 1, 0, 1]
+}
+
+test "both remember a meeting, and forgetting it only makes the filter larger" {
+  settings = Settings { filter_bits: 8 }
+  var ann = laptop(0, 20, settings), bob = laptop(1, 30, settings)
+  _ = run_sync(edit ann, edit bob)
+  for n in 0..2 { ann.write("ann", :open("more {n}")) }
+  for n in 0..3 { bob.write("bob", :open("more {n}")) }
+  expect filter_bytes(edit ann, 1) == 2 and filter_bytes(edit bob, 0) == 3
+
+  ann.forget()
+  bob.forget()
+  expect filter_bytes(edit ann, 1) == 52 and filter_bytes(edit bob, 0) == 53
+  bob.forget()
+  expect run_sync(edit ann, edit bob).sum() == 5
+}
+
+test "a request is sent again until its tries run out" {
+  var ann = laptop(0, 1, Settings { tries: 3 })
+  hello = ann.call(1, 7)
+  for _ in 0..2 { expect ann.time_out(7, 1) == :request(hello) }
+  expect ann.time_out(7, 1) is :give_up
+  expect ann.time_out(7, 1) is :nothing
+}
+
+test "only the awaited reply moves a call on" {
+  var ann = laptop(0, 1), bob = laptop(1, 1)
+  welcome = sent_by(bob.receive(ann.call(1, 7)))
+  expect ann.receive(Message { ..welcome, sync: 8 }) is :nothing
+  expect ann.receive(Message { ..welcome, from: 2 }) is :nothing
+
+  expect ann.receive(welcome) is :request(_)
+  expect ann.receive(welcome) is :nothing
+  expect ann.time_out(7, 1) is :nothing
+}
+
+test "a sync survives its peer forgetting, and leaves out what's written after the hello" {
+  var ann = laptop(0, 1), bob = laptop(1, 1)
+  welcome = sent_by(bob.receive(ann.call(1, 7)))
+  late = ann.write("ann", :open("late"))
+  bob.forget()
+
+  answer = sent_by(bob.receive(sent_by(ann.receive(welcome))))
+  expect ann.receive(answer) is :complete(_, _)
+  expect bob.history.shown.events.size == 2 and not bob.history.has(late)
+}

@@ -1,0 +1,42 @@
+// What laptops send each other. The caller sends a request, and its peer sends a reply:
+//
+//     hello    ->              the caller's summary
+//              <-  welcome     the peer's summary, and what the caller likely lacks
+//     chase    ->              what the peer likely lacks or asked for, and the caller's holes
+//              <-  answer      what the caller asked for, and the peer's holes
+//     …                        more of those two, until neither side has a hole
+//     goodbye  ->              the heads that both now hold, to remember. It gets no reply.
+import ./events { Event, Id }
+import ./summary { Summary }
+
+pub type Address = Size
+
+// Chosen by whoever starts a sync, to tell its replies from those of others.
+pub type SyncId = Size
+
+pub type Kind =
+  | hello(Summary)
+  | welcome(Summary)
+  // It repeats the heads that the hello announced, so that the peer needn't remember the sync.
+  | chase(announced: List<Id>)
+  | answer
+  | goodbye
+
+pub data Message {
+  from: Address,
+  to: Address,
+  sync: SyncId,
+  // Counts the sync's requests. A reply has the round of its request.
+  round: Int,
+  kind: Kind,
+  events: List<Event> = [],
+  wanted: List<Id> = [],
+  // Events that the sender shows. Since it never loses one, this stays true however late or often
+  // the message arrives.
+  confirmed: List<Id> = [],
+}
+
+// Starts a message that goes back the other way.
+pub fn Message.response(self, take kind: Kind) -> Message {
+  Message { from: @to, to: @from, sync: @sync, round: @round, kind }
+}
