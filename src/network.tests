@@ -1,0 +1,170 @@
+import random
+import ./bloom { BitsPerEvent }
+import ./events { Event }
+import ./samples { with_ancestors }
+
+type Who = Int where 0 <= it <= 2
+type FewBits = Int where 0 <= it <= 3
+
+// A number chooses among the packets in flight, or among a laptop's calls.
+type Step =
+  | write(Who)
+  | call(Who, Who)
+  | deliver(u8)
+  | lose(u8)
+  | repeat(u8)
+  | time_out(Who, u8)
+  | forget(Who)
+
+// Three laptops, and what an onlooker knows about them.
+type World {
+  network: Network,
+  // The events that have reached each laptop.
+  arrived: List<Set<Id>> = List.filled(3, Set<Id>()),
+  written: List<Event> = [],
+  // For each sync, all that the caller showed when it started.
+  owed_to_peer: List<List<Id>> = [],
+  // For each sync, all that the peer showed when the first hello reached it.
+  owed_to_caller: Map<SyncId, List<Id>> = Map(),
+  completed: Set<SyncId> = Set(),
+}
+
+fn World.new(bits: BitsPerEvent) -> World {
+  World { network: Network(3, Settings { filter_bits: bits, tries: 3 }) }
+}
+
+fn World.shown(self, at: Address) -> List<Id> { @network.laptops[at].history.shown.events.keys() }
+
+fn choose(items: [Size], n: u8) -> Size? {
+  if items.is_empty() { none } else { items[Int(n) % items.size] }
+}
+
+fn World.step(edit self, step: Step) {
+  packets = @network.in_flight.keys()
+  match step {
+    :write(who) => {
+      id = @network.write(who, "maintainer {who}", :open("issue {@written.size}"))
+      @written.push(@network.laptops[who].history.shown.events[id])
+      @arrived[who].add(id)
+    }
+    :call(caller, peer) => if caller != peer {
+      _ = @network.call(caller, peer, @owed_to_peer.size)
+      @owed_to_peer.push(@shown(caller))
+    }
+    :deliver(n) => if choose(packets, n) is some(packet) { @deliver(packet) }
+    :lose(n) => if choose(packets, n) is some(packet) { @network.lose(packet) }
+    :repeat(n) => if choose(packets, n) is some(packet) { _ = @network.repeat(packet) }
+    :time_out(who, n) => if choose(@network.laptops[who].calls.keys(), n) is some(sync) {
+      _ = @network.time_out(who, sync, @network.laptops[who].calls[sync].request.round)
+    }
+    :forget(who) => @network.forget(who)
+  }
+}
+
+fn World.deliver(edit self, packet: Packet) {
+  message = @network.in_flight[packet]
+  @arrived[message.to].extend(message.events.map(event => event.id))
+  if message.kind is :hello(_) and not @owed_to_caller.has(message.sync) {
+    @owed_to_caller[message.sync] = @shown(message.to)
+  }
+
+  if @network.deliver(packet) is :completed(_, _) {
+    expect @completed.add(message.sync)
+    expect Set.of(@shown(message.from)).has_all(Set.of(@owed_to_peer[message.sync]))
+    expect Set.of(@shown(message.to)).has_all(Set.of(@owed_to_caller[message.sync]))
+  }
+}
+
+fn World.check_what_is_shown(self) {
+  for at, arrived in @arrived {
+    expect Set.of(@shown(at))
+      == arrived.filter(id => arrived.has_all(with_ancestors(@written, [id])))
+    expect arrived.all(id => @network.laptops[at].history.has(id))
+  }
+}
+
+// However the network has behaved so far, three syncs on a working one bring everyone everything.
+fn World.check_recovery(edit self) {
+  pairs: List<(Who, Who)> = [(0, 1), (2, 1), (1, 0)]
+  for (caller, peer) in pairs {
+    @step(:call(caller, peer))
+    while not @network.in_flight.is_empty() { @step(:deliver(0)) }
+    expect @completed.has(@owed_to_peer.size - 1)
+  }
+
+  for at in 0..3 { expect @shown(at).size == @written.size }
+}
+
+test "the rules hold whatever the network does" (steps: List<Step>, bits: FewBits) {
+  var world = World(bits)
+  for step in steps {
+    world.step(step)
+    world.check_what_is_shown()
+  }
+
+  world.check_recovery()
+}
+
+// Generated lists of steps are short, and seldom deliver enough to finish a sync.
+test "the rules hold through long runs of overlapping syncs" {
+  var completed = 0
+  for seed in 0..60 {
+    var rng = random.new(seed), world = World(seed % 4)
+    for _ in 0..300 {
+      (who, other, n) = (rng.between(0, 2), rng.between(0, 2), u8(rng.below(256)))
+      world.step(match rng.below(20) {
+        0..=1 => :write(who)
+        2..=4 => :call(who, other)
+        5 => :lose(n)
+        6 => :repeat(n)
+        7..=8 => :time_out(who, n)
+        9 if n < 64 => :forget(who)
+        else => :deliver(n)
+      })
+    }
+
+    world.check_what_is_shown()
+    completed += world.completed.size
+    world.check_recovery()
+  }
+
+  expect completed > 300
+}
+
+// Runs one sync alone. It may take two round trips, and one more for each mistaken match on the
+// side that has more of them. No event is sent to a laptop that has it.
+fn World.check_cost_of_sync(edit self, caller: Who, peer: Who) {
+  var round_trips = 0, most_mistakes = 0
+  @step(:call(caller, peer))
+  while @network.in_flight.keys() is [packet] {
+    message = @network.in_flight[packet]
+    expect message.events.all(event => not @arrived[message.to].has(event.id))
+    expect Set.of(message.events.map(event => event.id)).size == message.events.size
+    if message.kind is :hello(summary) | :welcome(summary) {
+      lacking = @shown(message.to).filter(id => not @arrived[message.from].has(id))
+      most_mistakes = max(most_mistakes, lacking.count(id => summary.gained.matches(id)))
+    }
+
+    if message.kind is :welcome(_) | :answer { round_trips += 1 }
+    @deliver(packet)
+  }
+
+  expect @completed.has(@owed_to_peer.size - 1)
+  expect round_trips <= 2 + most_mistakes
+  expect Set.of(@shown(caller)) == Set.of(@shown(peer))
+}
+
+test "on a working network, a mistaken match costs a round trip at most, and nothing comes twice" (
+  seed: u32,
+  bits: FewBits,
+) {
+  var rng = random.new(seed), world = World(bits * bits)
+  for _ in 0..60 {
+    who = rng.between(0, 2)
+    match rng.below(8) {
+      0 => world.step(:forget(who))
+      1..=2 => world.check_cost_of_sync(who, (who + rng.between(1, 2)) % 3)
+      else => world.step(:write(who))
+    }
+  }
+}
