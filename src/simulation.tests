@@ -1,0 +1,80 @@
+// Ann has opened three issues, and Bob two.
+fn diverged(setup: Setup) -> Simulation {
+  var simulation = Simulation(["ann", "bob"], setup)
+  for n, at in [0, 0, 0, 1, 1] { simulation.write(at, :open("issue {n}")) }
+  simulation
+}
+
+fn after_sync(setup: Setup) -> Simulation {
+  var simulation = diverged(setup)
+  simulation.call(0, 1)
+  simulation.wait_until_quiet()
+  simulation
+}
+
+fn Simulation.shown_counts(self) -> List<Int> {
+  List.filled_by(@names.size, at => @history(at).shown.events.size)
+}
+
+const complete = SyncRecord { caller: 0, peer: 1, status: :complete, transfers: 5 }
+
+test "a sync on a working network" {
+  simulation = after_sync(Setup {})
+  expect simulation.syncs == [SyncRecord { ..complete, round_trips: 2, filter_bytes: 7 }]
+  expect simulation.traffic == Traffic { sent: 5 } and simulation.shown_counts() == [5, 5]
+}
+
+test "events that a filter conceals are counted as holes" {
+  // Ann's head is asked for in the welcome, which leaves two holes on each side.
+  simulation = after_sync(Setup { settings: Settings { filter_bits: 0 } })
+  expect simulation.syncs == [SyncRecord { ..complete, round_trips: 4, holes: 4, filter_bytes: 2 }]
+}
+
+test "repeats cause redundant transfers, and no more round trips" (seed: Int) {
+  simulation = after_sync(Setup { seed, faults: Faults { repeat: 100 } })
+  record = simulation.syncs[0]
+  expect record.status is :complete and record.round_trips == 2 and record.retries == 0
+  expect record.redundant >= 5 and record.transfers - record.redundant == 5
+  expect simulation.traffic.repeated == simulation.traffic.sent
+}
+
+test "a sync gives up if nothing gets through" {
+  simulation = after_sync(Setup { settings: Settings { tries: 4 }, faults: Faults { loss: 100 } })
+  expect simulation.syncs
+    == [SyncRecord { caller: 0, peer: 1, status: :gave_up, retries: 3, filter_bytes: 16 }]
+  expect simulation.traffic == Traffic { sent: 4, lost: 4 } and simulation.shown_counts() == [3, 2]
+}
+
+test "a sync outlasts an outage" {
+  var simulation = diverged(Setup { faults: Faults { loss: 100 } })
+  simulation.call(0, 1)
+  simulation.wait(400)
+  expect simulation.syncs[0].status is :under_way
+
+  simulation.faults = Faults {}
+  simulation.wait_until_quiet()
+  expect simulation.syncs[0].status is :complete and simulation.syncs[0].retries == 3
+}
+
+test "a sync ends if its caller forgets, and not if its peer does" {
+  var simulation = diverged(Setup {})
+  simulation.call(0, 1)
+  simulation.call(1, 0)
+  simulation.forget(0)
+  simulation.wait_until_quiet()
+  expect simulation.syncs.map(record => record.status) == [:forgotten, :complete]
+}
+
+test "whatever the faults, a sync ends, and is only complete if both have everything" (
+  seed: Int,
+  faults: Faults,
+) {
+  simulation = after_sync(Setup { seed, faults, settings: Settings { filter_bits: 1 } })
+  record = simulation.syncs[0]
+  expect record.status is :complete | :gave_up
+  if record.status is :complete {
+    expect simulation.shown_counts() == [5, 5] and record.transfers - record.redundant == 5
+  }
+
+  expect simulation.network.in_flight.is_empty()
+}
