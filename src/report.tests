@@ -1,0 +1,68 @@
+import ./simulation { Faults, Setup }
+
+test "a full report lists the issues and the syncs" {
+  var simulation = Simulation(["ann", "bob"], Setup {})
+  crash = simulation.write(0, :open("Crash"))
+  simulation.call(1, 0)
+  simulation.wait_until_quiet()
+  comment = simulation.write(1, :comment(crash, "Me too"))
+  close = simulation.write(1, :close(crash))
+  simulation.call(1, 0)
+  simulation.wait_until_quiet()
+
+  expect final_report(simulation, :full) == """
+    == ann, bob: 1 issue, 3 events shown, 0 hidden
+    [closed] Crash
+      {crash.short()}  ann opened it
+      {comment.short()}  bob: Me too  (after {crash.short()})
+      {close.short()}  bob closed it  (after {comment.short()})
+
+    sync  caller  peer  result    round trips  retries  holes  events  redundant
+       1  bob     ann   complete            1        0      0       1          0
+       2  bob     ann   complete            2        0      0       2          0
+
+    Syncs         2  (2 complete)
+    Round trips   3  (1 sync took 1, 1 sync took 2)
+    Retries       0
+    Holes chased  0
+    Events moved  3  (0 redundant)
+    Filter bytes  7
+    Messages      8  (0 lost, 0 repeated)
+    All laptops agree.
+
+    """
+}
+
+test "laptops that differ are reported apart" {
+  var simulation = Simulation(["ann", "bob", "cat"], Setup { faults: Faults { loss: 100 } })
+  simulation.write(1, :open("Crash"))
+  simulation.call(0, 1)
+  simulation.wait_until_quiet()
+
+  expect final_report(simulation, :brief) == """
+    == ann, cat: 0 issues, 0 events shown, 0 hidden
+
+    == bob: 1 issue, 1 event shown, 0 hidden
+
+    Syncs          1  (1 gave up)
+    Round trips    0
+    Retries       19
+    Holes chased   0
+    Events moved   0  (0 redundant)
+    Filter bytes  20
+    Messages      20  (20 lost, 0 repeated)
+    The laptops differ.
+
+    """
+}
+
+test "hidden events are only counted, and text can't control the terminal" {
+  var history = History()
+  title = history.write("ann", :open("a\rb"))
+  history.write("ann", :comment(title, "c\nd"))
+  history.add(Event([Event([], "bob", :open("Absent")).id], "bob", :open("Secret")))
+
+  text = laptop_section("ann", history, :full)
+  expect text.starts_with("== ann: 1 issue, 2 events shown, 1 hidden\n[open] a�b\n")
+  expect text.contains("ann: c�d") and not text.contains("Secret")
+}
