@@ -1,0 +1,105 @@
+import ./issues
+
+fn played(lines: [Str]) -> (Simulation, Text) {
+  var output = ""
+  simulation = play(lines.join("\n"), Setup {}, edit output)
+  (simulation, output)
+}
+
+// The problem with a line that comes after Ann has opened an issue.
+fn problem_with(line: Str) -> Text {
+  _ = played(["maintainers ann bob", "", "open ann crash Crash", line]) catch mistake {
+    expect mistake.line_number == 4
+    return mistake.problem
+  }
+
+  "none"
+}
+
+test "the steps write to issues and sync them" {
+  (simulation, output) = played([
+    "# A comment",
+    "maintainers ann bob",
+    "open ann crash Crash on  input #2",
+    "show bob",
+    "sync ann bob",
+    "  comment bob crash Me too",
+    "close bob crash",
+    "reopen bob crash",
+    "call ann bob",
+  ])
+  expect output == "== bob, so far: 0 issues, 0 events shown, 0 hidden\n\n"
+
+  [issue] = issues.list(simulation.history(0).shown) else panic("expected one issue")
+  expect issue.events.map(event => event.action) == [
+    :open("Crash on input #2"),
+    :comment(issue.id, "Me too"),
+    :close(issue.id),
+    :reopen(issue.id),
+  ]
+}
+
+test "the steps control time, faults and forgetting" {
+  (simulation, _) = played([
+    "maintainers ann bob",
+    "loss 100",
+    "call ann bob",
+    "wait",
+    "call bob ann",
+    "wait 160",
+    "forget bob",
+    "loss 0",
+    "repeat 100",
+    "sync ann bob",
+  ])
+  expect simulation.syncs.map(sync => (sync.status, sync.retries))
+    == [(:gave_up, 19), (:forgotten, 1), (:complete, 0)]
+  expect simulation.traffic.lost == 22 and simulation.traffic.repeated == 4
+}
+
+test "each mistake is named" {
+  expect problem_with("merge ann bob") == "there's no step called `merge`"
+  expect problem_with("sync ann") == "expected `sync CALLER PEER`"
+  expect problem_with("comment ann crash") == "expected `comment NAME LABEL TEXT`"
+  expect problem_with("sync ann ann") == "a sync needs two different maintainers"
+  expect problem_with("forget cat") == "cat isn't a maintainer"
+  expect problem_with("open bob crash Again") == "the label `crash` is taken"
+  expect problem_with("close ann hang") == "no issue has the label `hang`"
+  expect problem_with("close bob crash") == "bob can't see `crash` yet"
+  expect problem_with("loss 101") == "`101` isn't a whole number from 0 to 100"
+  expect problem_with("wait -1") == "`-1` isn't a whole number from 0 to 4294967295"
+}
+
+test "a scenario starts with its maintainers" {
+  expect played(["\u{feff}maintainers ann bob\r", ""]).0.names == ["ann", "bob"]
+  expect played([each("", "maintainers", "sync ann bob")]) fails Mistake {
+    line_number: 1,
+    problem: "a scenario starts with `maintainers NAME...`",
+  }
+
+  expect played(["maintainers ann ann"]) fails Mistake { problem: "ann is listed twice", .. }
+  expect played(["maintainers a\0"]) fails Mistake {
+    problem: "a name can't hold a control character",
+    ..,
+  }
+}
+
+table Operand | text: Str {
+  ann         | "ann"
+  bob         | "bob"
+  label       | "crash"
+  number      | "60"
+  huge        | "99999999999999999999"
+}
+
+test "any line is played or refused, and no sync is left under way" (
+  lines: List<(Verb, Operand?, Operand?, Operand?)>,
+) {
+  var player = Player { simulation: Simulation(["ann", "bob"], Setup {}) }, output = ""
+  for (verb, a, b, c) in lines {
+    player.step(verb.name, [a, b, c].filter_map(operand => operand?.text), edit output) catch _ {}
+  }
+
+  player.simulation.wait_until_quiet()
+  expect player.simulation.syncs.all(sync => sync.status is not :under_way)
+}
