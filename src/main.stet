@@ -7,6 +7,7 @@ import ./laptop { Settings, Tries }
 import ./report
 import ./scenario
 import ./simulation { Faults, Percent, Setup, Simulation }
+import ./workload { Workload }
 
 // Simulates maintainers who sync their issue histories over a faulty network.
 data Options {
@@ -21,6 +22,7 @@ data Options {
 
 type Command =
   | play(file: cli.FileOrDash)  // play a scenario, from standard input if FILE is -
+  | random(Workload)            // make up events and syncs, and then sync everyone
 
 Options is cli.Cli {
   loss as "--loss PERCENT"
@@ -40,6 +42,7 @@ type Failure = mistake(Text) | unreadable(Text)
 
 fn simulate_command(options: Options, edit output: Text) -> Simulation {
   match options.command {
+    :random(chosen) => workload.run(chosen, options.setup())
     :play(file) => {
       contents = io.reader_or_stdin(file.path()).read_all() catch e {
         fail Failure.unreadable("{e}")

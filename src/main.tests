@@ -50,6 +50,17 @@ test "each option reaches the simulation" with scenarios {
   })
 }
 
+test "makes up a run of the size that's asked for" with scenarios {
+  with_tool(() => {
+    result = run_command("random --maintainers 4 --events 50 --syncs 7 --forget 50 --brief")
+    expect result.exit_code == 0 and result.stdout.starts_with("== ann, bob, cat, dan: ")
+    expect result.stdout.contains(", 50 events shown, 0 hidden\n")
+    expect result.stdout.lines()[2].words().list()[..2] == ["Syncs", "12"]
+    expect run_command("random --events 0 --syncs 0").stdout.ends_with("All laptops agree.\n")
+    expect run_command("random --maintainers 1").exit_code == 2
+  })
+}
+
 test "a mistake in the scenario exits with 1, after what was printed before it" with scenarios {
   with_tool(() => {
     expect run_command("play -", input: "maintainers ann\nshow ann\nshow bob") == CommandResult {

@@ -1,0 +1,51 @@
+import ./issues
+import ./laptop { Settings }
+import ./simulation { Faults }
+
+type Few = Int where 2 <= it <= 5
+type FewBits = Int where 0 <= it <= 3
+
+test "if the last syncs complete, every laptop shows the same issues, with every event" (
+  seed: Int,
+  maintainers: Few,
+  faults: Faults,
+  forget: Percent,
+  filter_bits: FewBits,
+) {
+  workload = Workload { maintainers: u32(maintainers), events: 30, syncs: 15, forget }
+  simulation = run(workload, Setup { seed, faults, settings: Settings { filter_bits } })
+  expect simulation.syncs.size == 15 + 2 * maintainers - 3
+  expect simulation.syncs.all(sync => sync.status is not :under_way)
+
+  is_settled = simulation.syncs[15..].all(sync => sync.status is :complete)
+  if faults.loss == 0 { expect is_settled }
+  if not is_settled { return }
+
+  listed = issues.list(simulation.history(0).shown)
+  expect listed.sum(issue => issue.events.size) == 30
+  for at in 0..maintainers {
+    expect issues.list(simulation.history(at).shown) == listed
+    expect simulation.history(at).hidden.is_empty()
+  }
+
+  // Each event reached each other laptop for the first time exactly once.
+  expect simulation.syncs.sum(sync => sync.transfers - sync.redundant) == 30 * (maintainers - 1)
+}
+
+test "a rough run meets every fault, and still ends in agreement" {
+  setup = Setup { faults: Faults { loss: 30, repeat: 30 }, settings: Settings { filter_bits: 2 } }
+  simulation = run(Workload { maintainers: 4, events: 300, syncs: 100, forget: 50 }, setup)
+  syncs = simulation.syncs
+  expect syncs.any(sync => sync.status is :forgotten) and syncs.any(sync => sync.holes > 0)
+  expect syncs.any(sync => sync.retries > 0) and syncs.any(sync => sync.redundant > 0)
+  for at in 0..4 { expect simulation.history(at).shown.events.size == 300 }
+}
+
+test "with the usual filter, nearly every sync takes two round trips at most" {
+  syncs = run(Workload { maintainers: 4, events: 2000, syncs: 400 }, Setup {}).syncs
+  expect syncs.count(sync => sync.round_trips > 2) <= syncs.size / 50
+}
+
+test "every maintainer has a different name" {
+  expect Set.of(List.filled_by(100, at => name_of(at))).size == 100
+}
