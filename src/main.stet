@@ -17,6 +17,7 @@ data Options {
   filter_bits: BitsPerEvent = 10,  // filter bits for each event; with 0, everything matches
   tries: Tries = 20,               // times that a request is sent before its sync gives up
   brief: Bool,                     // count the issues and syncs without listing them
+  trace: Bool,                     // print each message as it arrives (->) or is lost (-x)
   command: Command,
 }
 
@@ -35,6 +36,7 @@ fn Options.setup(self) -> Setup {
     seed: @seed,
     settings: Settings { filter_bits: @filter_bits, tries: @tries },
     faults: Faults { loss: @loss, repeat: @repeat },
+    is_traced: @trace,
   }
 }
 
@@ -66,7 +68,8 @@ fn main() -> u8 {
   // What a scenario printed before its mistake is still shown, since it may explain the mistake.
   var output = "", failure: Failure? = none
   {
-    simulation = simulate_command(options, edit output)
+    var simulation = simulate_command(options, edit output)
+    output.add(report.trace_section(edit simulation))
     output.add(report.final_report(simulation, if options.brief { :brief } else { :full }))
   } catch e {
     failure = e

@@ -50,6 +50,39 @@ test "each option reaches the simulation" with scenarios {
   })
 }
 
+const hole: [u8] = embed "../scenarios/hole.txt"
+
+test "a trace shows an event concealed, its descendants hidden, and the hole chased"
+    with scenarios {
+  with_tool(() => {
+    scenarios.write_file("hole.txt", hole)
+    printed = run_command("play hole.txt --filter-bits 2 --trace").stdout
+    expect printed.lines().filter(line => line.contains("sync 2  ") or line.starts_with("==")) == [
+      "   198 ms  sync 2  ann -> bob  hello: 1 head, 1-byte filter",
+      "   235 ms  sync 2  bob -> ann  welcome: 1 head, 1-byte filter, sends d3030a0f 2777e76d, wants daf51210",
+      "== ann, so far: 2 issues, 4 events shown, 2 hidden",
+      "   248 ms  sync 2  ann -> bob  chase: sends 31ffbb5c 51691654 daf51210, wants a9345c83",
+      "   260 ms  sync 2  bob -> ann  answer: sends a9345c83",
+      "   260 ms  sync 2  complete",
+      "   295 ms  sync 2  ann -> bob  goodbye",
+      "== ann, bob: 2 issues, 7 events shown, 0 hidden",
+    ]
+  })
+}
+
+test "a trace shows losses and forgetting, up to a mistake in the scenario" with scenarios {
+  scenario = "maintainers a b\nloss 100\ncall a b\nwait 200\nforget a\nforget c"
+  with_tool(() => {
+    expect run_command("play - --trace", input: scenario).stdout.lines() == [
+      "     0 ms  sync 1  a -x b  hello: 0 heads, 1-byte filter",
+      "   150 ms  sync 1  a -x b  hello: 0 heads, 1-byte filter",
+      "   200 ms  a forgets every peer",
+      "   200 ms  sync 1  forgotten",
+      "",
+    ]
+  })
+}
+
 test "makes up a run of the size that's asked for" with scenarios {
   with_tool(() => {
     result = run_command("random --maintainers 4 --events 50 --syncs 7 --forget 50 --brief")

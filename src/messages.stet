@@ -36,6 +36,37 @@ pub data Message {
   confirmed: List<Id> = [],
 }
 
+// One line about what the message carries, for a trace.
+pub fn Message.description(self) -> Text {
+  var parts: List<Text> = match @kind {
+    :hello(summary) | :welcome(summary) => [
+      summary.heads.size.with_noun("head"),
+      "{summary.gained.byte_count()}-byte filter",
+    ]
+    :chase(_) | :answer | :goodbye => []
+  }
+
+  if not @events.is_empty() {
+    parts.push("sends {short_ids(@events.map(event => event.id))}")
+  }
+
+  if not @wanted.is_empty() { parts.push("wants {short_ids(@wanted)}") }
+
+  if parts.is_empty() { @kind.word() } else { "{@kind.word()}: {parts.join(", ")}" }
+}
+
+fn short_ids(ids: [Id]) -> Text { ids.map(id => id.short()).join(" ") }
+
+fn Kind.word(self) -> Text {
+  match self {
+    :hello(_) => "hello"
+    :welcome(_) => "welcome"
+    :chase(_) => "chase"
+    :answer => "answer"
+    :goodbye => "goodbye"
+  }
+}
+
 // Starts a message that goes back the other way.
 pub fn Message.response(self, take kind: Kind) -> Message {
   Message { from: @to, to: @from, sync: @sync, round: @round, kind }

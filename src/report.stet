@@ -23,6 +23,12 @@ pub fn final_report(simulation: Simulation, detail: Detail) -> Text {
   sections.join("\n")
 }
 
+// The trace since the last such section, if there is any.
+pub fn trace_section(edit simulation: Simulation) -> Text {
+  lines = simulation.take_trace()
+  if lines.is_empty() { lines } else { "{lines}\n" }
+}
+
 // Groups the laptops that hold the same events.
 fn laptops_by_view(simulation: Simulation) -> List<List<Int>> {
   var groups = Map<(List<Id>, List<Id>), List<Int>>()

@@ -42,6 +42,7 @@ pub fn play(scenario: Str, setup: Setup, edit output: Text) -> Simulation {
         player = Player { simulation: Simulation(maintainers(words), setup) }
       }
     } catch Problem(problem) {
+      if edit player is some(started) { output.add(report.trace_section(edit started.simulation)) }
       fail Mistake { line_number: index + 1, problem: problem.text }
     }
   }
@@ -89,6 +90,7 @@ fn Player.step(edit self, word: Str, operands: [Str], edit output: Text) {
     (:loss, [chance]) => @simulation.faults.loss = percent(chance)
     (:repeat, [chance]) => @simulation.faults.repeat = percent(chance)
     (:show, [name]) => {
+      output.add(report.trace_section(edit @simulation))
       history = @simulation.history(@address(name))
       output.add("{report.laptop_section("{name}, so far", history, :full)}\n")
     }

@@ -63,13 +63,26 @@ pub type Simulation {
   now_ms: Int = 0,
   agenda: Heap<Appointment> = Heap(),
   appointment_count: Int = 0,
+  is_traced: Bool,
+  trace: Text = "",
 }
 
-pub data Setup { seed: Int = 1, settings: Settings = Settings {}, faults: Faults = Faults {} }
+pub data Setup {
+  seed: Int = 1,
+  settings: Settings = Settings {},
+  faults: Faults = Faults {},
+  is_traced: Bool = false,
+}
 
 pub fn Simulation.new(take names: List<Text>, setup: Setup) -> Simulation {
   network = Network(names.size, setup.settings)
-  Simulation { faults: setup.faults, names, network, rng: random.new(setup.seed) }
+  Simulation {
+    faults: setup.faults,
+    names,
+    network,
+    rng: random.new(setup.seed),
+    is_traced: setup.is_traced,
+  }
 }
 
 pub fn Simulation.history(self, at: Address) -> read History { @network.laptops[at].history }
@@ -79,7 +92,8 @@ pub fn Simulation.write(edit self, at: Address, take action: Action) -> ignorabl
 }
 
 pub fn Simulation.forget(edit self, at: Address) {
-  for sync, _ in @network.laptops[at].calls { @syncs[sync].status = :forgotten }
+  @note("{@names[at]} forgets every peer")
+  for sync in @network.laptops[at].calls.keys() { @end(sync, :forgotten) }
   @network.forget(at)
 }
 
@@ -114,6 +128,7 @@ fn Simulation.run_next(edit self) {
 }
 
 fn Simulation.deliver(edit self, packet: Packet) {
+  @note_message(packet, "->")
   message = @network.in_flight[packet]
   sync = message.sync
   redundant = message.events.count(event => @history(message.to).has(event.id))
@@ -139,11 +154,16 @@ fn Simulation.follow_up(edit self, sync: SyncId, outcome: Outcome) {
     :replied(packet) => @send(packet)
     :requested(packet) => @send_request(packet)
     :completed(_, goodbye) => {
-      @syncs[sync].status = :complete
+      @end(sync, :complete)
       @send(goodbye)
     }
-    :gave_up => @syncs[sync].status = :gave_up
+    :gave_up => @end(sync, :gave_up)
   }
+}
+
+fn Simulation.end(edit self, sync: SyncId, status: Status) {
+  @syncs[sync].status = status
+  @note("sync {sync + 1}  {status.text}")
 }
 
 fn Simulation.send_request(edit self, packet: Packet) {
@@ -162,6 +182,7 @@ fn Simulation.send(edit self, packet: Packet) {
 
   if @rng.below(100) < @faults.loss {
     @traffic.lost += 1
+    @note_message(packet, "-x")
     @network.lose(packet)
     return
   }
@@ -180,4 +201,18 @@ fn Simulation.schedule(edit self, delay_ms: Int, task: Task) {
     is_earlier,
   )
   @appointment_count += 1
+}
+
+// Returns the lines of the trace that haven't been taken yet.
+pub fn Simulation.take_trace(edit self) -> Text { replace(edit @trace, "") }
+
+fn Simulation.note(edit self, line: Str) {
+  if @is_traced { @trace.add("{"{@now_ms}".pad_start(6)} ms  {line}\n") }
+}
+
+fn Simulation.note_message(edit self, packet: Packet, arrow: Str) {
+  if not @is_traced { return }
+  message = @network.in_flight[packet]
+  route = "{@names[message.from]} {arrow} {@names[message.to]}"
+  @note("sync {message.sync + 1}  {route}  {message.description()}")
 }
