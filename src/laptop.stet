@@ -91,6 +91,12 @@ pub fn Laptop.forget(edit self) {
 // Sends a request again, unless it has had its reply or its last try.
 pub fn Laptop.time_out(edit self, sync: SyncId, round: Int) -> Reaction {
   claim result is not :complete(_, _)
+  claim every id, call in @calls {
+    (old @calls).get(id) is some(was)
+      and call.own_heads == was.own_heads
+      and call.peer_heads == was.peer_heads
+  }
+
   claim if result.message() is some(sent) { @stands_by(sent) }
 
   edit call = @calls.get(sync) else return :nothing
