@@ -17,5 +17,21 @@
    ancestry.
 4. A mistaken filter match costs me at most one more round trip, and never an event.
 5. Laptops that hold the same events show the same issues, in whatever order the events came.
-6. While the network works, nobody sends me an event that I already had, even if one of us has
-   forgotten the other.
+6. While the network works and syncs run one at a time, nobody sends me an event that I can already
+   see, even if one of us has forgotten the other.
+
+## Other rules
+- An issue's events are listed by the length of their longest chain of ancestors, and then by id.
+  Issues are listed in the same order, by the events that opened them.
+- A sync covers what each side had when it announced. What's written later waits for the next one.
+- Only the caller declares a sync complete. Its goodbye tells the peer, and isn't sent again. If it's
+  lost, the peer remembers an earlier meeting, and its next filter is larger.
+- A laptop that already has all of its peer's newest events ignores the peer's filter, since it knows
+  just what the peer lacks.
+- Forgetting ends the syncs that the laptop started. Those that it's answering go on.
+- Events that came in a sync that never completed are kept. Hidden ones aren't in the filter, so a
+  later sync may send them again.
+- A message takes 10 to 50 ms, and its repeat up to 500 ms. A request is sent again after 150 ms.
+- The last syncs of `random` meet the same faults as the others, so with heavy loss the laptops may
+  still differ, and the report says so.
+- In a scenario, each run of spaces in a title or a comment becomes one space.
