@@ -105,23 +105,25 @@ test "the rules hold whatever the network does" (steps: List<Step>, bits: FewBit
   world.check_recovery()
 }
 
+fn random_step(edit rng: random.Rng) -> Step {
+  (who, other, n) = (rng.between(0, 2), rng.between(0, 2), u8(rng.below(256)))
+  match rng.below(20) {
+    0..=1 => :write(who)
+    2..=4 => :call(who, other)
+    5 => :lose(n)
+    6 => :repeat(n)
+    7..=8 => :time_out(who, n)
+    9 if n < 64 => :forget(who)
+    else => :deliver(n)
+  }
+}
+
 // Generated lists of steps are short, and seldom deliver enough to finish a sync.
 test "the rules hold through long runs of overlapping syncs" {
   var completed = 0
   for seed in 0..60 {
     var rng = random.new(seed), world = World(seed % 4)
-    for _ in 0..300 {
-      (who, other, n) = (rng.between(0, 2), rng.between(0, 2), u8(rng.below(256)))
-      world.step(match rng.below(20) {
-        0..=1 => :write(who)
-        2..=4 => :call(who, other)
-        5 => :lose(n)
-        6 => :repeat(n)
-        7..=8 => :time_out(who, n)
-        9 if n < 64 => :forget(who)
-        else => :deliver(n)
-      })
-    }
+    for _ in 0..300 { world.step(random_step(edit rng)) }
 
     world.check_what_is_shown()
     completed += world.completed.size
@@ -132,13 +134,17 @@ test "the rules hold through long runs of overlapping syncs" {
 }
 
 // Runs one sync alone. It may take two round trips, and one more for each mistaken match on the
-// side that has more of them. No event is sent to a laptop that has it.
-fn World.check_cost_of_sync(edit self, caller: Who, peer: Who) {
-  var round_trips = 0, most_mistakes = 0
+// side that has more of them. No event is sent to a laptop that shows it. Returns how many were
+// sent to one that had them hidden.
+fn World.check_cost_of_sync(edit self, caller: Who, peer: Who) -> Int {
+  var round_trips = 0, most_mistakes = 0, sent_again = 0
   @step(:call(caller, peer))
   while @network.in_flight.keys() is [packet] {
     message = @network.in_flight[packet]
-    expect message.events.all(event => not @arrived[message.to].has(event.id))
+    shown = Set.of(@shown(message.to))
+    expect message.events.all(event => not shown.has(event.id))
+    expect message.wanted.all(id => not @arrived[message.from].has(id))
+    sent_again += message.events.count(event => @arrived[message.to].has(event.id))
     expect Set.of(message.events.map(event => event.id)).size == message.events.size
     if message.kind is :hello(summary) | :welcome(summary) {
       lacking = @shown(message.to).filter(id => not @arrived[message.from].has(id))
@@ -151,7 +157,7 @@ fn World.check_cost_of_sync(edit self, caller: Who, peer: Who) {
 
   expect @completed.has(@owed_to_peer.size - 1)
   expect round_trips <= 2 + most_mistakes
-  expect Set.of(@shown(caller)) == Set.of(@shown(peer))
+  sent_again
 }
 
 test "on a working network, a mistaken match costs a round trip at most, and nothing comes twice" (
@@ -163,8 +169,93 @@ test "on a working network, a mistaken match costs a round trip at most, and not
     who = rng.between(0, 2)
     match rng.below(8) {
       0 => world.step(:forget(who))
-      1..=2 => world.check_cost_of_sync(who, (who + rng.between(1, 2)) % 3)
+      1..=2 => {
+        peer = (who + rng.between(1, 2)) % 3
+        expect world.check_cost_of_sync(who, peer) == 0
+        expect Set.of(world.shown(who)) == Set.of(world.shown(peer))
+      }
       else => world.step(:write(who))
     }
+  }
+}
+
+// Starts a sync, and lets this many of its messages arrive, but never its goodbye. Returns the
+// message that's lost.
+fn World.cut_sync_short(edit self, caller: Who, peer: Who, arrivals: Int) -> Message {
+  @step(:call(caller, peer))
+  for _ in 0..arrivals {
+    if @network.in_flight.value_at(0).kind is not :goodbye { @step(:deliver(0)) }
+  }
+
+  lost = copy @network.in_flight.value_at(0)
+  @step(:lose(0))
+  lost
+}
+
+fn World.hidden_count(self, at: Address) -> Int { @network.laptops[at].history.hidden.size }
+
+test "after a lost goodbye, whoever calls next is sent only what's new" {
+  var world = World(each(0, 1, 10))
+  for who in [0, 0, 1, 1, 1] { world.step(:write(who)) }
+  expect world.cut_sync_short(0, 1, 99).kind is :goodbye
+
+  for who in [0, 1, 1] { world.step(:write(who)) }
+  if each(false, true) { world.step(:forget(0)) }
+  caller = each(0, 1)
+  expect world.check_cost_of_sync(caller, 1 - caller) == 0
+  expect world.shown(0).size == 8 and world.shown(1).size == 8
+}
+
+test "a sync picks up where one that was cut short left off" {
+  // The filters conceal everything, so each side has fetched only the other's two newest events.
+  var world = World(0)
+  for who in [0, 0, 0, 1, 1, 1] { world.step(:write(who)) }
+  _ = world.cut_sync_short(0, 1, 6)
+  expect world.hidden_count(0) == 2 and world.hidden_count(1) == 2
+
+  caller = each(0, 1)
+  expect world.check_cost_of_sync(caller, 1 - caller) == 0
+  expect world.shown(0).size == 6 and world.shown(1).size == 6
+}
+
+test "lost goodbyes and hidden events don't raise the cost of a later sync" {
+  var after_lost_goodbye = 0, with_hidden = 0, sent_again = 0
+  for seed in 0..40 {
+    var rng = random.new(seed), world = World(seed % 4)
+    for _ in 0..12 {
+      for _ in 0..rng.below(8) { world.step(:write(rng.between(0, 2))) }
+      if rng.below(6) == 0 { world.step(:forget(rng.between(0, 2))) }
+      who = rng.between(0, 2)
+      lost = world.cut_sync_short(who, (who + rng.between(1, 2)) % 3, rng.between(1, 7))
+      if rng.below(2) == 0 { continue }
+
+      for _ in 0..rng.below(4) { world.step(:write(rng.between(0, 2))) }
+      caller = rng.between(0, 2)
+      peer = (caller + rng.between(1, 2)) % 3
+      if lost.kind is :goodbye and [lost.from, lost.to].all(at => at == caller or at == peer) {
+        after_lost_goodbye += 1
+      }
+
+      if world.hidden_count(caller) + world.hidden_count(peer) > 0 { with_hidden += 1 }
+      sent_again += world.check_cost_of_sync(caller, peer)
+    }
+
+    world.check_what_is_shown()
+  }
+
+  // The runs have to meet what this test is about.
+  expect after_lost_goodbye >= 15 and with_hidden >= 50 and sent_again >= 10
+}
+
+test "a lone sync costs no more after overlapping syncs, repeats and late goodbyes" (
+  seed: u32,
+  bits: FewBits,
+) {
+  var rng = random.new(seed), world = World(bits)
+  for _ in 0..4 {
+    for _ in 0..60 { world.step(random_step(edit rng)) }
+    while not world.network.in_flight.is_empty() { world.step(:lose(0)) }
+    who = rng.between(0, 2)
+    _ = world.check_cost_of_sync(who, (who + rng.between(1, 2)) % 3)
   }
 }
