@@ -160,3 +160,25 @@ proof fn has_events_from(mine: Graph, theirs: Graph, first: Int) {
 
   if first < theirs.events.size { has_events_from(mine, theirs, first + 1) }
 }
+
+// An id has the same ancestry on every laptop that holds it, and more heads only add to that.
+pub proof fn ancestry_is_shared(mine: Graph, theirs: Graph, heads: [Id], more: [Id]) {
+  require mine.agrees_with(theirs)
+  require every head in heads { more.has(head) and (mine.has(head) or not theirs.has(head)) }
+  claim every id: Id {
+    if theirs.leads_to(id, heads) { mine.leads_to(id, more) }
+  }
+
+  shares_ancestry_from(mine, theirs, heads, more, 0)
+}
+
+pub proof fn everything_leads_to_a_head(graph: Graph) {
+  claim every id, _ in graph.events { graph.leads_to(id, graph.heads) }
+
+  leads_to_a_head_from(graph, 0)
+}
+
+pub proof fn parents_lead_there_too(graph: Graph, id: Id, heads: [Id]) {
+  require graph.leads_to(id, heads)
+  claim every parent in graph.events[id].parents { graph.leads_to(parent, heads) }
+}

@@ -1,7 +1,7 @@
 // What a laptop announces at the start of a sync, and what its peer concludes from that.
 import ./bloom { BitsPerEvent, Filter }
 import ./events { Id }
-import ./graph { Graph }
+import ./graph { Graph, ancestry_is_shared, everything_leads_to_a_head, parents_lead_there_too }
 
 pub data Summary {
   heads: List<Id>,
@@ -11,27 +11,91 @@ pub data Summary {
   gained: Filter,
 }
 
-pub fn Summary.of(graph: Graph, last_meeting: [Id], bits: BitsPerEvent) -> Summary {
-  claim result.heads == graph.heads
+// Whether it names the graph's heads, and its filter matches all that came since the last meeting.
+pub spec fn Summary.describes(self, graph: Graph) -> Bool {
+  @heads == graph.heads
+    and every id, _ in graph.events { graph.leads_to(id, @last_meeting) or @gained.matches(id) }
+}
 
+pub fn Summary.of(graph: Graph, last_meeting: [Id], bits: BitsPerEvent) -> Summary {
+  claim result.describes(graph) and result.last_meeting == last_meeting
+
+  proof everything_leads_to_a_head(graph)
   gained = Filter.of(graph.events_since(last_meeting, graph.heads), bits)
   Summary { heads: graph.heads, last_meeting, gained }
+}
+
+// Whether one of our events is outside the ancestry that the summary names, and either the filter
+// isn't needed, or it doesn't match the event, or the sender seems to lack one of its parents.
+pub spec fn Summary.seems_to_lack(self, ours: Graph, id: Id) -> Bool {
+  decreases ours.place(id) + 1
+
+  ours.has(id)
+    and not ours.leads_to(id, @last_meeting + @heads)
+    and (ours.has_all(@heads)
+      or not @gained.matches(id)
+      or any parent in ours.events[id].parents { @seems_to_lack(ours, parent) })
 }
 
 // Which of our `heads` and their ancestors the summary's sender lacks, parents first. It leaves out
 // any that the filter matches by mistake, unless they descend from one that it doesn't match.
 pub fn Summary.likely_missing(self, ours: Graph, heads: [Id]) -> List<Id> {
+  claim every id: Id {
+    result.has(id) == (ours.leads_to(id, heads) and @seems_to_lack(ours, id))
+  }
+
   candidates = ours.events_since(@last_meeting + @heads, heads)
 
   // If we have all of the sender's events, we know just what it lacks without the filter.
   if ours.has_all(@heads) { return candidates }
 
   var missing = Set<Id>()
-  for id in candidates {
+  for done, id in candidates {
+    invariant every other: Id {
+      missing.has(other) == (candidates[..done].has(other) and @seems_to_lack(ours, other))
+    }
+
+    proof parents_lead_there_too(ours, id, heads)
+    prove every parent in ours.events[id].parents {
+      if @seems_to_lack(ours, parent) { candidates[..done].has(parent) }
+    }
+
     if not @gained.matches(id) or ours.events[id].parents.any(parent => missing.has(parent)) {
       missing.add(id)
     }
   }
 
   missing.into_list()
+}
+
+// An event that the sender lacks is only left out if the filter matches it by mistake.
+pub proof fn only_mistaken_matches_are_concealed(summary: Summary, theirs: Graph, ours: Graph) {
+  require summary.describes(theirs) and theirs.has_all(summary.last_meeting)
+  require theirs.agrees_with(ours)
+  claim every id, _ in ours.events {
+    theirs.has(id) or summary.seems_to_lack(ours, id) or summary.gained.matches(id)
+  }
+
+  spec named = summary.last_meeting + summary.heads
+  ancestry_is_shared(theirs, ours, named, named)
+}
+
+// The sender never seems to lack an event that it showed, whether or not it forgot the last
+// meeting.
+pub proof fn shown_events_are_not_sent(summary: Summary, theirs: Graph, ours: Graph, id: Id) {
+  require summary.describes(theirs) and ours.has_all(summary.last_meeting)
+  require ours.agrees_with(theirs) and theirs.has(id)
+  claim not summary.seems_to_lack(ours, id)
+  decreases ours.place(id) + 1
+
+  spec named = summary.last_meeting + summary.heads
+  if ours.has_all(summary.heads) {
+    everything_leads_to_a_head(theirs)
+    ancestry_is_shared(ours, theirs, summary.heads, named)
+  } else if ours.has(id) {
+    ancestry_is_shared(ours, theirs, summary.last_meeting, named)
+    prove every parent in ours.events[id].parents { not summary.seems_to_lack(ours, parent) } by {
+      shown_events_are_not_sent(summary, theirs, ours, parent)
+    }
+  }
 }

@@ -41,3 +41,37 @@ proof fn nothing_is_left(graph: Graph, known: [Id], heads: [Id], end: Int, first
 
   if first < end { nothing_is_left(graph, known, heads, end, first + 1) }
 }
+
+proof fn shares_ancestry_from(mine: Graph, theirs: Graph, heads: [Id], more: [Id], first: Int) {
+  require mine.agrees_with(theirs) and first >= 0
+  require every head in heads { more.has(head) and (mine.has(head) or not theirs.has(head)) }
+  claim every at in first..theirs.events.size {
+    if theirs.leads_to(theirs.events.key_at(at), heads) {
+      mine.leads_to(theirs.events.key_at(at), more)
+    }
+  }
+
+  decreases max(theirs.events.size - first, 0)
+
+  if first < theirs.events.size {
+    shares_ancestry_from(mine, theirs, heads, more, first + 1)
+    prove every child: Id {
+      if mine.leads_to(child, more) {
+        every parent in mine.events[child].parents { mine.leads_to(parent, more) }
+      }
+    } by {
+      parents_lead_there_too(mine, child, more)
+    }
+  }
+}
+
+proof fn leads_to_a_head_from(graph: Graph, first: Int) {
+  require first >= 0
+  claim every at in first..graph.events.size {
+    graph.leads_to(graph.events.key_at(at), graph.heads)
+  }
+
+  decreases max(graph.events.size - first, 0)
+
+  if first < graph.events.size { leads_to_a_head_from(graph, first + 1) }
+}
