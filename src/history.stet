@@ -1,4 +1,6 @@
 // The events on one laptop. An event is shown once all of its parents are, and hidden until then.
+part proofs/history
+
 import ./events { Action, Event, Id }
 import ./graph { Graph }
 
@@ -90,15 +92,50 @@ fn list_under_missing_parents(edit waiting_for: Map<Id, List<Id>>, event: Event,
   }
 }
 
+// Whether both mean the same event by each id that they share. Only a hash collision could make
+// this false.
+pub spec fn History.agrees_with(self, other: Graph) -> Bool {
+  @shown.agrees_with(other)
+    and every id, event in other.events { not @hidden.has(id) or @hidden.get(id) == event }
+}
+
+// Whether asking for `wanted` brings `heads` closer to being shown: none of it has arrived, whoever
+// shows the heads can send all of it, and it's only empty once the heads are shown here.
+pub spec fn History.is_good_request(self, wanted: [Id], heads: [Id]) -> Bool {
+  (every id in wanted { not @has(id) }) and every source: Graph {
+    if @agrees_with(source) and source.has_all(heads) {
+      source.has_all(wanted) and wanted.is_empty() == @shown.has_all(heads)
+    }
+  }
+}
+
 // The events that keep `heads` from being shown, as far as this laptop can tell: each is one of
 // `heads` or a parent of a hidden ancestor, and hasn't arrived.
 pub fn History.holes(self, heads: [Id]) -> List<Id> {
-  claim every id in result { not @has(id) }
+  claim @is_good_request(result, heads)
 
   var to_visit = copy heads, visited = Set<Id>(), holes = List<Id>()
   while to_visit.pop() is some(id) {
+    invariant every hole in holes { not @has(hole) }
+    invariant every head in heads { @shown.has(head) or visited.has(head) or to_visit.has(head) }
+    invariant every seen in visited { holes.has(seen) or @waits_on(seen, visited, to_visit) }
+    invariant if @shown.has_all(heads) { holes.is_empty() and @shown.has_all(to_visit) }
+    invariant every source: Graph {
+      if @agrees_with(source) and source.has_all(heads) {
+        source.has_all(to_visit) and source.has_all(holes)
+      }
+    }
+
     if @shown.has(id) or not visited.add(id) { continue }
     if @hidden.get(id) is some(event) { to_visit.extend(event.parents) } else { holes.push(id) }
+  }
+
+  prove every source: Graph {
+    if @agrees_with(source) and source.has_all(heads) and holes.is_empty() { @shown.has_all(heads) }
+  } by {
+    prove every head in heads { not visited.has(head) } by {
+      waits_for_a_hole(self, source, visited, head)
+    }
   }
 
   holes

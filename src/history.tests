@@ -1,5 +1,5 @@
 import random
-import ./samples { Shape, events_of, with_ancestors }
+import ./samples { Shape, events_of, pick, with_ancestors }
 
 test "an event stays hidden until its last ancestor arrives" {
   root = Event([], "ann", :open("Crash"))
@@ -71,4 +71,16 @@ test "the holes are the absent events that lead to a head through hidden ones" {
 
   history.add(root)
   expect history.holes([left.id, right.id]).is_empty()
+}
+
+test "every hole is asked for at once, and just once" (shape: Shape, seed: u32, chosen: [u8; 3]) {
+  all = events_of(shape)
+  heads = pick(all, chosen)
+  var rng = random.new(seed), history = History()
+  arrived = all.filter(_ => rng.below(4) > 0)
+  history.add_all(arrived)
+
+  // Following only the events that arrived stops at each hole.
+  expected = with_ancestors(arrived, heads).difference(Set.of(arrived.map(event => event.id)))
+  expect history.holes(heads).sorted() == expected.keys().sorted()
 }
