@@ -39,6 +39,16 @@ pub spec fn History.extends(self, earlier: History) -> Bool {
     }
 }
 
+// The event that has arrived with this id, whether it's shown or hidden.
+pub spec fn History.event(self, id: Id) -> Event? { @shown.events.get(id) else @hidden.get(id) }
+
+// Whether each event here was in `earlier`, or is one of `arrivals`.
+pub spec fn History.comes_from(self, earlier: History, arrivals: [Event]) -> Bool {
+  every id: Id {
+    if @event(id) is some(event) { earlier.event(id) == event or arrivals.has(event) }
+  }
+}
+
 // Keeps the event, and shows all that was waiting for it. Returns false if it was already here.
 pub fn History.add(edit self, event: Event) -> ignorable Bool {
   claim result == not (old self).has(event.id)
@@ -48,6 +58,7 @@ pub fn History.add(edit self, event: Event) -> ignorable Bool {
   }
 
   claim @extends(old self)
+  claim every id: Id { id == event.id or @has(id) == (old self).has(id) }
 
   if @has(event.id) { return false }
   list_under_missing_parents(edit @waiting_for, event, @shown)
@@ -60,6 +71,9 @@ pub fn History.add(edit self, event: Event) -> ignorable Bool {
     invariant @is_indexed()
     invariant @shown.events.get(event.id) == event or @hidden.get(event.id) == event
     invariant @extends(old self)
+    invariant every other: Id {
+      if @shown.has(other) or @hidden.has(other) { other == event.id or (old self).has(other) }
+    }
 
     if @hidden.get(id) is some(ready) and @shown.has_all(ready.parents) {
       @shown.add(ready)
@@ -73,7 +87,8 @@ pub fn History.add(edit self, event: Event) -> ignorable Bool {
 
 pub fn History.add_all(edit self, events: [Event]) {
   claim every event in events { @has(event.id) }
-  claim @extends(old self)
+  claim @extends(old self) and @comes_from(old self, events)
+  claim if events.is_empty() { identical(self, old self) }
 
   for event in events { @add(event) }
 }
@@ -146,7 +161,8 @@ pub type UnknownIssue {}
 // Adds a new event, which follows everything that's shown. Unless it opens an issue, its issue has
 // to be shown.
 pub fn History.write(edit self, author: Str, take action: Action) -> ignorable Id {
-  claim if succeeds { @has(result) }
+  claim fails == ((old action).issue() is some(issue) and not (old self).shows_issue(issue))
+  claim if succeeds { @has(result) } else { identical(self, old self) }
   claim @extends(old self)
 
   if action.issue() is some(issue) and not @shows_issue(issue) { fail UnknownIssue {} }
