@@ -1,7 +1,10 @@
 // The rules that each laptop follows. They use no clock or network: each takes what happened, and
 // returns what to send.
+part duties
+
 import ./bloom { BitsPerEvent }
 import ./events { Action, Event, Id }
+import ./graph { Graph }
 import ./history { History }
 import ./messages { Address, Kind, Message, SyncId }
 import ./summary { Summary }
@@ -72,8 +75,7 @@ pub fn Laptop.write(edit self, author: Str, take action: Action) -> ignorable Id
 
 // Starts a sync, and returns its first request.
 pub fn Laptop.call(edit self, peer: Address, sync: SyncId) -> Message {
-  claim result.kind is :hello(summary) and summary.heads == @history.shown.heads
-  claim @calls.get(sync) is some(call) and call.own_heads == @history.shown.heads
+  claim @has_called(peer, sync, result)
   claim @stands_by(result)
 
   kind = Kind.hello(@summary_for(peer))
@@ -98,6 +100,15 @@ pub fn Laptop.time_out(edit self, sync: SyncId, round: Int) -> Reaction {
   }
 
   claim if result.message() is some(sent) { @stands_by(sent) }
+  claim if (old @calls).get(sync) is some(call) and call.request.round == round {
+    if call.times_sent < @settings.tries {
+      result is :request(again) and identical(again, call.request) and @calls.has(sync)
+    } else {
+      result is :give_up and not @calls.has(sync)
+    }
+  } else {
+    result is :nothing and identical(self, old self)
+  }
 
   edit call = @calls.get(sync) else return :nothing
   if call.request.round != round { return :nothing }
@@ -112,8 +123,8 @@ pub fn Laptop.time_out(edit self, sync: SyncId, round: Int) -> Reaction {
 
 pub fn Laptop.receive(edit self, message: Message) -> Reaction {
   proved require message.to == @address
-  claim @history.extends(old @history)
-  claim every event in message.events { @history.has(event.id) }
+  claim @keeps_events(old self, message)
+  claim @has_responded(old self, message, result)
   claim if result.message() is some(sent) { @stands_by(sent) }
   claim if result is :complete(meeting, _) {
     (old @calls).get(message.sync) is some(call)
@@ -133,6 +144,12 @@ pub fn Laptop.receive(edit self, message: Message) -> Reaction {
     (old @calls).get(sync) is some(was)
       and call.own_heads == was.own_heads
       and (call.peer_heads == was.peer_heads or call.peer_heads == announced_by_peer(was, message))
+  }
+
+  // A message only touches the call whose reply it is.
+  claim every sync: SyncId {
+    (sync == message.sync and result is :request(_) | :complete(_, _))
+      or identical(@calls.get(sync), (old @calls).get(sync))
   }
 
   // Events are worth keeping even if the message is too late for its sync.
@@ -216,5 +233,13 @@ fn Laptop.summary_for(self, peer: Address) -> Summary {
 // Lists each event once. A peer only asks for the ancestry of heads that this laptop announced, so
 // one that asks for anything else is mistaken, and there's nothing to send it.
 fn events_to_send(history: History, ids: [Id]) -> List<Event> {
+  claim every id, event in history.shown.events {
+    if ids.has(id) { result.has(event) }
+  }
+
+  claim every event in result {
+    ids.has(event.id) and history.shown.events.get(event.id) == event
+  }
+
   Set.of(ids).filter_map(id => history.shown.events.get(id))
 }
