@@ -20,6 +20,25 @@ pub spec fn Laptop.has_called(self, peer: Address, sync: SyncId, hello: Message)
     and @awaits(hello, @history.shown.heads, none)
 }
 
+// A request that's still awaited is sent again, until it has had all its tries.
+pub spec fn Laptop.has_timed_out(
+  self,
+  earlier: Laptop,
+  sync: SyncId,
+  round: Int,
+  reaction: Reaction,
+) -> Bool {
+  if earlier.calls.get(sync) is some(call) and call.request.round == round {
+    if call.times_sent < @settings.tries {
+      reaction is :request(again) and identical(again, call.request) and @calls.has(sync)
+    } else {
+      reaction is :give_up and not @calls.has(sync)
+    }
+  } else {
+    reaction is :nothing and identical(self, earlier)
+  }
+}
+
 // Whether the reaction is the one that's owed for `message`, by a laptop that was `earlier`.
 pub spec fn Laptop.has_responded(
   self,

@@ -100,15 +100,7 @@ pub fn Laptop.time_out(edit self, sync: SyncId, round: Int) -> Reaction {
   }
 
   claim if result.message() is some(sent) { @stands_by(sent) }
-  claim if (old @calls).get(sync) is some(call) and call.request.round == round {
-    if call.times_sent < @settings.tries {
-      result is :request(again) and identical(again, call.request) and @calls.has(sync)
-    } else {
-      result is :give_up and not @calls.has(sync)
-    }
-  } else {
-    result is :nothing and identical(self, old self)
-  }
+  claim @has_timed_out(old self, sync, round, result)
 
   edit call = @calls.get(sync) else return :nothing
   if call.request.round != round { return :nothing }

@@ -1,7 +1,7 @@
 // Several laptops, and the messages in flight between them. Whoever drives it chooses which message
 // arrives, is lost or is repeated next, so its claims hold for every such choice.
 import ./events { Action, Id }
-import ./laptop { Laptop, Meeting, Reaction, Settings }
+import ./laptop { Laptop, Meeting, Reaction, Settings, announced_by_peer }
 import ./messages { Address, Message, SyncId }
 
 // Names one copy of a message that's in flight.
@@ -22,6 +22,7 @@ pub type Network {
 }
   claim every address, laptop in @laptops { laptop.address == address }
   claim every _, message in @in_flight { is_truthful(message, @laptops) }
+  claim every packet, _ in @in_flight { packet < @next_packet }
 
 spec fn is_truthful(message: Message, laptops: [Laptop]) -> Bool {
   message.from < laptops.size and laptops[message.from].stands_by(message)
@@ -37,14 +38,33 @@ pub spec fn Network.extends(self, earlier: Network) -> Bool {
     and every at, laptop in @laptops { laptop.history.extends(earlier.laptops[at].history) }
 }
 
+// The reaction that an outcome stands for, or none if its message isn't in flight.
+pub spec fn Network.reaction(self, outcome: Outcome) -> Reaction? {
+  match outcome {
+    :nothing => Reaction.nothing
+    :replied(packet) => Reaction.reply(try @in_flight.get(packet))
+    :requested(packet) => Reaction.request(try @in_flight.get(packet))
+    :completed(meeting, packet) => Reaction.complete(meeting, try @in_flight.get(packet))
+    :gave_up => Reaction.give_up
+  }
+}
+
+// Whether every laptop but this one is just as it was in `earlier`.
+pub spec fn Network.only_changes(self, earlier: Network, changed: Address) -> Bool {
+  @laptops.size == earlier.laptops.size
+    and every at, laptop in @laptops { at == changed or identical(laptop, earlier.laptops[at]) }
+}
+
 pub fn Network.write(edit self, at: Address, author: Str, take action: Action) -> ignorable Id {
   claim @extends(old self)
+  claim if succeeds { @laptops[at].history.has(result) }
 
   @laptops[at].write(author, action)
 }
 
 pub fn Network.forget(edit self, at: Address) {
   claim @extends(old self)
+  claim @laptops[at].calls.is_empty()
 
   @laptops[at].forget()
 }
@@ -52,7 +72,9 @@ pub fn Network.forget(edit self, at: Address) {
 // Starts a sync, and returns its hello.
 pub fn Network.call(edit self, caller: Address, peer: Address, sync: SyncId) -> Packet {
   require peer < @laptops.size
-  claim @extends(old self)
+  claim @extends(old self) and @only_changes(old self, caller)
+  claim identical(@laptops[caller].history, (old @laptops)[caller].history)
+  claim @in_flight.get(result) is some(hello) and @laptops[caller].has_called(peer, sync, hello)
 
   @send(@laptops[caller].call(peer, sync))
 }
@@ -60,6 +82,8 @@ pub fn Network.call(edit self, caller: Address, peer: Address, sync: SyncId) -> 
 pub fn Network.time_out(edit self, caller: Address, sync: SyncId, round: Int) -> Outcome {
   claim @extends(old self)
   claim result is not :completed(_, _)
+  claim @reaction(result) is some(reaction)
+    and @laptops[caller].has_timed_out((old @laptops)[caller], sync, round, reaction)
 
   @carry_out(@laptops[caller].time_out(sync, round))
 }
@@ -67,9 +91,26 @@ pub fn Network.time_out(edit self, caller: Address, sync: SyncId, round: Int) ->
 pub fn Network.deliver(edit self, packet: Packet) -> Outcome {
   claim @extends(old self)
 
+  // The message reaches its laptop, which keeps its events, and what that owes is now in flight.
+  claim (old @in_flight).get(packet) is some(message)
+    and @only_changes(old self, message.to)
+    and @laptops[message.to].keeps_events((old @laptops)[message.to], message)
+    and @reaction(result) is some(reaction)
+    and @laptops[message.to].has_responded((old @laptops)[message.to], message, reaction)
+
+  // No other message is touched.
+  claim not @in_flight.has(packet)
+  claim every other, message in old @in_flight {
+    other == packet or identical(@in_flight.get(other), some(message))
+  }
+
   // A sync is only complete if each side holds what the other announced.
   claim if result is :completed(meeting, _) {
     (old @in_flight).get(packet) is some(reply)
+      and (old @laptops)[reply.to].calls.get(reply.sync) is some(call)
+      and call.request.to == reply.from
+      and meeting.caller_heads == call.own_heads
+      and meeting.peer_heads == announced_by_peer(call, reply)
       and @laptops[reply.to].history.shown.has_all(meeting.peer_heads)
       and @laptops[reply.from].history.shown.has_all(meeting.caller_heads)
   }
@@ -79,7 +120,7 @@ pub fn Network.deliver(edit self, packet: Packet) -> Outcome {
 }
 
 pub fn Network.lose(edit self, packet: Packet) {
-  claim @extends(old self)
+  claim @extends(old self) and not @in_flight.has(packet)
 
   @in_flight.swap_remove(packet)
 }
@@ -87,6 +128,7 @@ pub fn Network.lose(edit self, packet: Packet) {
 // Puts a second copy of a message in flight.
 pub fn Network.repeat(edit self, packet: Packet) -> Packet {
   claim @extends(old self)
+  claim result != packet and identical(@in_flight.get(result), (old @in_flight).get(packet))
 
   @send(@in_flight[packet])
 }
