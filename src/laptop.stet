@@ -50,12 +50,13 @@ pub type Laptop {
   pub readonly history: History = History(),
   pub readonly calls: Map<SyncId, Call> = Map(),
   // For each peer, heads that both held when they last met. These only make filters smaller.
-  last_meetings: Map<Address, List<Id>> = Map(),
+  pub readonly last_meetings: Map<Address, List<Id>> = Map(),
   settings: Settings,
 }
   claim every _, call in @calls {
     call.request.from == @address and call.request.confirmed == []
   }
+  claim every _, call in @calls { call.request.kind is :hello(_) | :chase(_) }
   claim every _, call in @calls { @history.shown.has_all(call.own_heads) }
 
 pub fn Laptop.new(address: Address, settings: Settings) -> Laptop {
@@ -64,9 +65,11 @@ pub fn Laptop.new(address: Address, settings: Settings) -> Laptop {
   Laptop { address, settings }
 }
 
-// Whether the message is this laptop's, and confirms only what it shows.
+// Whether the message is this laptop's, and confirms or offers only what it shows.
 pub spec fn Laptop.stands_by(self, message: Message) -> Bool {
-  message.from == @address and @history.shown.has_all(message.confirmed)
+  message.from == @address
+    and @history.shown.has_all(message.confirmed)
+    and if message.kind is :welcome(summary) { @history.shown.has_all(summary.heads) }
 }
 
 pub fn Laptop.write(edit self, author: Str, take action: Action) -> ignorable Id {
@@ -131,17 +134,26 @@ pub fn Laptop.receive(edit self, message: Message) -> Reaction {
     summary.heads == @history.shown.heads
   }
 
-  // What a call has to achieve is never changed, except by a welcome that announces it.
+  // What a call has to achieve is never changed, except by its peer's welcome.
   claim every sync, call in @calls {
     (old @calls).get(sync) is some(was)
       and call.own_heads == was.own_heads
-      and (call.peer_heads == was.peer_heads or call.peer_heads == announced_by_peer(was, message))
+      and call.request.to == was.request.to
+      and (call.peer_heads == was.peer_heads
+        or (call.request.to == message.from and call.peer_heads == announced_by_peer(was, message)))
   }
 
   // A message only touches the call whose reply it is.
   claim every sync: SyncId {
     (sync == message.sync and result is :request(_) | :complete(_, _))
       or identical(@calls.get(sync), (old @calls).get(sync))
+  }
+
+  // A meeting is only remembered from a goodbye, which this laptop has either sent or received.
+  claim every peer, heads in @last_meetings {
+    (old @last_meetings).get(peer) == heads
+      or (peer == message.from and message.kind is :goodbye and heads == message.confirmed)
+      or (peer == message.from and result is :complete(_, goodbye) and heads == goodbye.confirmed)
   }
 
   // Events are worth keeping even if the message is too late for its sync.

@@ -23,9 +23,26 @@ pub type Network {
   claim every address, laptop in @laptops { laptop.address == address }
   claim every _, message in @in_flight { is_truthful(message, @laptops) }
   claim every packet, _ in @in_flight { packet < @next_packet }
+  // However stale its memory, a laptop never believes that a peer shows an event that it doesn't.
+  claim every laptop in @laptops { is_right_about_peers(laptop, @laptops) }
+
+spec fn shows(laptops: [Laptop], at: Address, ids: [Id]) -> Bool {
+  at < laptops.size and laptops[at].history.shown.has_all(ids)
+}
+
+spec fn is_right_about_peers(laptop: Laptop, laptops: [Laptop]) -> Bool {
+  (every peer, heads in laptop.last_meetings {
+    laptop.history.shown.has_all(heads) and shows(laptops, peer, heads)
+  })
+    and every _, call in laptop.calls {
+      if call.peer_heads is some(heads) { shows(laptops, call.request.to, heads) }
+    }
+}
 
 spec fn is_truthful(message: Message, laptops: [Laptop]) -> Bool {
-  message.from < laptops.size and laptops[message.from].stands_by(message)
+  message.from < laptops.size
+    and laptops[message.from].stands_by(message)
+    and if message.kind is :goodbye { shows(laptops, message.to, message.confirmed) }
 }
 
 pub fn Network.new(laptop_count: Size, settings: Settings) -> Network {
@@ -116,7 +133,34 @@ pub fn Network.deliver(edit self, packet: Packet) -> Outcome {
   }
 
   message = @in_flight.swap_remove(packet) else panic("the packet isn't in flight")
-  @carry_out(@laptops[message.to].receive(message))
+  spec before = @laptops
+  prove is_truthful(message, before)
+  reaction = @laptops[message.to].receive(message)
+  spec receiver = @laptops[message.to]
+  prove is_right_about_peers(before[message.to], before)
+  prove every at, laptop in before {
+    every id: Id {
+      if laptop.history.shown.has(id) { @laptops[at].history.shown.has(id) }
+    }
+  }
+
+  prove is_truthful(message, @laptops)
+  prove if reaction is :complete(meeting, _) { shows(@laptops, message.from, meeting.peer_heads) }
+  prove if reaction is :complete(_, goodbye) {
+    shows(@laptops, message.from, goodbye.confirmed) and goodbye.to == message.from
+  }
+
+  prove if reaction.message() is some(sent) { is_truthful(sent, @laptops) }
+  prove every peer, heads in receiver.last_meetings {
+    receiver.history.shown.has_all(heads) and shows(@laptops, peer, heads)
+  }
+
+  prove every _, call in receiver.calls {
+    if call.peer_heads is some(heads) { shows(@laptops, call.request.to, heads) }
+  }
+
+  prove every at, laptop in @laptops { at == message.to or is_right_about_peers(laptop, @laptops) }
+  @carry_out(reaction)
 }
 
 pub fn Network.lose(edit self, packet: Packet) {
