@@ -1,0 +1,202 @@
+// One sync on a network that works. The command doesn't use this: it's here for its claims, which
+// say what the real network and laptops achieve, whatever went wrong before.
+import ./bloom { Filter }
+import ./graph { heads_stand_for_everything }
+import ./history { History }
+import ./messages { Address, SyncId }
+import ./network { Network, Outcome, Packet }
+import ./progress {
+  asks_until_done, events_arrive, is_within, mistaken_matches, request_fills_a_hole,
+  summary_leaves_mistakes,
+}
+
+pub data Cost {
+  caller_filter: Filter,
+  peer_filter: Filter,
+  round_trips: Int,
+  // Events that were sent to a laptop that already showed them.
+  needless: Int,
+}
+
+// Delivers each of a sync's requests and replies once, and nothing else. Returns none if the sync
+// stalls, which the first claim rules out.
+pub fn run(edit network: Network, caller: Address, peer: Address, sync: SyncId) -> Cost? {
+  require caller < network.laptops.size and peer < network.laptops.size and caller != peer
+
+  spec ours = (old network).laptops[caller].history
+  spec theirs = (old network).laptops[peer].history
+
+  // Only a hash collision could break this.
+  proved require network.laptops[caller].history.agrees_with(network.laptops[peer].history.shown)
+  proved require network.laptops[peer].history.agrees_with(network.laptops[caller].history.shown)
+
+  claim result is not none
+
+  // No event is left missing, whatever the filters match.
+  claim every id, _ in theirs.shown.events { network.laptops[caller].history.shown.has(id) }
+  claim every id, _ in ours.shown.events { network.laptops[peer].history.shown.has(id) }
+
+  // It takes two round trips, and one more for each mistaken match of the filter that has more.
+  claim if result is some(cost) {
+    cost.round_trips
+      <= 2 + max(
+        mistaken_matches(cost.caller_filter, ours, theirs.shown),
+        mistaken_matches(cost.peer_filter, theirs, ours.shown),
+      )
+  }
+
+  claim if result is some(cost) { cost.needless == 0 }
+
+  var needless = 0, round_trips = 1
+  hello = network.call(caller, peer, sync)
+  :hello(our_summary) = copy network.in_flight[hello].kind else return none
+  prove our_summary.describes(ours.shown)
+  prove ours.shown.has_all(our_summary.last_meeting)
+    and theirs.shown.has_all(our_summary.last_meeting)
+
+  :replied(welcome) = deliver(edit network, hello, edit needless) else return none
+  :welcome(their_summary) = copy network.in_flight[welcome].kind else return none
+  spec welcomed = network.in_flight[welcome]
+  spec our_mistakes = mistaken_matches(our_summary.gained, ours, theirs.shown)
+  spec their_mistakes = mistaken_matches(their_summary.gained, theirs, ours.shown)
+  spec limit = 2 + max(our_mistakes, their_mistakes)
+  prove identical(network.laptops[peer].history, theirs)
+    and identical(network.laptops[caller].history, ours)
+  prove their_summary.describes(theirs.shown)
+  prove ours.shown.has_all(their_summary.last_meeting)
+    and theirs.shown.has_all(their_summary.last_meeting)
+  proof summary_leaves_mistakes(our_summary, ours, welcomed.events, theirs, theirs.shown)
+
+  var outcome = deliver(edit network, welcome, edit needless)
+  spec updated = network.laptops[caller].history
+  proof events_arrive(ours, updated, welcomed.events, theirs, theirs.shown, our_mistakes)
+  prove if outcome is :requested(chase) {
+    is_within(theirs, network.in_flight[chase].events, updated, ours.shown, their_mistakes)
+  } by {
+    if outcome is :requested(chase) {
+      summary_leaves_mistakes(
+        their_summary,
+        theirs,
+        network.in_flight[chase].events,
+        updated,
+        ours.shown,
+      )
+    }
+  }
+
+  while outcome is :requested(chase) {
+    invariant network.laptops.size == (old network).laptops.size and needless == 0
+    invariant round_trips <= limit
+    invariant match outcome {
+      :requested(packet) => round_trips < limit
+        and is_chasing(network, packet, caller, peer, sync, ours, theirs, limit - round_trips - 1)
+      :completed(_, _) => is_done(network, caller, peer, ours, theirs)
+      else => false
+    }
+
+    decreases limit - round_trips
+
+    spec left = limit - round_trips - 1
+    spec request = network.in_flight[chase]
+    spec caller_before = network.laptops[caller].history
+    spec peer_before = network.laptops[peer].history
+    :replied(answer) = deliver(edit network, chase, edit needless) else return none
+    spec reply = network.in_flight[answer]
+    spec peer_after = network.laptops[peer].history
+    proof events_arrive(peer_before, peer_after, request.events, caller_before, ours.shown, left)
+    proof asks_until_done(peer_after, reply.wanted, ours.shown)
+    proof request_fills_a_hole(
+      caller_before, request.wanted, reply.events, peer_after, theirs.shown, left,
+    )
+
+    outcome = deliver(edit network, answer, edit needless)
+    spec caller_after = network.laptops[caller].history
+    proof events_arrive(
+      caller_before,
+      caller_after,
+      reply.events,
+      peer_after,
+      theirs.shown,
+      left - 1,
+    )
+    prove if outcome is :requested(next) {
+      left > 0
+        and is_within(
+          peer_after,
+          network.in_flight[next].events,
+          caller_after,
+          ours.shown,
+          left - 1,
+        )
+    } by {
+      if outcome is :requested(next) {
+        asks_until_done(caller_after, network.in_flight[next].wanted, theirs.shown)
+        request_fills_a_hole(
+          peer_after,
+          reply.wanted,
+          network.in_flight[next].events,
+          caller_after,
+          ours.shown,
+          left,
+        )
+      }
+    }
+
+    round_trips += 1
+  }
+
+  if outcome is not :completed(_, _) { return none }
+  proof heads_stand_for_everything(network.laptops[caller].history.shown, theirs.shown)
+  proof heads_stand_for_everything(network.laptops[peer].history.shown, ours.shown)
+  Cost {
+    caller_filter: our_summary.gained,
+    peer_filter: their_summary.gained,
+    round_trips,
+    needless,
+  }
+}
+
+fn deliver(edit network: Network, packet: Packet, edit needless: Int) -> Outcome {
+  message = network.in_flight[packet]
+  needless += message.events.count(event => network.laptops[message.to].history.shown.has(event.id))
+  network.deliver(packet)
+}
+
+spec fn is_chasing(
+  network: Network,
+  packet: Packet,
+  caller: Address,
+  peer: Address,
+  sync: SyncId,
+  ours: History,
+  theirs: History,
+  left: Int,
+) -> Bool {
+  network.in_flight.get(packet) is some(chase)
+    and network.laptops.get(caller) is some(from)
+    and network.laptops.get(peer) is some(to)
+    and chase.kind is :chase(announced)
+    and announced == ours.shown.heads
+    and chase.from == caller
+    and chase.to == peer
+    and chase.sync == sync
+    and from.awaits(chase, ours.shown.heads, some(theirs.shown.heads))
+    and from.history.is_good_request(chase.wanted, theirs.shown.heads)
+    and is_within(from.history, [], to.history, theirs.shown, left)
+    and is_within(to.history, chase.events, from.history, ours.shown, left)
+}
+
+spec fn is_done(
+  network: Network,
+  caller: Address,
+  peer: Address,
+  ours: History,
+  theirs: History,
+) -> Bool {
+  network.laptops.get(caller) is some(from)
+    and network.laptops.get(peer) is some(to)
+    and from.history.agrees_with(theirs.shown)
+    and from.history.shown.has_all(theirs.shown.heads)
+    and to.history.agrees_with(ours.shown)
+    and to.history.shown.has_all(ours.shown.heads)
+}

@@ -1,0 +1,27 @@
+import ./laptop { Settings }
+
+// Two laptops that have opened this many issues each, and never met.
+fn diverged(issue_counts: [Size; 2], settings: Settings) -> Network {
+  var network = Network(2, settings)
+  for at, count in issue_counts {
+    for n in 0..count { network.write(at, "maintainer {at}", :open("issue {n}")) }
+  }
+
+  network
+}
+
+fn round_trips(issue_counts: [Size; 2], settings: Settings) -> Int? {
+  var network = diverged(issue_counts, settings)
+  run(edit network, 0, 1, 7)?.round_trips
+}
+
+test "a sync with no mistaken match takes two round trips at most" {
+  expect round_trips([0, 3], Settings {}) == 1
+  expect round_trips([3, 3], Settings {}) == 2
+}
+
+test "a filter that conceals a chain costs a round trip for each of its events" {
+  blind = Settings { filter_bits: 0 }
+  expect round_trips([1, 5], blind) == 6
+  expect round_trips([5, 1], blind) == 6
+}

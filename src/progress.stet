@@ -1,0 +1,161 @@
+// Why each message of a sync brings one side's announced events closer to the other side. Nothing
+// here runs.
+import ./bloom { Filter }
+import ./events { Event, Id }
+import ./graph { Graph, ancestry_is_shared, everything_leads_to_a_head, heads_stand_for_everything }
+import ./history { History }
+import ./summary { Summary, only_mistaken_matches_are_concealed, shown_events_are_not_sent }
+
+// How many of the announced events the filter matches, though they haven't reached its laptop.
+pub spec fn mistaken_matches(filter: Filter, history: History, announced: Graph) -> Int {
+  claim result >= 0
+
+  announced.events.entry_list()
+    .count(entry => not history.has(entry.key) and filter.matches(entry.key))
+}
+
+// How many of the announced events have neither arrived nor are about to.
+pub spec fn missing(history: History, arriving: [Event], announced: Graph) -> Int {
+  claim result >= 0
+
+  announced.events.entry_list()
+    .count(entry => not history.has(entry.key) and not arriving.has(entry.value))
+}
+
+// Whether the sender shows what it announced, and the receiver lacks at most `limit` of it.
+pub spec fn is_within(
+  receiver: History,
+  arriving: [Event],
+  sender: History,
+  announced: Graph,
+  limit: Int,
+) -> Bool {
+  receiver.agrees_with(announced)
+    and (every id, event in announced.events { sender.shown.events.get(id) == event })
+    and (every event in arriving {
+      sender.shown.events.get(event.id) == event and not receiver.shown.has(event.id)
+    })
+    and missing(receiver, arriving, announced) <= max(limit, 0)
+}
+
+// The events that a summary brings leave only its mistaken matches missing.
+pub proof fn summary_leaves_mistakes(
+  summary: Summary,
+  receiver: History,
+  events: [Event],
+  sender: History,
+  announced: Graph,
+) {
+  spec shown = sender.shown
+
+  require summary.describes(receiver.shown)
+    and sender.agrees_with(receiver.shown)
+    and receiver.agrees_with(announced)
+  require receiver.shown.has_all(summary.last_meeting) and shown.has_all(summary.last_meeting)
+  require every id, event in announced.events { shown.events.get(id) == event }
+  require every id, event in shown.events {
+    if shown.leads_to(id, announced.heads) and summary.seems_to_lack(shown, id) {
+      events.has(event)
+    }
+  }
+
+  require every event in events {
+    shown.events.get(event.id) == event
+      and (summary.seems_to_lack(shown, event.id) or not receiver.has(event.id))
+  }
+
+  claim is_within(
+    receiver,
+    events,
+    sender,
+    announced,
+    mistaken_matches(summary.gained, receiver, announced),
+  )
+
+  everything_leads_to_a_head(announced)
+  ancestry_is_shared(shown, announced, announced.heads, announced.heads)
+  only_mistaken_matches_are_concealed(summary, receiver.shown, shown)
+  prove every event in events { not receiver.shown.has(event.id) } by {
+    if receiver.shown.has(event.id) {
+      shown_events_are_not_sent(summary, receiver.shown, shown, event.id)
+    }
+  }
+
+  prove every id, event in announced.events {
+    receiver.has(id) or events.has(event) or summary.gained.matches(id)
+  }
+}
+
+// A laptop shows the announced heads just when none of their ancestry is missing. Until then it
+// asks for some of that.
+pub proof fn asks_until_done(history: History, wanted: [Id], announced: Graph) {
+  require history.agrees_with(announced) and history.is_good_request(wanted, announced.heads)
+  claim history.shown.has_all(announced.heads) == (missing(history, [], announced) == 0)
+  claim missing(history, [], announced) == 0 or (wanted.size > 0 and announced.has(wanted[0]))
+
+  if history.shown.has_all(announced.heads) { heads_stand_for_everything(history.shown, announced) }
+}
+
+// Sending what was asked for fills at least one hole, if there is any.
+pub proof fn request_fills_a_hole(
+  receiver: History,
+  wanted: [Id],
+  events: [Event],
+  sender: History,
+  announced: Graph,
+  limit: Int,
+) {
+  require is_within(receiver, [], sender, announced, limit)
+    and receiver.is_good_request(wanted, announced.heads)
+  require every id, event in sender.shown.events {
+    if wanted.has(id) { events.has(event) }
+  }
+
+  require every event in events {
+    sender.shown.events.get(event.id) == event and wanted.has(event.id)
+  }
+
+  claim is_within(receiver, events, sender, announced, limit - 1)
+
+  asks_until_done(receiver, wanted, announced)
+  if missing(receiver, [], announced) > 0 {
+    spec entries = announced.events.entry_list()
+    spec at = announced.place(wanted[0])
+    prove not receiver.has(entries[at].key) and events.has(entries[at].value)
+    count_falls(
+      entries,
+      at,
+      entry => not receiver.has(entry.key) and not events.has(entry.value),
+      entry => not receiver.has(entry.key),
+    )
+  }
+}
+
+// Once the events have arrived, no more are missing than was expected.
+pub proof fn events_arrive(
+  before: History,
+  after: History,
+  events: [Event],
+  sender: History,
+  announced: Graph,
+  limit: Int,
+) {
+  require is_within(before, events, sender, announced, limit)
+  require after.extends(before) and after.comes_from(before, events)
+  require every event in events { after.has(event.id) }
+  claim is_within(after, [], sender, announced, limit)
+
+  prove every id, event in announced.events {
+    if after.event(id) is some(held) { held == event }
+  }
+
+  prove every id, event in announced.events {
+    if before.has(id) or events.has(event) { after.has(id) }
+  }
+}
+
+proof fn count_falls<T: Exact>(items: [T], at: Int, fewer: fn(T) -> Bool, more: fn(T) -> Bool) {
+  require 0 <= at < items.size and more(items[at]) and not fewer(items[at])
+  require every item in items { more(item) or not fewer(item) }
+  claim items.count(fewer) < items.count(more)
+}
