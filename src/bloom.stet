@@ -7,7 +7,7 @@ import ./events { Id }
 // 10 bits make about 1% of matches mistaken. With none, the filter matches every id.
 pub type BitsPerEvent = Int where 0 <= it <= 64
 
-pub type Filter { bits: BitSet, bit_count: Int, probe_count: Int } where bit_count > 0
+pub type Filter { bits: BitSet, bit_count: Size, probe_count: Size } where bit_count > 0
 
 pub fn Filter.of(ids: [Id], bits_per_event: BitsPerEvent) -> Filter {
   claim every id in ids { result.matches(id) }
@@ -24,6 +24,8 @@ pub fn Filter.of(ids: [Id], bits_per_event: BitsPerEvent) -> Filter {
 }
 
 pub fn Filter.matches(self, id: Id) -> Bool {
+  claim never panics
+
   for probe in 0..@probe_count {
     if not @bits.has(bit_for(id, probe, @bit_count)) { return false }
   }
@@ -35,7 +37,7 @@ pub fn Filter.byte_count(self) -> Int { @bit_count / 8 }
 
 // Mixing each probe separately keeps the probes independent even in a filter of a few bytes, where
 // stepping by a second hash would soon repeat itself.
-fn bit_for(id: Id, probe: Size, bit_count: Int) -> Size {
+fn bit_for(id: Id, probe: Size, bit_count: Size) -> Size {
   require bit_count > 0
 
   hash = id.digest.le64(0) else panic("a digest has 32 bytes")

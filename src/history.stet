@@ -128,6 +128,7 @@ pub spec fn History.is_good_request(self, wanted: [Id], heads: [Id]) -> Bool {
 // `heads` or a parent of a hidden ancestor, and hasn't arrived.
 pub fn History.holes(self, heads: [Id]) -> List<Id> {
   claim @is_good_request(result, heads)
+  claim terminates
 
   var to_visit = copy heads, visited = Set<Id>(), holes = List<Id>()
   while to_visit.pop() is some(id) {
@@ -140,6 +141,8 @@ pub fn History.holes(self, heads: [Id]) -> List<Id> {
         source.has_all(to_visit) and source.has_all(holes)
       }
     }
+
+    decreases (@hidden.entry_list().count(entry => not visited.has(entry.key)), to_visit.size)
 
     if @shown.has(id) or not visited.add(id) { continue }
     if @hidden.get(id) is some(event) { to_visit.extend(event.parents) } else { holes.push(id) }

@@ -30,6 +30,7 @@ pub fn run(edit network: Network, caller: Address, peer: Address, sync: SyncId) 
   proved require network.laptops[caller].history.agrees_with(network.laptops[peer].history.shown)
   proved require network.laptops[peer].history.agrees_with(network.laptops[caller].history.shown)
 
+  claim terminates
   claim result is not none
 
   // No event is left missing, whatever the filters match.
