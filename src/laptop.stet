@@ -118,6 +118,9 @@ pub fn Laptop.time_out(edit self, sync: SyncId, round: Int) -> Reaction {
 
 pub fn Laptop.receive(edit self, message: Message) -> Reaction {
   proved require message.to == @address
+
+  // Only the count of rounds could overflow.
+  claim never panics except [next_request]
   claim @keeps_events(old self, message)
   claim @has_responded(old self, message, result)
   claim if result.message() is some(sent) { @stands_by(sent) }
@@ -213,6 +216,8 @@ fn Laptop.continue_call(edit self, reply: Message) -> Reaction {
 }
 
 fn next_request(history: History, reply: Message, own_heads: [Id], peer_heads: [Id]) -> Message {
+  proved require history.shown.has_all(own_heads)
+
   likely_missing: List<Id> = match reply.kind {
     :welcome(summary) => summary.likely_missing(history.shown, own_heads)
     else => []
