@@ -1,4 +1,5 @@
 import random
+import ./events { Action }
 import ./history { History }
 import ./samples { Shape, events_of, graph_of, with_ancestors }
 
@@ -35,4 +36,54 @@ test "events are listed after their ancestors, however they arrived" (shape: Sha
     listed.add(issue.id)
     expect listed.has_all(with_ancestors(all, [issue.id]))
   }
+}
+
+// A branching history like that of `events_of`, in which an event may also comment on, close or
+// reopen an issue that one of its ancestors opened.
+fn discussion(shape: Shape, edit rng: random.Rng) -> List<Event> {
+  var made = List<Event>(), renamed = Map<Id, Id>()
+  for index, plain in events_of(shape) {
+    parents = plain.parents.map(parent => renamed[parent])
+    ancestors = with_ancestors(made, parents)
+    openings = made.filter(event => event.action is :open(_) and ancestors.has(event.id))
+    action: Action = match (rng.choice(openings)?.id, rng.below(4)) {
+      (some(issue), 0) => :comment(issue, "remark")
+      (some(issue), 1) => :close(issue)
+      (some(issue), 2) => :reopen(issue)
+      else => :open("issue {index}")
+    }
+
+    event = Event(parents, "maintainer {index}", action)
+    renamed[plain.id] = event.id
+    made.push(event)
+  }
+
+  made
+}
+
+// Peels off the events whose parents have all been listed, a layer at a time, each in order of id.
+fn in_layers(all: [Event]) -> List<Event> {
+  var listed = List<Event>(), ids = Set<Id>()
+  while listed.size < all.size {
+    layer = all.filter(event => not ids.has(event.id) and event.parents.all(id => ids.has(id)))
+    ids.extend(layer.map(event => event.id))
+    listed.append(layer.sorted_by(event => event.id))
+  }
+
+  listed
+}
+
+test "branching discussions are listed as a plain model lists them" (shape: Shape, seed: u32) {
+  var rng = random.new(seed), all = discussion(shape, edit rng)
+  ordered = in_layers(all)
+  expected = ordered.filter_map(opening => {
+    :open(title) = opening.action else return none
+    id = opening.id
+    events = ordered.filter(event => event.id == id or event.action.issue() == id)
+    last_change = events.last_where(event => event.action is not :comment(_, _))
+    Issue { id, title, is_open: last_change?.action != :close(id), events }
+  })
+
+  rng.shuffle(edit all)
+  expect list(graph_of(all)) == expected
 }

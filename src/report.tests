@@ -1,3 +1,4 @@
+import ./laptop { Settings }
 import ./simulation { Faults, Setup }
 
 test "a full report lists the issues and the syncs" {
@@ -65,4 +66,38 @@ test "hidden events are only counted, and text can't control the terminal" {
   text = laptop_section("ann", history, :full)
   expect text.starts_with("== ann: 1 issue, 2 events shown, 1 hidden\n[open] a�b\n")
   expect text.contains("ann: c�d") and not text.contains("Secret")
+}
+
+test "an issue that's closed and reopened is listed as open, with both events" {
+  var history = History()
+  crash = history.write("ann", :open("Crash"))
+  close = history.write("bob", :close(crash))
+  reopen = history.write("cat", :reopen(crash))
+
+  expect laptop_section("ann", history, :full).lines()[1..] == [
+    "[open] Crash",
+    "  {crash.short()}  ann opened it",
+    "  {close.short()}  bob closed it  (after {crash.short()})",
+    "  {reopen.short()}  cat reopened it  (after {close.short()})",
+  ]
+}
+
+test "laptops that show the same events still differ if one has another hidden" {
+  // Cat's filter conceals both of Ann's events, and the network fails once the newer has come.
+  var simulation =
+    Simulation(["ann", "bob", "cat"], Setup { settings: Settings { filter_bits: 0 } })
+  simulation.write(2, :open("Hang"))
+  for title in ["Crash", "Leak"] { simulation.write(0, :open(title)) }
+  simulation.call(1, 2)
+  simulation.wait_until_quiet()
+  simulation.call(2, 0)
+  while simulation.history(2).hidden.is_empty() { simulation.wait(1) }
+  simulation.faults = Faults { loss: 100 }
+  simulation.wait_until_quiet()
+
+  expect final_report(simulation, :brief).lines().filter(line => line.starts_with("==")) == [
+    "== ann: 3 issues, 3 events shown, 0 hidden",
+    "== bob: 1 issue, 1 event shown, 0 hidden",
+    "== cat: 1 issue, 1 event shown, 1 hidden",
+  ]
 }
