@@ -1,4 +1,6 @@
 // Turns the events that a laptop shows into issues for people to read.
+part proofs/issues
+
 import ./events { Event, Id }
 import ./graph { Graph }
 
@@ -10,14 +12,52 @@ pub data Issue {
   events: List<Event>,
 }
 
-// Puts each event after its ancestors, in an order that doesn't depend on when they arrived: first
-// by the longest chain of ancestors, and then by id.
-fn reading_order(graph: Graph) -> List<Id> {
+// Whether each event's depth is the length of its longest chain of ancestors, counting itself.
+spec fn are_depths(depths: Map<Id, Int>, graph: Graph) -> Bool {
+  every id, depth in depths {
+    graph.events.get(id) is some(event)
+      and (every parent in event.parents { depths.get(parent) is some(less) and less < depth })
+      and if event.parents.is_empty() {
+        depth == 1
+      } else {
+        any parent in event.parents { depths.get(parent) == depth - 1 }
+      }
+  }
+}
+
+fn depths_of(graph: Graph) -> Map<Id, Int> {
+  claim are_depths(result, graph)
+  claim every id: Id { result.has(id) == graph.has(id) }
+
   var depths = Map<Id, Int>()
   for id, event in graph.events {
+    invariant are_depths(depths, graph)
+    invariant every other: Id {
+      depths.has(other) == (graph.has(other) and not _rest.has(other))
+    }
+
     depths[id] = 1 + (event.parents.map(parent => depths[parent]).max() else 0)
   }
 
+  depths
+}
+
+// Puts each event after its ancestors, in an order that doesn't depend on when they arrived: first
+// by the longest chain of ancestors, and then by id.
+fn reading_order(graph: Graph) -> List<Id> {
+  claim every id: Id { result.has(id) == graph.has(id) }
+  claim every j in 0..result.size {
+    every i in 0..j {
+      (depths_of(graph)[result[i]], result[i]) < (depths_of(graph)[result[j]], result[j])
+    }
+  }
+
+  // No event comes before one of its parents.
+  claim every j in 0..result.size {
+    every i in 0..=j { not graph.events[result[i]].parents.has(result[j]) }
+  }
+
+  depths = depths_of(graph)
   depths.keys().sorted_by(id => (depths[id], id))
 }
 
@@ -43,5 +83,16 @@ fn Issue.record(edit self, event: Event) {
     :close(_) => @is_open = false
     :open(_) | :reopen(_) => @is_open = true
     :comment(_, _) => {}
+  }
+}
+
+// Two laptops that show the same events list the same issues, in whatever order the events came.
+pub proof fn same_events_same_issues(mine: Graph, theirs: Graph) {
+  require mine.events == theirs.events
+  claim if list(mine) returns ours and list(theirs) returns others { ours == others }
+
+  same_order(mine, theirs)
+  if list(mine) returns _ and list(theirs) returns _ {
+    same_issues_so_far(mine, theirs, reading_order(mine).size)
   }
 }

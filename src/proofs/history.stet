@@ -19,3 +19,15 @@ proof fn waits_for_a_hole(history: History, source: Graph, visited: Set<Id>, id:
     waits_for_a_hole(history, source, visited, parent)
   }
 }
+
+proof fn is_shown_too(mine: History, theirs: History, id: Id) {
+  require (every other: Id { mine.event(other) == theirs.event(other) }) and mine.shown.has(id)
+  claim theirs.shown.has(id)
+  decreases mine.shown.place(id) + 1
+
+  prove every parent in mine.shown.events[id].parents { theirs.shown.has(parent) } by {
+    is_shown_too(mine, theirs, parent)
+  }
+
+  prove mine.event(id) == theirs.event(id)
+}

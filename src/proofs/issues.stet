@@ -1,0 +1,39 @@
+// Lemmas for the proofs in issues.stet.
+part of issues
+
+proof fn same_depth(mine: Graph, theirs: Graph, ours: Map<Id, Int>, others: Map<Id, Int>, id: Id) {
+  require mine.events == theirs.events and are_depths(ours, mine) and are_depths(others, theirs)
+  require ours.has(id) and others.has(id)
+  claim ours[id] == others[id]
+  decreases mine.place(id) + 1
+
+  prove every parent in mine.events[id].parents { ours.get(parent) == others.get(parent) } by {
+    same_depth(mine, theirs, ours, others, parent)
+  }
+}
+
+proof fn same_order(mine: Graph, theirs: Graph) {
+  require mine.events == theirs.events
+  claim reading_order(mine) == reading_order(theirs)
+
+  spec ours = depths_of(mine)
+  spec others = depths_of(theirs)
+  prove every id, _ in ours { ours.get(id) == others.get(id) } by {
+    same_depth(mine, theirs, ours, others, id)
+  }
+
+  same_members_sorted(
+    reading_order(mine),
+    reading_order(theirs),
+    (a, b) => (ours.get(a) else 0, a) < (ours.get(b) else 0, b),
+  )
+}
+
+proof fn same_issues_so_far(mine: Graph, theirs: Graph, count: Int) {
+  require mine.events == theirs.events and identical(reading_order(mine), reading_order(theirs))
+  require count >= 0 and list.given(mine).reaches(count) and list.given(theirs).reaches(count)
+  claim identical(list.given(mine).after(count).issues, list.given(theirs).after(count).issues)
+  decreases count
+
+  if count > 0 { same_issues_so_far(mine, theirs, count - 1) }
+}
