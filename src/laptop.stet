@@ -58,6 +58,14 @@ pub type Laptop {
   }
   claim every _, call in @calls { call.request.kind is :hello(_) | :chase(_) }
   claim every _, call in @calls { @history.shown.has_all(call.own_heads) }
+  // A call's peer and the heads that it announced stay as they were when it started.
+  claim every method except [call] {
+    every sync, call in @calls {
+      (old @calls).get(sync) is some(was)
+        and call.own_heads == was.own_heads
+        and call.request.to == was.request.to
+    }
+  }
 
 pub fn Laptop.new(address: Address, settings: Settings) -> Laptop {
   claim result.address == address
@@ -73,12 +81,18 @@ pub spec fn Laptop.stands_by(self, message: Message) -> Bool {
 }
 
 pub fn Laptop.write(edit self, author: Str, take action: Action) -> ignorable Id {
+  claim identical(@calls, old @calls)
+
   @history.write(author, action)
 }
 
 // Starts a sync, and returns its first request.
 pub fn Laptop.call(edit self, peer: Address, sync: SyncId) -> Message {
   claim @has_called(peer, sync, result)
+  claim every other: SyncId {
+    other == sync or identical(@calls.get(other), (old @calls).get(other))
+  }
+
   claim @stands_by(result)
 
   kind = Kind.hello(@summary_for(peer))

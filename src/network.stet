@@ -25,6 +25,8 @@ pub type Network {
   claim every packet, _ in @in_flight { packet < @next_packet }
   // However stale its memory, a laptop never believes that a peer shows an event that it doesn't.
   claim every laptop in @laptops { is_right_about_peers(laptop, @laptops) }
+  // Nothing that happens loses an event, changes one or hides one again.
+  claim every method { @extends(old self) }
 
 spec fn shows(laptops: [Laptop], at: Address, ids: [Id]) -> Bool {
   at < laptops.size and laptops[at].history.shown.has_all(ids)
@@ -73,14 +75,12 @@ pub spec fn Network.only_changes(self, earlier: Network, changed: Address) -> Bo
 }
 
 pub fn Network.write(edit self, at: Address, author: Str, take action: Action) -> ignorable Id {
-  claim @extends(old self)
   claim if succeeds { @laptops[at].history.has(result) }
 
   @laptops[at].write(author, action)
 }
 
 pub fn Network.forget(edit self, at: Address) {
-  claim @extends(old self)
   claim @laptops[at].calls.is_empty()
 
   @laptops[at].forget()
@@ -89,7 +89,7 @@ pub fn Network.forget(edit self, at: Address) {
 // Starts a sync, and returns its hello.
 pub fn Network.call(edit self, caller: Address, peer: Address, sync: SyncId) -> Packet {
   require peer < @laptops.size
-  claim @extends(old self) and @only_changes(old self, caller)
+  claim @only_changes(old self, caller)
   claim identical(@laptops[caller].history, (old @laptops)[caller].history)
   claim @in_flight.get(result) is some(hello) and @laptops[caller].has_called(peer, sync, hello)
 
@@ -97,7 +97,6 @@ pub fn Network.call(edit self, caller: Address, peer: Address, sync: SyncId) -> 
 }
 
 pub fn Network.time_out(edit self, caller: Address, sync: SyncId, round: Int) -> Outcome {
-  claim @extends(old self)
   claim result is not :completed(_, _)
   claim @reaction(result) is some(reaction)
     and @laptops[caller].has_timed_out((old @laptops)[caller], sync, round, reaction)
@@ -106,8 +105,6 @@ pub fn Network.time_out(edit self, caller: Address, sync: SyncId, round: Int) ->
 }
 
 pub fn Network.deliver(edit self, packet: Packet) -> Outcome {
-  claim @extends(old self)
-
   // The message reaches its laptop, which keeps its events, and what that owes is now in flight.
   claim (old @in_flight).get(packet) is some(message)
     and @only_changes(old self, message.to)
@@ -164,14 +161,13 @@ pub fn Network.deliver(edit self, packet: Packet) -> Outcome {
 }
 
 pub fn Network.lose(edit self, packet: Packet) {
-  claim @extends(old self) and not @in_flight.has(packet)
+  claim not @in_flight.has(packet)
 
   @in_flight.swap_remove(packet)
 }
 
 // Puts a second copy of a message in flight.
 pub fn Network.repeat(edit self, packet: Packet) -> Packet {
-  claim @extends(old self)
   claim result != packet and identical(@in_flight.get(result), (old @in_flight).get(packet))
 
   @send(@in_flight[packet])
