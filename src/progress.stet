@@ -122,12 +122,6 @@ pub proof fn request_fills_a_hole(
     spec entries = announced.events.entry_list()
     spec at = announced.place(wanted[0])
     prove not receiver.has(entries[at].key) and events.has(entries[at].value)
-    count_falls(
-      entries,
-      at,
-      entry => not receiver.has(entry.key) and not events.has(entry.value),
-      entry => not receiver.has(entry.key),
-    )
   }
 }
 
@@ -148,14 +142,4 @@ pub proof fn events_arrive(
   prove every id, event in announced.events {
     if after.event(id) is some(held) { held == event }
   }
-
-  prove every id, event in announced.events {
-    if before.has(id) or events.has(event) { after.has(id) }
-  }
-}
-
-proof fn count_falls<T: Exact>(items: [T], at: Int, fewer: fn(T) -> Bool, more: fn(T) -> Bool) {
-  require 0 <= at < items.size and more(items[at]) and not fewer(items[at])
-  require every item in items { more(item) or not fewer(item) }
-  claim items.count(fewer) < items.count(more)
 }

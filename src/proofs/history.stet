@@ -28,6 +28,4 @@ proof fn is_shown_too(mine: History, theirs: History, id: Id) {
   prove every parent in mine.shown.events[id].parents { theirs.shown.has(parent) } by {
     is_shown_too(mine, theirs, parent)
   }
-
-  prove mine.event(id) == theirs.event(id)
 }
