@@ -9,6 +9,30 @@ pub spec fn Laptop.keeps_events(self, earlier: Laptop, message: Message) -> Bool
     and if message.events.is_empty() { identical(@history, earlier.history) }
 }
 
+// What a call has to achieve is never changed, except by its peer's welcome. A meeting is only
+// remembered from a goodbye, which this laptop has either received or sent.
+pub spec fn Laptop.learns_only_from(
+  self,
+  earlier: Laptop,
+  message: Message,
+  reaction: Reaction,
+) -> Bool {
+  (every sync, call in @calls {
+    earlier.calls.get(sync) is some(was)
+      and call.own_heads == was.own_heads
+      and call.request.to == was.request.to
+      and (call.peer_heads == was.peer_heads
+        or (call.request.to == message.from and call.peer_heads == announced_by_peer(was, message)))
+  })
+    and every peer, heads in @last_meetings {
+      earlier.last_meetings.get(peer) == heads
+        or (peer == message.from and message.kind is :goodbye and heads == message.confirmed)
+        or (peer == message.from
+          and reaction is :complete(_, goodbye)
+          and heads == goodbye.confirmed)
+    }
+}
+
 // Whether `hello` announces what the laptop shows, and the laptop awaits its reply.
 pub spec fn Laptop.has_called(self, peer: Address, sync: SyncId, hello: Message) -> Bool {
   hello.kind is :hello(summary)

@@ -137,6 +137,7 @@ pub fn Laptop.receive(edit self, message: Message) -> Reaction {
   claim never panics except [next_request]
   claim @keeps_events(old self, message)
   claim @has_responded(old self, message, result)
+  claim @learns_only_from(old self, message, result)
   claim if result.message() is some(sent) { @stands_by(sent) }
   claim if result is :complete(meeting, _) {
     (old @calls).get(message.sync) is some(call)
@@ -151,26 +152,10 @@ pub fn Laptop.receive(edit self, message: Message) -> Reaction {
     summary.heads == @history.shown.heads
   }
 
-  // What a call has to achieve is never changed, except by its peer's welcome.
-  claim every sync, call in @calls {
-    (old @calls).get(sync) is some(was)
-      and call.own_heads == was.own_heads
-      and call.request.to == was.request.to
-      and (call.peer_heads == was.peer_heads
-        or (call.request.to == message.from and call.peer_heads == announced_by_peer(was, message)))
-  }
-
   // A message only touches the call whose reply it is.
   claim every sync: SyncId {
     (sync == message.sync and result is :request(_) | :complete(_, _))
       or identical(@calls.get(sync), (old @calls).get(sync))
-  }
-
-  // A meeting is only remembered from a goodbye, which this laptop has either sent or received.
-  claim every peer, heads in @last_meetings {
-    (old @last_meetings).get(peer) == heads
-      or (peer == message.from and message.kind is :goodbye and heads == message.confirmed)
-      or (peer == message.from and result is :complete(_, goodbye) and heads == goodbye.confirmed)
   }
 
   // Events are worth keeping even if the message is too late for its sync.

@@ -3,10 +3,10 @@
 import ./bloom { Filter }
 import ./graph { heads_stand_for_everything }
 import ./history { History }
-import ./messages { Address, SyncId }
+import ./messages { Address, Message, SyncId }
 import ./network { Network, Outcome, Packet }
 import ./progress {
-  asks_until_done, events_arrive, is_within, mistaken_matches, request_fills_a_hole,
+  asks_until_done, events_arrive, is_within, mistaken_matches, fills_a_hole,
   summary_leaves_mistakes,
 }
 
@@ -55,9 +55,10 @@ pub fn run(edit network: Network, caller: Address, peer: Address, sync: SyncId) 
   prove ours.shown.has_all(our_summary.last_meeting)
     and theirs.shown.has_all(our_summary.last_meeting)
 
+  // The welcome brings the caller all but its filter's mistaken matches.
   :replied(welcome) = deliver(edit network, hello, edit needless) else return none
   :welcome(their_summary) = copy network.in_flight[welcome].kind else return none
-  spec welcomed = network.in_flight[welcome]
+  spec welcomed = network.in_flight[welcome].events
   spec our_mistakes = mistaken_matches(our_summary.gained, ours, theirs.shown)
   spec their_mistakes = mistaken_matches(their_summary.gained, theirs, ours.shown)
   spec limit = 2 + max(our_mistakes, their_mistakes)
@@ -66,25 +67,21 @@ pub fn run(edit network: Network, caller: Address, peer: Address, sync: SyncId) 
   prove their_summary.describes(theirs.shown)
   prove ours.shown.has_all(their_summary.last_meeting)
     and theirs.shown.has_all(their_summary.last_meeting)
-  proof summary_leaves_mistakes(our_summary, ours, welcomed.events, theirs, theirs.shown)
+  proof summary_leaves_mistakes(our_summary, ours, welcomed, theirs, theirs.shown)
 
+  // The first chase does the same for the peer.
   var outcome = deliver(edit network, welcome, edit needless)
   spec updated = network.laptops[caller].history
-  proof events_arrive(ours, updated, welcomed.events, theirs, theirs.shown, our_mistakes)
-  prove if outcome is :requested(chase) {
-    is_within(theirs, network.in_flight[chase].events, updated, ours.shown, their_mistakes)
+  proof events_arrive(ours, updated, welcomed, theirs, theirs.shown, our_mistakes)
+  prove if request_of(network, outcome) is some(first) {
+    is_within(theirs, first.events, updated, ours.shown, their_mistakes)
   } by {
-    if outcome is :requested(chase) {
-      summary_leaves_mistakes(
-        their_summary,
-        theirs,
-        network.in_flight[chase].events,
-        updated,
-        ours.shown,
-      )
+    if request_of(network, outcome) is some(first) {
+      summary_leaves_mistakes(their_summary, theirs, first.events, updated, ours.shown)
     }
   }
 
+  // Each round trip from here on fills a hole on every side that has one.
   while outcome is :requested(chase) {
     invariant network.laptops.size == (old network).laptops.size and needless == 0
     invariant round_trips <= limit
@@ -99,47 +96,25 @@ pub fn run(edit network: Network, caller: Address, peer: Address, sync: SyncId) 
 
     spec left = limit - round_trips - 1
     spec request = network.in_flight[chase]
-    spec caller_before = network.laptops[caller].history
-    spec peer_before = network.laptops[peer].history
+    spec caller_was = network.laptops[caller].history
+    spec peer_was = network.laptops[peer].history
+
     :replied(answer) = deliver(edit network, chase, edit needless) else return none
     spec reply = network.in_flight[answer]
-    spec peer_after = network.laptops[peer].history
-    proof events_arrive(peer_before, peer_after, request.events, caller_before, ours.shown, left)
-    proof asks_until_done(peer_after, reply.wanted, ours.shown)
-    proof request_fills_a_hole(
-      caller_before, request.wanted, reply.events, peer_after, theirs.shown, left,
-    )
+    spec peer_now = network.laptops[peer].history
+    proof events_arrive(peer_was, peer_now, request.events, caller_was, ours.shown, left)
+    proof asks_until_done(peer_now, reply.wanted, ours.shown)
+    proof fills_a_hole(caller_was, request.wanted, reply.events, peer_now, theirs.shown, left)
 
     outcome = deliver(edit network, answer, edit needless)
-    spec caller_after = network.laptops[caller].history
-    proof events_arrive(
-      caller_before,
-      caller_after,
-      reply.events,
-      peer_after,
-      theirs.shown,
-      left - 1,
-    )
-    prove if outcome is :requested(next) {
-      left > 0
-        and is_within(
-          peer_after,
-          network.in_flight[next].events,
-          caller_after,
-          ours.shown,
-          left - 1,
-        )
+    spec caller_now = network.laptops[caller].history
+    proof events_arrive(caller_was, caller_now, reply.events, peer_now, theirs.shown, left - 1)
+    prove if request_of(network, outcome) is some(next) {
+      left > 0 and is_within(peer_now, next.events, caller_now, ours.shown, left - 1)
     } by {
-      if outcome is :requested(next) {
-        asks_until_done(caller_after, network.in_flight[next].wanted, theirs.shown)
-        request_fills_a_hole(
-          peer_after,
-          reply.wanted,
-          network.in_flight[next].events,
-          caller_after,
-          ours.shown,
-          left,
-        )
+      if request_of(network, outcome) is some(next) {
+        asks_until_done(caller_now, next.wanted, theirs.shown)
+        fills_a_hole(peer_now, reply.wanted, next.events, caller_now, ours.shown, left)
       }
     }
 
@@ -163,6 +138,12 @@ fn deliver(edit network: Network, packet: Packet, edit needless: Int) -> Outcome
   network.deliver(packet)
 }
 
+spec fn request_of(network: Network, outcome: Outcome) -> Message? {
+  if outcome is :requested(packet) { network.in_flight.get(packet) } else { none }
+}
+
+// Whether the packet is the chase that the caller awaits an answer to, and once it has arrived,
+// neither side will lack more than `left` of the other's announced events.
 spec fn is_chasing(
   network: Network,
   packet: Packet,
@@ -187,6 +168,7 @@ spec fn is_chasing(
     and is_within(to.history, chase.events, from.history, ours.shown, left)
 }
 
+// Whether each side shows the heads that the other announced.
 spec fn is_done(
   network: Network,
   caller: Address,

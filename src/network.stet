@@ -1,5 +1,7 @@
 // Several laptops, and the messages in flight between them. Whoever drives it chooses which message
 // arrives, is lost or is repeated next, so its claims hold for every such choice.
+part proofs/network
+
 import ./events { Action, Id }
 import ./laptop { Laptop, Meeting, Reaction, Settings, announced_by_peer }
 import ./messages { Address, Message, SyncId }
@@ -131,32 +133,9 @@ pub fn Network.deliver(edit self, packet: Packet) -> Outcome {
 
   message = @in_flight.swap_remove(packet) else panic("the packet isn't in flight")
   spec before = @laptops
-  prove is_truthful(message, before)
   reaction = @laptops[message.to].receive(message)
-  spec receiver = @laptops[message.to]
-  prove is_right_about_peers(before[message.to], before)
-  prove every at, laptop in before {
-    every id: Id {
-      if laptop.history.shown.has(id) { @laptops[at].history.shown.has(id) }
-    }
-  }
-
-  prove is_truthful(message, @laptops)
-  prove if reaction is :complete(meeting, _) { shows(@laptops, message.from, meeting.peer_heads) }
-  prove if reaction is :complete(_, goodbye) {
-    shows(@laptops, message.from, goodbye.confirmed) and goodbye.to == message.from
-  }
-
-  prove if reaction.message() is some(sent) { is_truthful(sent, @laptops) }
-  prove every peer, heads in receiver.last_meetings {
-    receiver.history.shown.has_all(heads) and shows(@laptops, peer, heads)
-  }
-
-  prove every _, call in receiver.calls {
-    if call.peer_heads is some(heads) { shows(@laptops, call.request.to, heads) }
-  }
-
-  prove every at, laptop in @laptops { at == message.to or is_right_about_peers(laptop, @laptops) }
+  proof truth_lasts(before, @laptops)
+  proof learns_the_truth(before[message.to], @laptops, message, reaction)
   @carry_out(reaction)
 }
 

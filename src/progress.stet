@@ -97,7 +97,7 @@ pub proof fn asks_until_done(history: History, wanted: [Id], announced: Graph) {
 }
 
 // Sending what was asked for fills at least one hole, if there is any.
-pub proof fn request_fills_a_hole(
+pub proof fn fills_a_hole(
   receiver: History,
   wanted: [Id],
   events: [Event],
