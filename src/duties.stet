@@ -54,7 +54,11 @@ pub spec fn Laptop.has_timed_out(
 ) -> Bool {
   if earlier.calls.get(sync) is some(call) and call.request.round == round {
     if call.times_sent < @settings.tries {
-      reaction is :request(again) and identical(again, call.request) and @calls.has(sync)
+      reaction is :request(again)
+        and identical(again, call.request)
+        and @calls.get(sync) is some(now)
+        and identical(now.request, again)
+        and now.times_sent == call.times_sent + 1
     } else {
       reaction is :give_up and not @calls.has(sync)
     }
@@ -158,13 +162,16 @@ pub spec fn Laptop.confirms(self, request: Message, reply: Message, heads: [Id])
     and every head in heads { reply.confirmed.has(head) == @history.shown.has(head) }
 }
 
+// Whether the summary is of what's shown, since the meeting with `peer` that's remembered.
 pub spec fn Laptop.announces(self, summary: Summary, peer: Address) -> Bool {
   summary.describes(@history.shown) and summary.last_meeting == (@last_meetings.get(peer) else [])
 }
 
+// Whether the request has just had its first try, in a call with these heads to exchange.
 pub spec fn Laptop.awaits(self, request: Message, own_heads: [Id], peer_heads: [Id]?) -> Bool {
   @calls.get(request.sync) is some(call)
     and identical(call.request, request)
+    and call.times_sent == 1
     and call.own_heads == own_heads
     and call.peer_heads == peer_heads
 }

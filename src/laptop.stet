@@ -81,7 +81,8 @@ pub spec fn Laptop.stands_by(self, message: Message) -> Bool {
 }
 
 pub fn Laptop.write(edit self, author: Str, take action: Action) -> ignorable Id {
-  claim identical(@calls, old @calls)
+  claim @history.extends(old @history)
+  claim identical(@calls, old @calls) and identical(@last_meetings, old @last_meetings)
 
   @history.write(author, action)
 }

@@ -79,7 +79,9 @@ pub spec fn Network.only_changes(self, earlier: Network, changed: Address) -> Bo
 pub fn Network.write(edit self, at: Address, author: Str, take action: Action) -> ignorable Id {
   claim if succeeds { @laptops[at].history.has(result) }
 
-  @laptops[at].write(author, action)
+  id = @laptops[at].write(author, action)
+  proof truth_lasts(old @laptops, @laptops)
+  id
 }
 
 pub fn Network.forget(edit self, at: Address) {
