@@ -1,5 +1,6 @@
 import ./laptop { Settings }
 import ./simulation { Faults, Setup }
+import ./workload { Workload }
 
 test "a full report lists the issues and the syncs" {
   var simulation = Simulation(["ann", "bob"], Setup {})
@@ -100,4 +101,36 @@ test "laptops that show the same events still differ if one has another hidden" 
     "== bob: 1 issue, 1 event shown, 0 hidden",
     "== cat: 1 issue, 1 event shown, 1 hidden",
   ]
+}
+
+test "in a rough run, each count is printed under its own name" {
+  settings = Settings { filter_bits: 1, tries: 2 }
+  setup = Setup { settings, faults: Faults { loss: 25, repeat: 40 } }
+  simulation = workload.run(Workload { events: 60, syncs: 12 }, setup)
+  syncs = simulation.syncs
+  lines = final_report(simulation, :full).lines().map(line => line.words().list().join(" "))
+
+  for index, sync in syncs {
+    who = "{simulation.names[sync.caller]} {simulation.names[sync.peer]}"
+    counts = "{sync.round_trips} {sync.retries} {sync.holes} {sync.transfers} {sync.redundant}"
+    expect lines.has("{index + 1} {who} {sync.status.text} {counts}")
+  }
+
+  (retries, holes) = (syncs.sum(sync => sync.retries), syncs.sum(sync => sync.holes))
+  (moved, redundant) = (syncs.sum(sync => sync.transfers), syncs.sum(sync => sync.redundant))
+  expect Set.of([retries, holes, moved, redundant]).size == 4
+  expect lines.has("Retries {retries}") and lines.has("Holes chased {holes}")
+  expect lines.has("Events moved {moved} ({redundant} redundant)")
+}
+
+test "the spread of round trips leaves out syncs that didn't complete" {
+  done = SyncRecord { caller: 0, peer: 1, status: :complete, round_trips: 2 }
+  syncs = [
+    SyncRecord { ..done, round_trips: 3 },
+    done,
+    SyncRecord { ..done, status: :gave_up },
+    done,
+    SyncRecord { ..done, status: :forgotten, round_trips: 1 },
+  ]
+  expect round_trip_spread(syncs) == ["2 syncs took 2", "1 sync took 3"]
 }

@@ -78,3 +78,53 @@ test "whatever the faults, a sync ends, and is only complete if both have everyt
 
   expect simulation.network.in_flight.is_empty()
 }
+
+test "a laptop that forgets between syncs puts its whole history in the next filter" {
+  var simulation = after_sync(Setup { settings: Settings { filter_bits: 8 } })
+  for forgetful in [none, some(0), some(1)] {
+    if forgetful is some(at) { simulation.forget(at) }
+    simulation.call(0, 1)
+    simulation.wait_until_quiet()
+  }
+
+  // An empty filter takes a byte.
+  expect simulation.syncs[1..].map(record => (record.filter_bytes, record.transfers))
+    == [(1 + 1, 0), (5 + 1, 0), (1 + 5, 0)]
+}
+
+test "messages are lost and repeated as often as was asked" {
+  var simulation = diverged(Setup { faults: Faults { loss: 20, repeat: 40 } })
+  while simulation.traffic.sent < 5000 {
+    simulation.call(0, 1)
+    simulation.wait_until_quiet()
+  }
+
+  Traffic { sent, lost, repeated } = simulation.traffic
+  expect 180 <= lost * 1000 / sent <= 220
+  expect 375 <= repeated * 1000 / (sent - lost) <= 425
+}
+
+test "a message takes 10 to 50 ms, and its repeat up to 500" {
+  var firsts = List<Int>(), repeats = List<Int>()
+  for seed in 0..300 {
+    var simulation = Simulation(["ann", "bob"], Setup { seed, faults: Faults { repeat: 100 } })
+    simulation.call(0, 1)
+    for ms in 1..=600 {
+      before = simulation.hellos_in_flight()
+      simulation.wait(1)
+      after = simulation.hellos_in_flight()
+      if before == 2 and after < 2 { firsts.push(ms) }
+      if after == 0 {
+        repeats.push(ms)
+        break
+      }
+    }
+  }
+
+  expect firsts.min() == 10 and firsts.max() == 50
+  expect repeats.size == 300 and repeats.max() is some(490..=500)
+}
+
+fn Simulation.hellos_in_flight(self) -> Int {
+  @network.in_flight.count((_, message) => message.kind is :hello(_))
+}

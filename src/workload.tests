@@ -49,3 +49,9 @@ test "with the usual filter, nearly every sync takes two round trips at most" {
 test "every maintainer has a different name" {
   expect Set.of(List.filled_by(100, at => name_of(at))).size == 100
 }
+
+test "nobody forgets at a chance of 0, and somebody does before every sync at 100" {
+  (forget, expected) = each((0, 0), (100, 500))
+  var simulation = run(Workload { events: 0, syncs: 500, forget }, Setup { is_traced: true })
+  expect simulation.take_trace().count("forgets every peer") == expected
+}
