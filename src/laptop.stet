@@ -81,6 +81,7 @@ pub spec fn Laptop.stands_by(self, message: Message) -> Bool {
 }
 
 pub fn Laptop.write(edit self, author: Str, take action: Action) -> ignorable Id {
+  claim if succeeds { @history.has(result) }
   claim @history.extends(old @history)
   claim identical(@calls, old @calls) and identical(@last_meetings, old @last_meetings)
 
