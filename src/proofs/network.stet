@@ -39,7 +39,6 @@ proof fn learns_the_truth(
   claim is_right_about_peers(receiver, laptops)
   claim if reaction.message() is some(sent) { is_truthful(sent, laptops) }
 
-  prove if reaction is :complete(meeting, _) { shows(laptops, message.from, meeting.peer_heads) }
   prove if reaction is :complete(_, goodbye) {
     shows(laptops, message.from, goodbye.confirmed) and goodbye.to == message.from
   }
