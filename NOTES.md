@@ -24,6 +24,7 @@
 - An issue's events are listed by the length of their longest chain of ancestors, and then by id.
   Issues are listed in the same order, by the events that opened them.
 - A sync covers what each side had when it announced. What's written later waits for the next one.
+  If a hello is answered more than once, the welcome that reaches the caller first counts.
 - Only the caller declares a sync complete. Its goodbye tells the peer, and isn't sent again. If it's
   lost, the peer remembers an earlier meeting, and its next filter is larger.
 - A laptop that already has all of its peer's newest events ignores the peer's filter, since it knows

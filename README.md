@@ -47,23 +47,62 @@ Laptops that hold the same events share one list of issues. Then each sync has a
 These hold for every order in which messages arrive, are lost or are repeated, and whoever forgets:
 - A laptop shows an event only if it shows its entire ancestry, and keeps one hidden only while a
   parent isn't shown.
-- A laptop keeps every event that it receives, never changes one, and never hides one again.
+- A message that's delivered reaches its laptop, which keeps its events and gains no others. A
+  laptop never loses an event, changes one or hides one again.
 - A laptop declares a sync complete only if both sides show the newest events that the other
-  announced, and so their entire ancestry. Showing another's newest events means showing all that it
-  showed, unless two events have the same SHA-256 hash.
-- A filter matches every event that was put in it.
+  announced, and so their entire ancestry. That's all that the other showed when it announced.
+- A summary's filter matches every event that its sender has gained since the meeting that it names,
+  and both laptops really show that meeting's events, even if a goodbye was lost or came late.
+- Of the events that a laptop announced, it first sends every one that its peer doesn't show, unless
+  the peer's filter matches it by mistake. A match that descends from an unmatched one is sent too.
+- Every hello and chase that arrives gets a reply. An answer or a chase carries each event that was
+  asked for, if its sender shows it. While an announced event isn't shown, each welcome, chase and
+  answer asks for at least one that hasn't arrived, and only for ones that the other side can send.
+- A request whose reply is overdue is sent again, until it has had all its tries.
+
+Whatever such faults have left behind, such as hidden events or a stale or forgotten meeting, these
+hold for a sync that then runs alone on a working network, with any size of filter:
+- It completes, and each side then shows all that the other showed. So a mistaken match never leaves
+  an event missing.
+- It takes at most two round trips, and one more for each mistaken match of the filter that has
+  more.
+- It never sends an event to a laptop that shows it.
+
+And about issues:
+- Laptops that hold the same events show the same ones, and list the same issues, in whatever order
+  the events came.
+- Events are sorted for listing by their longest chain of ancestors and then by id, each just once,
+  and none before a parent.
+
+### Where the proofs stop
+- Whatever compares two laptops' events assumes that no two events have the same SHA-256 hash.
+- They're about `Network` and the laptops in it, whose messages are values that nobody forges. The
+  simulation that drives it, with its clock, is outside them.
+- The lone sync is `run` in src/lone_sync.stet. It delivers each request and reply once, and
+  meanwhile nobody writes, forgets or times out, and no other message arrives.
+- They say nothing of a call that panics or runs out of memory. Receiving a message is proved not to
+  panic, short of overflowing the count of rounds. Other guards are checked at run time, such as
+  that an event's issue was opened before it's listed.
 
 ## What's only tested
-- That syncs do complete, and that all laptops end up with the same issues.
-- That the events sent first are those the filter doesn't match, and their descendants.
-- That a sync takes at most two round trips, and one more for each mistaken match.
-- That a lone sync on a working network sends no event twice, even after forgetting.
-- The order of an issue's events, whether it's open, and all that the command counts and prints.
+- That syncs complete while messages are being lost or repeated, or while they overlap, and that all
+  laptops then end up with the same issues.
+- That filters are seldom mistaken, that remembering a meeting makes them smaller, and that all the
+  holes that a laptop knows of are asked for at once.
+- That a message lists no event twice, and that if no sync was ever cut short, a lone one sends no
+  event that its receiver has, even hidden.
+- That an id depends on all that its event says, and that a new event follows all that's shown.
+- How the sorted events are gathered into issues, and whether an issue is open.
+- The simulated delays and faults, the scenarios, and all that the command counts and prints.
 
 ## The code
 src/laptop.stet has the rules that each laptop follows, and src/messages.stet draws the exchange.
 They rest on history, graph, summary and bloom. src/network.stet joins the laptops, and
-src/simulation.stet gives it a clock and faults. scenario and workload drive that, and report prints.
+src/simulation.stet gives it a clock and faults. scenario and workload drive that, and report
+prints.
+
+src/duties.stet says, for the claims, what a laptop owes for each message. lone_sync proves from
+that what a whole sync achieves, with the lemmas in progress. src/proofs/ has other modules' lemmas.
 
 A laptop that has forgotten a peer has to put its whole history in the next filter, so a long run
 with `--forget` takes time in proportion to its events times its syncs. 20,000 events and 4,000
