@@ -25,5 +25,6 @@ expect_agreement 200,001
 grep -qF '(0 redundant)' out
 
 # The filters conceal everything, so each branch stays hidden until its first event comes last.
-"$PROGRAM" random --brief --maintainers 2 --events 4000 --syncs 0 --filter-bits 0 > out
-expect_agreement 4,000
+timeout 30 "$PROGRAM" random --brief --maintainers 2 --events 100000 --syncs 0 --filter-bits 0 > out \
+  || { echo "chasing 100,000 holes failed, or took over 30 s"; exit 1; }
+expect_agreement 100,000
