@@ -68,11 +68,29 @@ fn World.deliver(edit self, packet: Packet) {
     @owed_to_caller[message.sync] = @shown(message.to)
   }
 
-  if @network.deliver(packet) is :completed(_, _) {
+  outcome = @network.deliver(packet)
+  if outcome is :replied(sent) | :requested(sent) { @check_what_is_asked(message, sent) }
+  if outcome is :completed(_, _) {
     expect @completed.add(message.sync)
     expect Set.of(@shown(message.from)).has_all(Set.of(@owed_to_peer[message.sync]))
     expect Set.of(@shown(message.to)).has_all(Set.of(@owed_to_caller[message.sync]))
   }
+}
+
+// The response asks for just the holes behind the heads that the other side announced, each once.
+fn World.check_what_is_asked(self, message: Message, response: Packet) {
+  announced: List<Id> = match message.kind {
+    :hello(summary) | :welcome(summary) => summary.heads
+    :chase(heads) => heads
+    :answer | :goodbye =>
+      @network.laptops[message.to].calls[message.sync].peer_heads else panic("no welcome came")
+  }
+
+  // Following only the events that arrived stops at each hole. With the newest first, it's quick.
+  arrived = @arrived[message.to]
+  known = @written.filter(event => arrived.has(event.id)).reversed()
+  holes = with_ancestors(known, announced).difference(arrived)
+  expect @network.in_flight[response].wanted.sorted() == holes.keys().sorted()
 }
 
 fn World.check_what_is_shown(self) {
