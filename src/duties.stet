@@ -135,6 +135,7 @@ pub spec fn Laptop.exchanges(
   peer_heads: [Id],
 ) -> Bool {
   shown = @history.shown
+  fetched = if message.kind is :chase(_) | :answer { message.events } else { [] }
   sent.from == message.to
     and sent.to == message.from
     and sent.sync == message.sync
@@ -144,7 +145,7 @@ pub spec fn Laptop.exchanges(
     and (every event in sent.events {
       shown.events.get(event.id) == event and is_due(event.id, message, shown, own_heads)
     })
-    and @history.is_good_request(sent.wanted, peer_heads)
+    and @history.is_good_request(sent.wanted, peer_heads, fetched)
 }
 
 // An event is due if it was asked for, or if we announced it and a summary's sender seems to lack

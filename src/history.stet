@@ -115,10 +115,13 @@ pub spec fn History.agrees_with(self, other: Graph) -> Bool {
 }
 
 // Whether asking for `wanted` brings `heads` closer to being shown: none of it has arrived, whoever
-// shows the heads can send all of it, and it's only empty once the heads are shown here.
-pub spec fn History.is_good_request(self, wanted: [Id], heads: [Id]) -> Bool {
+// shows the heads and sent `fetched` can send all of it, and it's only empty once the heads are
+// shown here.
+pub spec fn History.is_good_request(self, wanted: [Id], heads: [Id], fetched: [Event]) -> Bool {
   (every id in wanted { not @has(id) }) and every source: Graph {
-    if @agrees_with(source) and source.has_all(heads) {
+    if @agrees_with(source)
+        and source.has_all(heads)
+        and every event in fetched { source.has(event.id) } {
       source.has_all(wanted) and wanted.is_empty() == @shown.has_all(heads)
     }
   }
@@ -127,7 +130,7 @@ pub spec fn History.is_good_request(self, wanted: [Id], heads: [Id]) -> Bool {
 // The events that keep `heads` from being shown, as far as this laptop can tell: each is one of
 // `heads` or a parent of a hidden ancestor, and hasn't arrived.
 pub fn History.holes(self, heads: [Id]) -> List<Id> {
-  claim @is_good_request(result, heads)
+  claim @is_good_request(result, heads, [])
   claim terminates
 
   var to_visit = copy heads, visited = Set<Id>(), holes = List<Id>()
@@ -157,6 +160,18 @@ pub fn History.holes(self, heads: [Id]) -> List<Id> {
   }
 
   holes
+}
+
+// The holes that are left behind `heads`, once `fetched` has filled all that were asked for. They
+// can only lie behind those events, so a long chase needn't walk back from the heads every round.
+pub fn History.next_holes(self, heads: [Id], fetched: [Event]) -> List<Id> {
+  claim @is_good_request(result, heads, fetched)
+
+  if @shown.has_all(heads) { return [] }
+  found = @holes(fetched.map(event => event.id))
+
+  // A peer that sent less than it was asked for is asked again.
+  if found.is_empty() { @holes(heads) } else { found }
 }
 
 pub type UnknownIssue {}

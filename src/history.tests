@@ -73,6 +73,22 @@ test "the holes are the absent events that lead to a head through hidden ones" {
   expect history.holes([left.id, right.id]).is_empty()
 }
 
+test "once the holes are filled, the next ones are found behind them" {
+  root = Event([], "ann", :open("Crash"))
+  gap = Event([root.id], "ann", :comment(root.id, "gap"))
+  head = Event([gap.id], "ann", :close(root.id))
+
+  var history = History()
+  history.add(head)
+  expect history.next_holes([head.id], []) == [gap.id]
+
+  history.add(gap)
+  expect history.next_holes([head.id], [gap]) == [root.id]
+
+  history.add(root)
+  expect history.next_holes([head.id], [root]).is_empty()
+}
+
 test "every hole is asked for at once, and just once" (shape: Shape, seed: u32, chosen: [u8; 3]) {
   all = events_of(shape)
   heads = pick(all, chosen)

@@ -188,7 +188,7 @@ fn Laptop.answer(self, chase: Message, announced: [Id]) -> Message {
   Message {
     ..chase.response(:answer),
     events: events_to_send(@history, chase.wanted),
-    wanted: @history.holes(announced),
+    wanted: @history.next_holes(announced, chase.events),
     confirmed: announced.filter(head => @history.shown.has(head)),
   }
 }
@@ -219,16 +219,17 @@ fn Laptop.continue_call(edit self, reply: Message) -> Reaction {
 fn next_request(history: History, reply: Message, own_heads: [Id], peer_heads: [Id]) -> Message {
   proved require history.shown.has_all(own_heads)
 
-  likely_missing: List<Id> = match reply.kind {
-    :welcome(summary) => summary.likely_missing(history.shown, own_heads)
-    else => []
+  (likely_missing, wanted): (List<Id>, List<Id>) = match reply.kind {
+    :welcome(summary) =>
+      (summary.likely_missing(history.shown, own_heads), history.holes(peer_heads))
+    else => ([], history.next_holes(peer_heads, reply.events))
   }
 
   Message {
     ..reply.response(:chase(own_heads)),
     round: reply.round + 1,
     events: events_to_send(history, likely_missing + reply.wanted),
-    wanted: history.holes(peer_heads),
+    wanted,
   }
 }
 

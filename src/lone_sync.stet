@@ -7,7 +7,7 @@ import ./messages { Address, Message, SyncId }
 import ./network { Network, Outcome, Packet }
 import ./progress {
   asks_until_done, events_arrive, is_within, mistaken_matches, fills_a_hole,
-  summary_leaves_mistakes,
+  summary_leaves_mistakes, stays_within, starts_within, goes_on_within,
 }
 
 pub data Cost {
@@ -51,6 +51,7 @@ pub fn run(edit network: Network, caller: Address, peer: Address, sync: SyncId) 
   var needless = 0, round_trips = 1
   hello = network.call(caller, peer, sync)
   :hello(our_summary) = copy network.in_flight[hello].kind else return none
+  spec first_request = network.in_flight[hello]
   prove our_summary.describes(ours.shown)
   prove ours.shown.has_all(our_summary.last_meeting)
     and theirs.shown.has_all(our_summary.last_meeting)
@@ -68,6 +69,8 @@ pub fn run(edit network: Network, caller: Address, peer: Address, sync: SyncId) 
   prove ours.shown.has_all(their_summary.last_meeting)
     and theirs.shown.has_all(their_summary.last_meeting)
   proof summary_leaves_mistakes(our_summary, ours, welcomed, theirs, theirs.shown)
+  spec first_reply = network.in_flight[welcome]
+  proof starts_within(network.laptops[peer], first_request, first_reply, theirs, ours.shown)
 
   // The first chase does the same for the peer.
   var outcome = deliver(edit network, welcome, edit needless)
@@ -75,8 +78,10 @@ pub fn run(edit network: Network, caller: Address, peer: Address, sync: SyncId) 
   proof events_arrive(ours, updated, welcomed, theirs, theirs.shown, our_mistakes)
   prove if request_of(network, outcome) is some(first) {
     is_within(theirs, first.events, updated, ours.shown, their_mistakes)
+      and stays_within(first, updated, ours.shown, theirs.shown)
   } by {
     if request_of(network, outcome) is some(first) {
+      starts_within(network.laptops[caller], first_reply, first, ours, theirs.shown)
       summary_leaves_mistakes(their_summary, theirs, first.events, updated, ours.shown)
     }
   }
@@ -103,6 +108,15 @@ pub fn run(edit network: Network, caller: Address, peer: Address, sync: SyncId) 
     spec reply = network.in_flight[answer]
     spec peer_now = network.laptops[peer].history
     proof events_arrive(peer_was, peer_now, request.events, caller_was, ours.shown, left)
+    proof goes_on_within(
+      network.laptops[peer],
+      request,
+      caller_was,
+      reply,
+      [],
+      theirs.shown,
+      ours.shown,
+    )
     proof asks_until_done(peer_now, reply.wanted, ours.shown)
     proof fills_a_hole(caller_was, request.wanted, reply.events, peer_now, theirs.shown, left)
 
@@ -110,9 +124,20 @@ pub fn run(edit network: Network, caller: Address, peer: Address, sync: SyncId) 
     spec caller_now = network.laptops[caller].history
     proof events_arrive(caller_was, caller_now, reply.events, peer_now, theirs.shown, left - 1)
     prove if request_of(network, outcome) is some(next) {
-      left > 0 and is_within(peer_now, next.events, caller_now, ours.shown, left - 1)
+      left > 0
+        and is_within(peer_now, next.events, caller_now, ours.shown, left - 1)
+        and stays_within(next, caller_now, ours.shown, theirs.shown)
     } by {
       if request_of(network, outcome) is some(next) {
+        goes_on_within(
+          network.laptops[caller],
+          reply,
+          peer_now,
+          next,
+          ours.shown.heads,
+          ours.shown,
+          theirs.shown,
+        )
         asks_until_done(caller_now, next.wanted, theirs.shown)
         fills_a_hole(peer_now, reply.wanted, next.events, caller_now, ours.shown, left)
       }
@@ -163,7 +188,7 @@ spec fn is_chasing(
     and chase.to == peer
     and chase.sync == sync
     and from.awaits(chase, ours.shown.heads, some(theirs.shown.heads))
-    and from.history.is_good_request(chase.wanted, theirs.shown.heads)
+    and stays_within(chase, from.history, ours.shown, theirs.shown)
     and is_within(from.history, [], to.history, theirs.shown, left)
     and is_within(to.history, chase.events, from.history, ours.shown, left)
 }

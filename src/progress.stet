@@ -4,6 +4,8 @@ import ./bloom { Filter }
 import ./events { Event, Id }
 import ./graph { Graph, ancestry_is_shared, everything_leads_to_a_head, heads_stand_for_everything }
 import ./history { History }
+import ./laptop { Laptop }
+import ./messages { Message }
 import ./summary { Summary, only_mistaken_matches_are_concealed, shown_events_are_not_sent }
 
 // How many of the announced events the filter matches, though they haven't reached its laptop.
@@ -86,10 +88,55 @@ pub proof fn summary_leaves_mistakes(
   }
 }
 
+// Whether the laptop asks only for announced events that it lacks, and for some until it's done.
+spec fn asks_for_holes(history: History, wanted: [Id], announced: Graph) -> Bool {
+  (every id in wanted { not history.has(id) and announced.has(id) })
+    and wanted.is_empty() == history.shown.has_all(announced.heads)
+}
+
+// Whether the message offers only events that its sender announced, and asks for its holes.
+pub spec fn stays_within(sent: Message, sender: History, own: Graph, announced: Graph) -> Bool {
+  (every event in sent.events { own.has(event.id) })
+    and asks_for_holes(sender, sent.wanted, announced)
+}
+
+// Whatever a laptop has gained since it announced, its response to a summary leaves that out.
+pub proof fn starts_within(
+  laptop: Laptop,
+  message: Message,
+  sent: Message,
+  own: History,
+  announced: Graph,
+) {
+  require message.kind is :hello(_)
+    or (message.kind is :welcome(_) and own.shown.has_all(message.wanted))
+  require laptop.history.extends(own) and laptop.history.agrees_with(announced)
+  require laptop.exchanges(message, sent, own.shown.heads, announced.heads)
+  claim stays_within(sent, laptop.history, own.shown, announced)
+
+  ancestry_is_shared(own.shown, laptop.history.shown, own.shown.heads, own.shown.heads)
+}
+
+// If a chase or an answer keeps to the announced events, then so does the response to it.
+pub proof fn goes_on_within(
+  laptop: Laptop,
+  message: Message,
+  sender: History,
+  sent: Message,
+  own_heads: [Id],
+  own: Graph,
+  announced: Graph,
+) {
+  require message.kind is :chase(_) | :answer and stays_within(message, sender, announced, own)
+  require laptop.history.agrees_with(announced)
+  require laptop.exchanges(message, sent, own_heads, announced.heads)
+  claim stays_within(sent, laptop.history, own, announced)
+}
+
 // A laptop shows the announced heads just when none of their ancestry is missing. Until then it
 // asks for some of that.
 pub proof fn asks_until_done(history: History, wanted: [Id], announced: Graph) {
-  require history.agrees_with(announced) and history.is_good_request(wanted, announced.heads)
+  require history.agrees_with(announced) and asks_for_holes(history, wanted, announced)
   claim history.shown.has_all(announced.heads) == (missing(history, [], announced) == 0)
   claim missing(history, [], announced) == 0 or (wanted.size > 0 and announced.has(wanted[0]))
 
@@ -106,7 +153,7 @@ pub proof fn fills_a_hole(
   limit: Int,
 ) {
   require is_within(receiver, [], sender, announced, limit)
-    and receiver.is_good_request(wanted, announced.heads)
+    and asks_for_holes(receiver, wanted, announced)
   require every id, event in sender.shown.events {
     if wanted.has(id) { events.has(event) }
   }

@@ -1,7 +1,7 @@
 #!/bin/sh
-# Catching up takes time in proportion to the events that are moved, whatever the history's shape,
-# the size of the filters and the faults. Each case here takes under a second, and the limit is only
-# reached if every round trip goes over the history again.
+# Catching up is quick whatever the history's shape, the size of the filters and the faults. Each
+# case here takes about a second at most, and only reaches its limit if every round trip goes over
+# the history again.
 set -eu
 
 # Prints a scenario in which Bob has news of his own, and lacks the 60,000 events of Ann and Cat.
