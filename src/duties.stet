@@ -9,6 +9,11 @@ pub spec fn Laptop.keeps_events(self, earlier: Laptop, message: Message) -> Bool
     and if message.events.is_empty() { identical(@history, earlier.history) }
 }
 
+// The heads that the peer's welcome announced, whether it's this reply or came earlier.
+pub spec fn announced_by_peer(call: Call, reply: Message) -> List<Id>? {
+  if reply.kind is :welcome(summary) { summary.heads } else { call.peer_heads }
+}
+
 // What a call has to achieve is never changed, except by its peer's welcome. A meeting is only
 // remembered from a goodbye, which this laptop has either received or sent.
 pub spec fn Laptop.learns_only_from(

@@ -199,7 +199,8 @@ fn Laptop.continue_call(edit self, reply: Message) -> Reaction {
 
   edit call = @calls.get(reply.sync) else return :nothing
   if call.request.to != reply.from or call.request.round != reply.round { return :nothing }
-  peer_heads = announced_by_peer(call, reply) else return :nothing
+  if reply.kind is :welcome(summary) { call.peer_heads = summary.heads }
+  peer_heads = call.peer_heads else return :nothing
 
   is_confirmed = call.own_heads.all(head => reply.confirmed.has(head))
   if is_confirmed and @history.shown.has_all(peer_heads) {
@@ -211,7 +212,6 @@ fn Laptop.continue_call(edit self, reply: Message) -> Reaction {
   }
 
   call.request = next_request(@history, reply, call.own_heads, peer_heads)
-  call.peer_heads = peer_heads
   call.times_sent = 1
   :request(call.request)
 }
@@ -231,10 +231,6 @@ fn next_request(history: History, reply: Message, own_heads: [Id], peer_heads: [
     events: events_to_send(history, likely_missing + reply.wanted),
     wanted,
   }
-}
-
-pub fn announced_by_peer(call: Call, reply: Message) -> List<Id>? {
-  if reply.kind is :welcome(summary) { summary.heads } else { call.peer_heads }
 }
 
 fn Laptop.summary_for(self, peer: Address) -> Summary {
