@@ -135,8 +135,7 @@ pub fn Laptop.time_out(edit self, sync: SyncId, round: Int) -> Reaction {
 pub fn Laptop.receive(edit self, message: Message) -> Reaction {
   proved require message.to == @address
 
-  // Only the count of rounds could overflow.
-  claim never panics except [next_request]
+  claim never panics except [too_many_rounds]
   claim @keeps_events(old self, message)
   claim @has_responded(old self, message, result)
   claim @learns_only_from(old self, message, result)
@@ -227,11 +226,13 @@ fn next_request(history: History, reply: Message, own_heads: [Id], peer_heads: [
 
   Message {
     ..reply.response(:chase(own_heads)),
-    round: reply.round + 1,
+    round: reply.round.checked_add(1) else too_many_rounds(),
     events: events_to_send(history, likely_missing + reply.wanted),
     wanted,
   }
 }
+
+fn too_many_rounds() -> never { panic("the count of rounds overflowed") }
 
 fn Laptop.summary_for(self, peer: Address) -> Summary {
   Summary.of(@history.shown, @last_meetings.get(peer) else [], @settings.filter_bits)
