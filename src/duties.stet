@@ -49,6 +49,13 @@ pub spec fn Laptop.has_called(self, peer: Address, sync: SyncId, hello: Message)
     and @awaits(hello, @history.shown.heads, none)
 }
 
+// Whether every call but this one is just as it was in `earlier`.
+pub spec fn Laptop.keeps_other_calls(self, earlier: Laptop, sync: SyncId) -> Bool {
+  every other: SyncId {
+    other == sync or identical(@calls.get(other), earlier.calls.get(other))
+  }
+}
+
 // A request that's still awaited is sent again, until it has had all its tries.
 pub spec fn Laptop.has_timed_out(
   self,

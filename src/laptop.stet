@@ -91,10 +91,7 @@ pub fn Laptop.write(edit self, author: Str, take action: Action) -> ignorable Id
 // Starts a sync, and returns its first request.
 pub fn Laptop.call(edit self, peer: Address, sync: SyncId) -> Message {
   claim @has_called(peer, sync, result)
-  claim every other: SyncId {
-    other == sync or identical(@calls.get(other), (old @calls).get(other))
-  }
-
+  claim @keeps_other_calls(old self, sync)
   claim @stands_by(result)
 
   kind = Kind.hello(@summary_for(peer))
@@ -120,6 +117,7 @@ pub fn Laptop.time_out(edit self, sync: SyncId, round: Int) -> Reaction {
 
   claim if result.message() is some(sent) { @stands_by(sent) }
   claim @has_timed_out(old self, sync, round, result)
+  claim @keeps_other_calls(old self, sync)
 
   edit call = @calls.get(sync) else return :nothing
   if call.request.round != round { return :nothing }

@@ -76,8 +76,14 @@ pub spec fn Network.only_changes(self, earlier: Network, changed: Address) -> Bo
     and every at, laptop in @laptops { at == changed or identical(laptop, earlier.laptops[at]) }
 }
 
+// Whether no sync but this one has been ended, or has moved on.
+pub spec fn Network.only_changes_call(self, earlier: Network, at: Address, sync: SyncId) -> Bool {
+  @only_changes(earlier, at) and @laptops[at].keeps_other_calls(earlier.laptops[at], sync)
+}
+
 pub fn Network.write(edit self, at: Address, author: Str, take action: Action) -> ignorable Id {
   claim if succeeds { @laptops[at].history.has(result) }
+  claim @only_changes(old self, at) and identical(@laptops[at].calls, (old @laptops)[at].calls)
 
   id = @laptops[at].write(author, action)
   proof truth_lasts(old @laptops, @laptops)
@@ -85,7 +91,8 @@ pub fn Network.write(edit self, at: Address, author: Str, take action: Action) -
 }
 
 pub fn Network.forget(edit self, at: Address) {
-  claim @laptops[at].calls.is_empty()
+  claim @laptops[at].calls.is_empty() and @laptops[at].last_meetings.is_empty()
+  claim @only_changes(old self, at)
 
   @laptops[at].forget()
 }
@@ -93,7 +100,7 @@ pub fn Network.forget(edit self, at: Address) {
 // Starts a sync, and returns its hello.
 pub fn Network.call(edit self, caller: Address, peer: Address, sync: SyncId) -> Packet {
   require peer < @laptops.size
-  claim @only_changes(old self, caller)
+  claim @only_changes_call(old self, caller, sync)
   claim identical(@laptops[caller].history, (old @laptops)[caller].history)
   claim @in_flight.get(result) is some(hello) and @laptops[caller].has_called(peer, sync, hello)
 
@@ -104,6 +111,7 @@ pub fn Network.time_out(edit self, caller: Address, sync: SyncId, round: Int) ->
   claim result is not :completed(_, _)
   claim @reaction(result) is some(reaction)
     and @laptops[caller].has_timed_out((old @laptops)[caller], sync, round, reaction)
+  claim @only_changes_call(old self, caller, sync)
 
   @carry_out(@laptops[caller].time_out(sync, round))
 }
@@ -111,7 +119,7 @@ pub fn Network.time_out(edit self, caller: Address, sync: SyncId, round: Int) ->
 pub fn Network.deliver(edit self, packet: Packet) -> Outcome {
   // The message reaches its laptop, which keeps its events, and what that owes is now in flight.
   claim (old @in_flight).get(packet) is some(message)
-    and @only_changes(old self, message.to)
+    and @only_changes_call(old self, message.to, message.sync)
     and @laptops[message.to].keeps_events((old @laptops)[message.to], message)
     and @reaction(result) is some(reaction)
     and @laptops[message.to].has_responded((old @laptops)[message.to], message, reaction)
@@ -142,7 +150,7 @@ pub fn Network.deliver(edit self, packet: Packet) -> Outcome {
 }
 
 pub fn Network.lose(edit self, packet: Packet) {
-  claim not @in_flight.has(packet)
+  claim not @in_flight.has(packet) and identical(@laptops, old @laptops)
 
   @in_flight.swap_remove(packet)
 }
@@ -150,6 +158,7 @@ pub fn Network.lose(edit self, packet: Packet) {
 // Puts a second copy of a message in flight.
 pub fn Network.repeat(edit self, packet: Packet) -> Packet {
   claim result != packet and identical(@in_flight.get(result), (old @in_flight).get(packet))
+  claim identical(@laptops, old @laptops)
 
   @send(@in_flight[packet])
 }
