@@ -59,6 +59,7 @@ test "the steps control time, faults and forgetting" {
 
 test "each mistake is named" {
   expect problem_with("merge ann bob") == "there's no step called `merge`"
+  expect problem_with("maintainers cat") == "`maintainers` can only be the first step"
   expect problem_with("sync ann") == "expected `sync CALLER PEER`"
   expect problem_with("comment ann crash") == "expected `comment NAME LABEL TEXT`"
   expect problem_with("sync ann ann") == "a sync needs two different maintainers"
