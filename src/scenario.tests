@@ -71,6 +71,23 @@ test "each mistake is named" {
   expect problem_with("wait -1") == "`-1` isn't a whole number from 0 to 4294967295"
 }
 
+const readme: [u8] = embed "../README.md"
+
+test "the steps that are known are just those that README.md lists" {
+  section = readme.utf8_lossy().split_text("## ").first_where(part => part.starts_with("Scenarios"))
+    else panic("README.md has a section on scenarios")
+
+  // A row's first cell has one or more steps, each in backticks.
+  var listed = Set<Text>()
+  for row in section.lines().filter(line => line.starts_with("| `")) {
+    for word in row[1..].cut('|').0.words() {
+      if word.starts_with("`") { listed.add(word.trim_suffix(",").trim_chars("`")) }
+    }
+  }
+
+  expect listed.keys().sorted() == Verb.all.map(verb => "{verb.name}").sorted()
+}
+
 test "a scenario starts with its maintainers" {
   expect played(["\u{feff}maintainers ann bob\r", ""]).0.names == ["ann", "bob"]
   expect played([each("", "maintainers", "sync ann bob")]) fails Mistake {
