@@ -9,18 +9,19 @@ pub data Mistake { line_number: Int, problem: Text }
 
 type Problem { text: Text }
 
-table Verb | operands: Str {
-  open     | "NAME LABEL TITLE"
-  comment  | "NAME LABEL TEXT"
-  close    | "NAME LABEL"
-  reopen   | "NAME LABEL"
-  sync     | "CALLER PEER"
-  call     | "CALLER PEER"
-  wait     | "[MILLISECONDS]"
-  forget   | "NAME"
-  loss     | "PERCENT"
-  repeat   | "PERCENT"
-  show     | "NAME"
+table Verb    | operands: Str {
+  maintainers | "NAME..."
+  open        | "NAME LABEL TITLE"
+  comment     | "NAME LABEL TEXT"
+  close       | "NAME LABEL"
+  reopen      | "NAME LABEL"
+  sync        | "CALLER PEER"
+  call        | "CALLER PEER"
+  wait        | "[MILLISECONDS]"
+  forget      | "NAME"
+  loss        | "PERCENT"
+  repeat      | "PERCENT"
+  show        | "NAME"
 }
 
 type Player {
@@ -71,6 +72,7 @@ fn maintainers(words: [Str]) -> List<Text> {
 fn Player.step(edit self, word: Str, operands: [Str], edit output: Text) {
   verb = Verb.from_name(word) else fail Problem { text: "there's no step called `{word}`" }
   match (verb, operands) {
+    (:maintainers, _) => fail Problem { text: "`maintainers` can only be the first step" }
     (:open, [name, label, _, ..]) => {
       if @issues.has(label) { fail Problem { text: "the label `{label}` is taken" } }
       @issues[label] = @write(name, label, :open(operands[2..].join(" ")))
