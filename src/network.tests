@@ -86,17 +86,18 @@ fn World.check_what_is_asked(self, message: Message, response: Packet) {
       @network.laptops[message.to].calls[message.sync].peer_heads else panic("no welcome came")
   }
 
-  // Following only the events that arrived stops at each hole. With the newest first, it's quick.
+  // Following only the events that arrived stops at each hole.
   arrived = @arrived[message.to]
-  known = @written.filter(event => arrived.has(event.id)).reversed()
-  holes = with_ancestors(known, announced).difference(arrived)
+  newest_first = @written.filter(event => arrived.has(event.id)).reversed()
+  holes = with_ancestors(newest_first, announced).difference(arrived)
   expect @network.in_flight[response].wanted.sorted() == holes.keys().sorted()
 }
 
 fn World.check_what_is_shown(self) {
+  newest_first = @written.reversed()
   for at, arrived in @arrived {
     expect Set.of(@shown(at))
-      == arrived.filter(id => arrived.has_all(with_ancestors(@written, [id])))
+      == arrived.filter(id => arrived.has_all(with_ancestors(newest_first, [id])))
     expect arrived.all(id => @network.laptops[at].history.has(id))
   }
 }

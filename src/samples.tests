@@ -22,7 +22,7 @@ pub fn events_of(shape: Shape) -> List<Event> {
   made
 }
 
-// The ids, and those of all their ancestors among `all`.
+// The ids, and those of all their ancestors among `all`. It's quickest with the newest first.
 pub fn with_ancestors(all: [Event], ids: [Id]) -> Set<Id> {
   var found = Set.of(ids), size = -1
   while found.size != size {
