@@ -2,10 +2,19 @@
 
 ## Open questions
 - **Does an event name the newest events of its own issue, or of the whole laptop?** The spec says
-  only "the events before it". Here it's the whole laptop's, so an announcement stays as short as the
-  list of maintainers. The price is that a hole in one issue can hide a later event of another.
-- **Who wins if one maintainer closes an issue while another reopens it?** Here it's whichever of the
-  two is listed last, which is the same on every laptop.
+  only "the events before it". Here it's the whole laptop's, so an announcement stays as short as
+  the list of maintainers. The price is that a hole in one issue can hide a later event of another.
+- **Who wins if one maintainer closes an issue while another reopens it?** Here it's whichever of
+  the two is listed last, which is the same on every laptop. That isn't always the later one: it's
+  the one with more events behind it, so comments on another issue can decide it.
+- **Should the filter cover hidden events?** Here it doesn't. So if one mistaken match hides 5,000
+  events and the sync is cut short, the next sync sends all 5,000 again. Covering them would save
+  that, but their sender couldn't then take every descendant of a missing event to be missing too.
+- **Should `random` keep syncing until everyone agrees?** Here its last syncs meet the same faults
+  as the others, so the laptops may still differ, and the report says so. With `--loss 70`, about
+  one run in five ends that way.
+- **Should a `#` later in a scenario's line start a comment?** Here it doesn't, so that a title can
+  mention `#2`. But `maintainers ann bob # team` then names four laptops.
 - **Can a peer lie, or lose events?** Here it can't. "Forgotten peer state" is taken to mean what a
   laptop knows about its peers, and never its events.
 
@@ -23,16 +32,18 @@
 ## Other rules
 - An issue's events are listed by the length of their longest chain of ancestors, and then by id.
   Issues are listed in the same order, by the events that opened them.
-- A sync covers what each side had when it announced. What's written later waits for the next one.
-  If a hello is answered more than once, the welcome that reaches the caller first counts.
-- Only the caller declares a sync complete. Its goodbye tells the peer, and isn't sent again. If it's
-  lost, the peer remembers an earlier meeting, and its next filter is larger.
-- A laptop that already has all of its peer's newest events ignores the peer's filter, since it knows
-  just what the peer lacks.
+- A sync has to bring what each side showed when it announced, and needn't bring what's written
+  later. If a hello is answered more than once, the welcome that reaches the caller first counts.
+  The others may bring newer events, even once the sync has ended. Those are kept, and counted in
+  its row.
+- Only the caller declares a sync complete. Its goodbye tells the peer, and isn't sent again. If
+  it's lost, the peer remembers an earlier meeting, and its next filter is larger.
+- A laptop that already has all of its peer's newest events ignores the peer's filter, since it
+  knows just what the peer lacks.
 - Forgetting ends the syncs that the laptop started. Those that it's answering go on.
-- Events that came in a sync that never completed are kept. Hidden ones aren't in the filter, so a
-  later sync may send them again.
+- Events that came in a sync that never completed are kept.
 - A message takes 10 to 50 ms, and its repeat up to 500 ms. A request is sent again after 150 ms.
-- The last syncs of `random` meet the same faults as the others, so with heavy loss the laptops may
-  still differ, and the report says so.
+- `loss` and `repeat` don't affect messages that are already on their way.
+- After its last step, a scenario waits until the network is quiet.
+- `show` lists the issues even with `--brief`.
 - In a scenario, each run of spaces in a title or a comment becomes one space.

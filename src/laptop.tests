@@ -81,6 +81,16 @@ test "only the awaited reply moves a call on" {
   expect ann.time_out(7, 1) is :nothing
 }
 
+test "a hello that's repeated after its sync brings what the peer has written since" {
+  var ann = laptop(0, 0), bob = laptop(1, 1)
+  hello = ann.call(1, 7)
+  expect ann.receive(sent_by(bob.receive(hello))) is :complete(_, _)
+
+  late = bob.write("bob", :open("late"))
+  expect ann.receive(sent_by(bob.receive(hello))) is :nothing
+  expect ann.history.shown.has(late)
+}
+
 test "a sync survives its peer forgetting, and leaves out what's written after the hello" {
   var ann = laptop(0, 1), bob = laptop(1, 1)
   welcome = sent_by(bob.receive(ann.call(1, 7)))
