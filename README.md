@@ -14,7 +14,8 @@ messages, and prints the issues, the round trips and the redundant transfers.
 `random` makes up a run from a seed, and ends it with a round of syncs that reaches everyone. `play`
 follows a scenario. `--help` lists the options, and so does `random --help`. The same options always
 give the same run. The exit code is 0 if the simulation ran, even if its syncs gave up, 1 for a
-mistake in the scenario, and 2 for a wrong option or a file that can't be read.
+mistake in the scenario, 2 for a wrong option or a file that can't be read, and 3 if the output
+can't be written.
 
 ## Scenarios
 A scenario has one step on each line. Blank lines and those that start with `#` are skipped.
@@ -58,7 +59,8 @@ These hold for every order in which messages arrive, are lost or are repeated, a
 - Every hello and chase that arrives gets a reply. An answer or a chase carries each event that was
   asked for, if its sender shows it. While an announced event isn't shown, each welcome, chase and
   answer asks for at least one that hasn't arrived, and only for ones that the other side can send.
-- A request whose reply is overdue is sent again, until it has had all its tries.
+- A request whose reply is overdue is sent again, until it has had all its tries. One sync's
+  messages and timeouts never end another, and forgetting only ends the laptop's own.
 
 Whatever such faults have left behind, such as hidden events or a stale or forgotten meeting, these
 hold for a sync that then runs alone on a working network, with any size of filter:
@@ -87,8 +89,8 @@ And about issues:
 ## What's only tested
 - That syncs complete while messages are being lost or repeated, or while they overlap, and that all
   laptops then end up with the same issues.
-- That filters are seldom mistaken, that remembering a meeting makes them smaller, and that all the
-  holes that a laptop knows of are asked for at once.
+- That filters are seldom mistaken, that remembering a meeting makes them smaller, and that a laptop
+  asks for all the holes behind its peer's newest events at once, and for no others.
 - That a message lists no event twice, and that if no sync was ever cut short, a lone one sends no
   event that its receiver has, even hidden.
 - That an id depends on all that its event says, and that a new event follows all that's shown.
@@ -104,6 +106,8 @@ prints.
 src/duties.stet says, for the claims, what a laptop owes for each message. lone_sync proves from
 that what a whole sync achieves, with the lemmas in progress. src/proofs/ has other modules' lemmas.
 
-A laptop that has forgotten a peer has to put its whole history in the next filter, so a long run
-with `--forget` takes time in proportion to its events times its syncs. 20,000 events and 4,000
-syncs take about 3 seconds with `--forget 10`. Without it, five times as many take about one.
+A laptop that has forgotten a peer, or never met it, has to put its whole history in the next
+filter. So a long run with `--forget`, or with many maintainers, takes time in proportion to its
+events times its syncs. Among five maintainers, 20,000 events and 4,000 syncs take about 3 seconds
+with `--forget 10`. Without it, five times as many take about one. Among 100, 10,000 events and
+5,000 syncs take about 13.
