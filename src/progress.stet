@@ -165,11 +165,6 @@ pub proof fn fills_a_hole(
   claim is_within(receiver, events, sender, announced, limit - 1)
 
   asks_until_done(receiver, wanted, announced)
-  if missing(receiver, [], announced) > 0 {
-    spec entries = announced.events.entry_list()
-    spec at = announced.place(wanted[0])
-    prove not receiver.has(entries[at].key) and events.has(entries[at].value)
-  }
 }
 
 // Once the events have arrived, no more are missing than was expected.
