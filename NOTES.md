@@ -6,7 +6,7 @@
   the list of maintainers. The price is that a hole in one issue can hide a later event of another.
 - **Who wins if one maintainer closes an issue while another reopens it?** Here it's whichever of
   the two is listed last, which is the same on every laptop. That isn't always the later one: it's
-  the one with more events behind it, so comments on another issue can decide it.
+  the one with the longer chain of ancestors, so comments on another issue can decide it.
 - **Should the filter cover hidden events?** Here it doesn't. So if one mistaken match hides 5,000
   events and the sync is cut short, the next sync sends all 5,000 again. Covering them would save
   that, but their sender couldn't then take every descendant of a missing event to be missing too.
