@@ -61,7 +61,22 @@ fn reading_order(graph: Graph) -> List<Id> {
   depths.keys().sorted_by(id => (depths[id], id))
 }
 
+// Whether each reopen of the issue was seen by someone who then closed it.
+spec fn is_closed_after_each_reopen(graph: Graph, issue: Id) -> Bool {
+  every id, event in graph.events {
+    if event.action == :reopen(issue) {
+      any later, close in graph.events {
+        close.action == :close(issue) and graph.leads_to(id, [later])
+      }
+    }
+  }
+}
+
 pub fn list(graph: Graph) -> List<Issue> {
+  claim every issue in result {
+    if not issue.is_open { is_closed_after_each_reopen(graph, issue.id) }
+  }
+
   var issues = Map<Id, Issue>()
   for id in reading_order(graph) {
     event = graph.events[id]

@@ -87,3 +87,38 @@ test "branching discussions are listed as a plain model lists them" (shape: Shap
   rng.shuffle(edit all)
   expect list(graph_of(all)) == expected
 }
+
+// Three maintainers who comment on, close and reopen a few issues, and now and then catch up.
+fn quarrel(issue_count: Size, step_count: Size, edit rng: random.Rng) -> List<Event> {
+  var first = History(), made = List<Event>()
+  issues = List.filled_by(issue_count, n => first.write("ann", :open("issue {n}")))
+  made.append(first.shown.events.values())
+  var laptops = List.filled(3, first)
+  for _ in 0..step_count {
+    (who, issue) = (rng.below(3), issues[rng.below(issue_count)])
+    action: Action = match rng.below(6) {
+      0..=1 => :close(issue)
+      2..=3 => :reopen(issue)
+      else => :comment(issue, "remark")
+    }
+
+    if rng.below(5) == 0 {
+      laptops[who].add_all(laptops[rng.below(3)].shown.events.values())
+    }
+
+    id = laptops[who].write("maintainer {who}", action)
+    made.push(laptops[who].shown.events[id])
+  }
+
+  made
+}
+
+test "an issue is closed only if each reopen was seen by someone who then closed it" (seed: u32) {
+  var rng = random.new(seed)
+  all = quarrel(3, 20, edit rng)
+  for issue in list(graph_of(all)).filter(issue => not issue.is_open) {
+    closes = all.filter(event => event.action == :close(issue.id))
+    seen = with_ancestors(all.reversed(), closes.map(close => close.id))
+    expect all.all(event => event.action != :reopen(issue.id) or seen.has(event.id))
+  }
+}
