@@ -4,9 +4,6 @@
 - **Does an event name the newest events of its own issue, or of the whole laptop?** The spec says
   only "the events before it". Here it's the whole laptop's, so an announcement stays as short as
   the list of maintainers. The price is that a hole in one issue can hide a later event of another.
-- **Who wins if one maintainer closes an issue while another reopens it?** Here it's whichever of
-  the two is listed last, which is the same on every laptop. That isn't always the later one: it's
-  the one with the longer chain of ancestors, so comments on another issue can decide it.
 - **Should the filter cover hidden events?** Here it doesn't. So if one mistaken match hides 5,000
   events and the sync is cut short, the next sync sends all 5,000 again. Covering them would save
   that, but their sender couldn't then take every descendant of a missing event to be missing too.
@@ -25,9 +22,11 @@
 3. If I'm told that a sync is complete, each of us holds what the other announced, and its entire
    ancestry.
 4. A mistaken filter match costs me at most one more round trip, and never an event.
-5. Laptops that hold the same events show the same issues, in whatever order the events came.
+5. Laptops that hold the same events show the same issues. Those that show the same events give each
+   issue the same state. The order in which the events came makes no difference.
 6. While the network works and syncs run one at a time, nobody sends me an event that I can already
    see, even if one of us has forgotten the other.
+7. An issue shows as closed only if each reopen was seen by someone who then closed it.
 
 ## Other rules
 - An issue's events are listed by the length of their longest chain of ancestors, and then by id.

@@ -33,7 +33,20 @@ A scenario has one step on each line. Blank lines and those that start with `#` 
 | `show NAME` | Prints NAME's issues as they are now. |
 
 ## The report
-Laptops that hold the same events share one list of issues. Then each sync has a row:
+Laptops that hold the same events share one list of issues. An issue's heading depends on the events
+that are shown, as it does for `show`. A close or a reopen *stands* unless it's an ancestor of
+another close or reopen of the same issue, through the events of any issue.
+
+| What stands | Heading |
+|-|-|
+| nothing, or only reopens | `[open] TITLE` |
+| only closes | `[closed] TITLE` |
+| a close and a reopen | `[open, disputed] TITLE` |
+
+So a comment doesn't settle a dispute, but a close or a reopen by someone who has seen both sides
+does. Closing a closed issue, or reopening an open one, counts like any other close or reopen.
+
+Then each sync has a row:
 
 | Column | What it says |
 |-|-|
@@ -72,7 +85,9 @@ hold for a sync that then runs alone on a working network, with any size of filt
 
 And about issues:
 - Laptops that hold the same events show the same ones, and list the same issues, in whatever order
-  the events came.
+  the events came. Laptops that show the same events give each issue the same state.
+- Each listed issue is open, closed or disputed just as the table of headings says. It's closed only
+  if each of its reopens is an ancestor of one of its closes.
 - Events are sorted for listing by their longest chain of ancestors and then by id, each just once,
   and none before a parent.
 
@@ -94,14 +109,14 @@ And about issues:
 - That a message lists no event twice, and that if no sync was ever cut short, a lone one sends no
   event that its receiver has, even hidden.
 - That an id depends on all that its event says, and that a new event follows all that's shown.
-- How the sorted events are gathered into issues, and whether an issue is open.
+- How the sorted events are gathered into issues.
 - The simulated delays and faults, the scenarios, and all that the command counts and prints.
 
 ## The code
 src/laptop.stet has the rules that each laptop follows, and src/messages.stet draws the exchange.
 They rest on history, graph, summary and bloom. src/network.stet joins the laptops, and
-src/simulation.stet gives it a clock and faults. scenario and workload drive that, and report
-prints.
+src/simulation.stet gives it a clock and faults. scenario and workload drive that. issues lists a
+laptop's issues, states decides which are closed or disputed, and report prints.
 
 src/duties.stet says, for the claims, what a laptop owes for each message. lone_sync proves from
 that what a whole sync achieves, with the lemmas in progress. src/proofs/ has other modules' lemmas.

@@ -182,3 +182,29 @@ pub proof fn parents_lead_there_too(graph: Graph, id: Id, heads: [Id]) {
   require graph.leads_to(id, heads)
   claim every parent in graph.events[id].parents { graph.leads_to(parent, heads) }
 }
+
+// An event was added after all of its ancestors.
+pub proof fn ancestors_come_first(graph: Graph, id: Id, head: Id) {
+  claim if graph.leads_to(id, [head]) { id == head or graph.place(id) < graph.place(head) }
+  decreases graph.events.size - graph.place(id)
+
+  prove every later in graph.place(id) + 1..graph.events.size {
+    if graph.leads_to(graph.events.key_at(later), [head]) { later <= graph.place(head) }
+  } by {
+    ancestors_come_first(graph, graph.events.key_at(later), head)
+  }
+}
+
+pub proof fn ancestry_is_transitive(graph: Graph, id: Id, middle: Id, heads: [Id]) {
+  require graph.leads_to(id, [middle]) and graph.leads_to(middle, heads)
+  claim graph.leads_to(id, heads)
+  decreases graph.events.size - graph.place(id)
+
+  prove every later in graph.place(id) + 1..graph.events.size {
+    if graph.leads_to(graph.events.key_at(later), [middle]) {
+      graph.leads_to(graph.events.key_at(later), heads)
+    }
+  } by {
+    ancestry_is_transitive(graph, graph.events.key_at(later), middle, heads)
+  }
+}

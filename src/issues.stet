@@ -3,11 +3,15 @@ part proofs/issues
 
 import ./events { Event, Id }
 import ./graph { Graph }
+import ./states {
+  State, is_closed_after_each_reopen, no_reopen_is_buried, same_events_same_state, state_of,
+  states_of,
+}
 
 pub data Issue {
   id: Id,
   title: Text,
-  is_open: Bool = true,
+  state: State,
   // Starts with the event that opened the issue.
   events: List<Event>,
 }
@@ -61,44 +65,39 @@ fn reading_order(graph: Graph) -> List<Id> {
   depths.keys().sorted_by(id => (depths[id], id))
 }
 
-// Whether each reopen of the issue was seen by someone who then closed it.
-spec fn is_closed_after_each_reopen(graph: Graph, issue: Id) -> Bool {
-  every id, event in graph.events {
-    if event.action == :reopen(issue) {
-      any later, close in graph.events {
-        close.action == :close(issue) and graph.leads_to(id, [later])
-      }
-    }
-  }
-}
-
 pub fn list(graph: Graph) -> List<Issue> {
+  claim every issue in result { issue.state == state_of(graph, issue.id) }
   claim every issue in result {
-    if not issue.is_open { is_closed_after_each_reopen(graph, issue.id) }
+    if issue.state is :closed { is_closed_after_each_reopen(graph, issue.id) }
   }
 
+  states = states_of(graph)
   var issues = Map<Id, Issue>()
   for id in reading_order(graph) {
+    invariant every _, issue in issues { issue.state == state_of(graph, issue.id) }
+
     event = graph.events[id]
     match event.action {
-      :open(title) => issues[id] = Issue { id, title, events: [event] }
+      :open(title) => issues[id] = Issue {
+        id,
+        title,
+        state: states.get(id) else :open,
+        events: [event],
+      }
       :comment(issue, _) | :close(issue) | :reopen(issue) => {
         edit found = issues.get(issue) else panic("an event descends from its issue's opening")
-        found.record(event)
+        found.events.push(event)
       }
     }
+  }
+
+  prove every _, issue in issues {
+    if issue.state is :closed { is_closed_after_each_reopen(graph, issue.id) }
+  } by {
+    no_reopen_is_buried(graph, issue.id)
   }
 
   issues.values()
-}
-
-fn Issue.record(edit self, event: Event) {
-  @events.push(event)
-  match event.action {
-    :close(_) => @is_open = false
-    :open(_) | :reopen(_) => @is_open = true
-    :comment(_, _) => {}
-  }
 }
 
 // Two laptops that show the same events list the same issues, in whatever order the events came.

@@ -3,7 +3,7 @@ import ./events { Action }
 import ./history { History }
 import ./samples { Shape, events_of, graph_of, with_ancestors }
 
-test "an issue lists its own events, and is open or closed as the last of them left it" {
+test "an issue lists its own events, and on one branch the last close or reopen decides" {
   var history = History()
   crash = history.write("ann", :open("Crash"))
   hang = history.write("bob", :open("Hang"))
@@ -12,8 +12,8 @@ test "an issue lists its own events, and is open or closed as the last of them l
   history.write("cat", :comment(crash, "Thanks"))
   history.write("cat", :reopen(hang))
 
-  expect list(history.shown).map(i => (i.title, i.is_open, i.events.map(e => e.author)))
-    == [("Crash", false, ["ann", "bob", "cat"]), ("Hang", true, ["bob", "ann", "cat"])]
+  expect list(history.shown).map(i => (i.title, i.state, i.events.map(e => e.author)))
+    == [("Crash", :closed, ["ann", "bob", "cat"]), ("Hang", :open, ["bob", "ann", "cat"])]
 }
 
 test "a close and a reopen on different branches end the same way everywhere" {
@@ -73,6 +73,15 @@ fn in_layers(all: [Event]) -> List<Event> {
   listed
 }
 
+// An issue's state, from events that are in any order. It's quickest with the oldest first.
+fn plain_state(all: [Event], issue: Id) -> State {
+  changes = all.filter(event => event.action == :close(issue) or event.action == :reopen(issue))
+  overruled = with_ancestors(all.reversed(), changes.flat_map(change => change.parents))
+  standing = changes.filter(change => not overruled.has(change.id))
+  if standing.all(change => change.action is :reopen(_)) { return :open }
+  if standing.all(change => change.action is :close(_)) { :closed } else { :disputed }
+}
+
 test "branching discussions are listed as a plain model lists them" (shape: Shape, seed: u32) {
   var rng = random.new(seed), all = discussion(shape, edit rng)
   ordered = in_layers(all)
@@ -80,8 +89,7 @@ test "branching discussions are listed as a plain model lists them" (shape: Shap
     :open(title) = opening.action else return none
     id = opening.id
     events = ordered.filter(event => event.id == id or event.action.issue() == id)
-    last_change = events.last_where(event => event.action is not :comment(_, _))
-    Issue { id, title, is_open: last_change?.action != :close(id), events }
+    Issue { id, title, state: plain_state(ordered, id), events }
   })
 
   rng.shuffle(edit all)
@@ -116,9 +124,24 @@ fn quarrel(issue_count: Size, step_count: Size, edit rng: random.Rng) -> List<Ev
 test "an issue is closed only if each reopen was seen by someone who then closed it" (seed: u32) {
   var rng = random.new(seed)
   all = quarrel(3, 20, edit rng)
-  for issue in list(graph_of(all)).filter(issue => not issue.is_open) {
+  for issue in list(graph_of(all)).filter(issue => issue.state is :closed) {
     closes = all.filter(event => event.action == :close(issue.id))
     seen = with_ancestors(all.reversed(), closes.map(close => close.id))
     expect all.all(event => event.action != :reopen(issue.id) or seen.has(event.id))
   }
+}
+
+test "each quarrel ends as a plain model says, however its events arrived" {
+  var seen = Map<State, Int>()
+  for seed in 0..40 {
+    // The longest have more issues than a word has bits.
+    issue_count = if seed < 4 { 150 } else { seed % 5 + 1 }
+    var rng = random.new(seed), all = quarrel(issue_count, 20 + 3 * issue_count, edit rng)
+    expected = Map.of(all[..issue_count], opening => (opening.id, plain_state(all, opening.id)))
+    rng.shuffle(edit all)
+    expect Map.of(list(graph_of(all)), issue => (issue.id, issue.state)) == expected
+    for _, state in expected { seen.increment(state) }
+  }
+
+  expect State.all.all(state => seen[state] >= 20)
 }

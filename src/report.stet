@@ -49,8 +49,7 @@ pub fn laptop_section(owners: Str, history: History, detail: Detail) -> Text {
   if detail is :brief { return text }
 
   for issue in listed {
-    state = if issue.is_open { "open" } else { "closed" }
-    text.add("[{state}] {printf.replace_control_chars(issue.title)}\n")
+    text.add("[{issue.state.text}] {printf.replace_control_chars(issue.title)}\n")
     for event in issue.events { text.add("  {event_line(event)}\n") }
   }
 

@@ -35,5 +35,8 @@ proof fn same_issues_so_far(mine: Graph, theirs: Graph, count: Int) {
   claim identical(list.given(mine).after(count).issues, list.given(theirs).after(count).issues)
   decreases count
 
-  if count > 0 { same_issues_so_far(mine, theirs, count - 1) }
+  if count > 0 {
+    same_issues_so_far(mine, theirs, count - 1)
+    same_events_same_state(mine, theirs, reading_order(mine)[count - 1])
+  }
 }

@@ -1,0 +1,172 @@
+// Decides whether each issue is open, closed or disputed, from the closes and reopens that stand.
+part proofs/states
+
+import bitset { BitSet }
+import ./events { Action, Id }
+import ./graph { Graph, ancestors_come_first, ancestry_is_shared, ancestry_is_transitive }
+
+pub table State | text: Str {
+  open          | "open"
+  closed        | "closed"
+  disputed      | "open, disputed"
+}
+
+spec fn is_change(action: Action, issue: Id) -> Bool {
+  action == :close(issue) or action == :reopen(issue)
+}
+
+// Whether the event is an ancestor of another that closes or reopens the issue.
+spec fn is_overruled(graph: Graph, id: Id, issue: Id) -> Bool {
+  any later, event in graph.events {
+    later != id and is_change(event.action, issue) and graph.leads_to(id, [later])
+  }
+}
+
+// Whether the event is a close or a reopen that stands.
+spec fn stands(graph: Graph, id: Id) -> Bool {
+  graph.events.get(id) is some(event)
+    and event.action is :close(issue) | :reopen(issue)
+    and not is_overruled(graph, id, issue)
+}
+
+spec fn any_stands(graph: Graph, action: Action) -> Bool {
+  any id, event in graph.events { event.action == action and stands(graph, id) }
+}
+
+pub spec fn state_of(graph: Graph, issue: Id) -> State {
+  if not any_stands(graph, :close(issue)) { return :open }
+  if any_stands(graph, :reopen(issue)) { :disputed } else { :closed }
+}
+
+// The state of each issue that's closed or disputed. The others are open.
+pub fn states_of(graph: Graph) -> Map<Id, State> {
+  claim every issue: Id { (result.get(issue) else :open) == state_of(graph, issue) }
+
+  var closed = Set<Id>(), reopened = Set<Id>()
+  standing = standing_changes(graph)
+  for done, id in standing {
+    invariant every issue: Id {
+      closed.has(issue)
+        == any change in standing[..done] { graph.events[change].action == :close(issue) }
+    }
+
+    invariant every issue: Id {
+      reopened.has(issue)
+        == any change in standing[..done] { graph.events[change].action == :reopen(issue) }
+    }
+
+    action = graph.events[id].action
+    if action is :close(issue) { closed.add(issue) }
+    if action is :reopen(issue) { reopened.add(issue) }
+  }
+
+  var states = Map<Id, State>()
+  for issue in closed {
+    states[issue] = if reopened.has(issue) { :disputed } else { :closed }
+  }
+
+  states
+}
+
+// One walk from the newest event serves every issue, since a search for each would be slow when
+// thousands of them span the history. Each event tells its parents which issues it or a descendant
+// has closed or reopened, as one bit for each issue.
+fn standing_changes(graph: Graph) -> List<Id> {
+  claim every id: Id { result.has(id) == stands(graph, id) }
+
+  var issues = Map<Id, Size>(), changed_after = Map<Id, BitSet>(), standing = List<Id>()
+  for at in reverse 0..graph.events.size {
+    invariant every issue, bit in issues { issues.position(issue) == bit }
+    invariant every id: Id, bit: Int {
+      if has_bit_for(changed_after, id, bit) { 0 <= bit < issues.size }
+    }
+
+    invariant every later in at..graph.events.size {
+      if graph.events.value_at(later).action is :close(issue) | :reopen(issue) { issues.has(issue) }
+    }
+
+    invariant every id: Id, issue: Id {
+      if 0 <= graph.place(id) < at {
+        (issues.get(issue) is some(bit) and has_bit_for(changed_after, id, bit))
+          == is_told(graph, id, issue, at)
+      }
+    }
+
+    invariant every id: Id {
+      standing.has(id) == (graph.place(id) >= at and stands(graph, id))
+    }
+
+    event = graph.events.value_at(at)
+    proof one_event_back(graph, at)
+    prove event.id == graph.events.key_at(at) and graph.place(event.id) == at
+    prove every id: Id { (graph.place(id) == at) == (id == event.id) }
+    var changed = changed_after.swap_remove(event.id) else BitSet()
+    prove every issue: Id {
+      (issues.get(issue) is some(bit) and changed.has(bit)) == is_overruled(graph, event.id, issue)
+    }
+
+    if event.action is :close(issue) | :reopen(issue) {
+      if changed.add(issues.get_or_insert(issue, issues.size)) { standing.push(event.id) }
+    }
+
+    prove every issue: Id {
+      (issues.get(issue) is some(bit) and changed.has(bit))
+        == (is_change(event.action, issue) or is_overruled(graph, event.id, issue))
+    }
+
+    tell_parents(edit changed_after, event.parents, changed)
+  }
+
+  standing
+}
+
+fn tell_parents(edit changed_after: Map<Id, BitSet>, parents: [Id], changed: BitSet) {
+  claim every id: Id, bit: Int {
+    has_bit_for(changed_after, id, bit)
+      == (has_bit_for(old changed_after, id, bit) or (parents.has(id) and changed.has(bit)))
+  }
+
+  for parent in parents {
+    changed_after.get_or_insert(parent, BitSet()).add_all(changed)
+  }
+}
+
+// Whether each reopen of the issue was seen by someone who then closed it.
+pub spec fn is_closed_after_each_reopen(graph: Graph, issue: Id) -> Bool {
+  every id, event in graph.events {
+    if event.action == :reopen(issue) {
+      any later, close in graph.events {
+        close.action == :close(issue) and graph.leads_to(id, [later])
+      }
+    }
+  }
+}
+
+pub proof fn no_reopen_is_buried(graph: Graph, issue: Id) {
+  require state_of(graph, issue) is :closed
+  claim is_closed_after_each_reopen(graph, issue)
+
+  prove every id, event in graph.events {
+    if event.action == :reopen(issue) {
+      any later, close in graph.events {
+        close.action == :close(issue) and graph.leads_to(id, [later])
+      }
+    }
+  } by {
+    leads_to_a_close(graph, issue, id)
+  }
+}
+
+// An issue's state doesn't depend on the order in which the events came.
+pub proof fn same_events_same_state(mine: Graph, theirs: Graph, issue: Id) {
+  require mine.events == theirs.events
+  claim state_of(mine, issue) == state_of(theirs, issue)
+
+  prove every id: Id { stands(mine, id) == stands(theirs, id) } by {
+    stands_there_too(mine, theirs, id)
+    stands_there_too(theirs, mine, id)
+  }
+
+  prove every id, event in mine.events { theirs.events.get(id) == event }
+  prove every id, event in theirs.events { mine.events.get(id) == event }
+}
