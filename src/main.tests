@@ -382,3 +382,47 @@ test "a close overrules a reopen through another issue's events" with scenarios 
     """
   expect_report(scenario, report)
 }
+
+test "a remark after the maintainers is refused, and doesn't name laptops" with scenarios {
+  with_tool(() => {
+    expect run_command("play -", input: "maintainers ann bob # team") == CommandResult {
+      exit_code: 1,
+      stderr: "issue-sync: line 1: `#` can't be a name, since it starts with `#`\n",
+    }
+
+    scenario = "# Our team\nmaintainers ann bob #team\nopen ann crash Crash on start\n"
+    expect run_command("play -", input: scenario) == CommandResult {
+      exit_code: 1,
+      stderr: "issue-sync: line 2: `#team` can't be a name, since it starts with `#`\n",
+    }
+  })
+}
+
+test "a `#` inside a name, or in a label, a title or a comment, is plain text" with scenarios {
+  scenario = """
+    maintainers ann c#dev
+    open c#dev #2 Same as #1
+    comment c#dev #2 # not a remark
+    sync ann c#dev
+    """
+  report = """
+    == ann, c#dev: 1 issue, 2 events shown, 0 hidden
+    [open] Same as #1
+      94dd6c74  c#dev opened it
+      e7e8779d  c#dev: # not a remark  (after 94dd6c74)
+
+    sync  caller  peer   result    round trips  retries  holes  events  redundant
+       1  ann     c#dev  complete            1        0      0       2          0
+
+    Syncs         1  (1 complete)
+    Round trips   1  (1 sync took 1)
+    Retries       0
+    Holes chased  0
+    Events moved  2  (0 redundant)
+    Filter bytes  4
+    Messages      3  (0 lost, 0 repeated)
+    All laptops agree.
+
+    """
+  expect_report(scenario, report)
+}
