@@ -121,3 +121,50 @@ test "any line is played or refused, and no sync is left under way" (
   player.simulation.wait_until_quiet()
   expect player.simulation.syncs.all(sync => sync.status is not :under_way)
 }
+
+// A line on which the step works, once Ann has opened an issue.
+table sample_of(verb: Verb) -> Str {
+  :maintainers => "maintainers ann bob"
+  :open        => "open ann hang Hang"
+  :comment     => "comment ann crash Thanks"
+  :close       => "close ann crash"
+  :reopen      => "reopen ann crash"
+  :sync        => "sync ann bob"
+  :call        => "call ann bob"
+  :wait        => "wait"
+  :forget      => "forget ann"
+  :loss        => "loss 5"
+  :repeat      => "repeat 5"
+  :show        => "show ann"
+}
+
+test "a remark after any step is refused, unless it's part of a title or a comment" (
+  verb: Verb,
+  words: List<Operand>,
+  is_spaced: Bool,
+) {
+  remark = "#{if is_spaced { " " } else { "" }}{words.map(word => word.text).join(" ")}"
+  before: List<Str> = if verb is :maintainers {
+    []
+  } else {
+    ["maintainers ann bob", "open ann crash Crash"]
+  }
+
+  _ = played(before + [sample_of(verb)])
+
+  line = "{sample_of(verb)} {remark}"
+  if verb is :open | :comment {
+    :open(text) | :comment(_, text) = played(before + [line]).0
+        .history(0).shown.events
+        .value_at(1).action
+      else panic("the step wrote some text")
+    expect text.ends_with(remark.trim())
+  } else {
+    _ = played(before + [line]) catch mistake {
+      expect mistake.line_number == before.size + 1
+      return
+    }
+
+    panic("the remark was taken for operands")
+  }
+}
