@@ -10,8 +10,6 @@
 - **Should `random` keep syncing until everyone agrees?** Here its last syncs meet the same faults
   as the others, so the laptops may still differ, and the report says so. With `--loss 70`, about
   one run in five ends that way.
-- **Should a `#` later in a scenario's line start a comment?** Here it doesn't, so that a title can
-  mention `#2`. But `maintainers ann bob # team` then names four laptops.
 - **Can a peer lie, or lose events?** Here it can't. "Forgotten peer state" is taken to mean what a
   laptop knows about its peers, and never its events.
 

@@ -18,11 +18,12 @@ mistake in the scenario, 2 for a wrong option or a file that can't be read, and 
 can't be written.
 
 ## Scenarios
-A scenario has one step on each line. Blank lines and those that start with `#` are skipped.
+A scenario has one step on each line. Blank lines and those that start with `#` are skipped. A `#`
+later in a line is plain text, and doesn't start a remark.
 
 | Step | What it does |
 |-|-|
-| `maintainers NAME...` | Names the laptops. It comes first. |
+| `maintainers NAME...` | Names the laptops. It comes first. A name can't start with `#`. |
 | `open NAME LABEL TITLE` | Opens an issue on NAME's laptop. Later steps call it LABEL. |
 | `comment NAME LABEL TEXT`, `close NAME LABEL`, `reopen NAME LABEL` | Adds to an issue that NAME can see. |
 | `sync CALLER PEER` | Starts a sync, and waits until the network is quiet. |

@@ -59,6 +59,11 @@ fn maintainers(words: [Str]) -> List<Text> {
   ["maintainers", _, ..] = words else fail Problem { text: no_maintainers }
   var names = Set<Text>()
   for name in words[1..] {
+    // It's likely the start of a remark, whose words would all become laptops.
+    if name.starts_with("#") {
+      fail Problem { text: "`{name}` can't be a name, since it starts with `#`" }
+    }
+
     if printf.replace_control_chars(name) != name {
       fail Problem { text: "a name can't hold a control character" }
     }
