@@ -1,17 +1,7 @@
 # Notes
 
 ## Open questions
-- **Does an event name the newest events of its own issue, or of the whole laptop?** The spec says
-  only "the events before it". Here it's the whole laptop's, so an announcement stays as short as
-  the list of maintainers. The price is that a hole in one issue can hide a later event of another.
-- **Should the filter cover hidden events?** Here it doesn't. So if one mistaken match hides 5,000
-  events and the sync is cut short, the next sync sends all 5,000 again. Covering them would save
-  that, but their sender couldn't then take every descendant of a missing event to be missing too.
-- **Should `random` keep syncing until everyone agrees?** Here its last syncs meet the same faults
-  as the others, so the laptops may still differ, and the report says so. With `--loss 70`, about
-  one run in five ends that way.
-- **Can a peer lie, or lose events?** Here it can't. "Forgotten peer state" is taken to mean what a
-  laptop knows about its peers, and never its events.
+None.
 
 ## Rules that must always hold
 1. I never see an event before all of its ancestors, and I see it as soon as they're all here.
@@ -27,6 +17,14 @@
 7. An issue shows as closed only if each reopen was seen by someone who then closed it.
 
 ## Other rules
+- An event names the newest events of the whole laptop, and not just of its own issue. So an
+  announcement stays as short as the list of maintainers, but a hole in one issue can hide a later
+  event of another.
+- The filter covers only events that are shown. So if a sync is cut short, the next may send hidden
+  events again.
+- The last syncs of `random` meet the same faults as the others, and the report says if the laptops
+  still differ.
+- Peers neither lie nor lose events. A laptop only forgets what it knows about its peers.
 - An issue's events are listed by the length of their longest chain of ancestors, and then by id.
   Issues are listed in the same order, by the events that opened them.
 - A sync has to bring what each side showed when it announced, and needn't bring what's written
