@@ -20,7 +20,7 @@ pub data Cost {
 
 // Delivers each of a sync's requests and replies once, and nothing else. Returns none if the sync
 // stalls, which the first claim rules out.
-pub fn run(edit network: Network, caller: Address, peer: Address, sync: SyncId) -> Cost? {
+pub fn run(edit network: Network, caller: Address, peer: Address) -> Cost? {
   require caller < network.laptops.size and peer < network.laptops.size and caller != peer
 
   spec ours = (old network).laptops[caller].history
@@ -49,7 +49,8 @@ pub fn run(edit network: Network, caller: Address, peer: Address, sync: SyncId) 
   claim if result is some(cost) { cost.needless == 0 }
 
   var needless = 0, round_trips = 1
-  hello = network.call(caller, peer, sync)
+  spec sync = network.next_sync
+  hello = network.call(caller, peer)
   :hello(our_summary) = copy network.in_flight[hello].kind else return none
   spec first_request = network.in_flight[hello]
   prove our_summary.describes(ours.shown)

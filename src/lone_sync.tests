@@ -12,7 +12,7 @@ fn diverged(issue_counts: [Size; 2], settings: Settings) -> Network {
 
 fn round_trips(issue_counts: [Size; 2], settings: Settings) -> Int? {
   var network = diverged(issue_counts, settings)
-  run(edit network, 0, 1, 7)?.round_trips
+  run(edit network, 0, 1)?.round_trips
 }
 
 test "a sync with no mistaken match takes two round trips at most" {

@@ -11,7 +11,7 @@ import ./summary { Summary }
 
 pub type Address = Size
 
-// Chosen by whoever starts a sync, to tell its replies from those of others.
+// Tells a sync's replies from those of others, so it's never used for a second sync.
 pub type SyncId = Size
 
 pub type Kind =

@@ -20,6 +20,7 @@ pub type Outcome =
 pub type Network {
   pub readonly laptops: List<Laptop>,
   pub readonly in_flight: Map<Packet, Message> = Map(),
+  pub readonly next_sync: SyncId = 0,
   next_packet: Packet = 0,
 }
   claim every address, laptop in @laptops { laptop.address == address }
@@ -97,13 +98,17 @@ pub fn Network.forget(edit self, at: Address) {
   @laptops[at].forget()
 }
 
-// Starts a sync, and returns its hello.
-pub fn Network.call(edit self, caller: Address, peer: Address, sync: SyncId) -> Packet {
+// Starts a sync, and returns its hello. Syncs are numbered from 0, in the order that they start.
+pub fn Network.call(edit self, caller: Address, peer: Address) -> Packet {
   require peer < @laptops.size
-  claim @only_changes_call(old self, caller, sync)
+  claim @next_sync == old @next_sync + 1
+  claim @only_changes_call(old self, caller, old @next_sync)
   claim identical(@laptops[caller].history, (old @laptops)[caller].history)
-  claim @in_flight.get(result) is some(hello) and @laptops[caller].has_called(peer, sync, hello)
+  claim @in_flight.get(result) is some(hello)
+    and @laptops[caller].has_called(peer, old @next_sync, hello)
 
+  sync = @next_sync
+  @next_sync += 1
   @send(@laptops[caller].call(peer, sync))
 }
 

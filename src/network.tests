@@ -48,7 +48,7 @@ fn World.step(edit self, step: Step) {
       @arrived[who].add(id)
     }
     :call(caller, peer) => if caller != peer {
-      _ = @network.call(caller, peer, @owed_to_peer.size)
+      _ = @network.call(caller, peer)
       @owed_to_peer.push(@shown(caller))
     }
     :deliver(n) => if choose(packets, n) is some(packet) { @deliver(packet) }

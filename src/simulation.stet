@@ -56,6 +56,7 @@ pub type Simulation {
   pub faults: Faults,
   // The maintainers, by their laptops' addresses.
   pub readonly names: List<Text>,
+  // The syncs, by the numbers that the network gave them.
   pub readonly syncs: List<SyncRecord> = [],
   pub readonly traffic: Traffic = Traffic {},
   network: Network,
@@ -100,7 +101,7 @@ pub fn Simulation.forget(edit self, at: Address) {
 // Starts a sync, which goes on as time passes.
 pub fn Simulation.call(edit self, caller: Address, peer: Address) {
   @syncs.push(SyncRecord { caller, peer })
-  @send_request(@network.call(caller, peer, @syncs.size - 1))
+  @send_request(@network.call(caller, peer))
 }
 
 pub fn Simulation.wait(edit self, ms: u32) {
