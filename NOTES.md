@@ -15,6 +15,7 @@ None.
 6. While the network works and syncs run one at a time, nobody sends me an event that I can already
    see, even if one of us has forgotten the other.
 7. An issue shows as closed only if each reopen was seen by someone who then closed it.
+8. My laptop asks only for what its peer announced in that sync, and the ancestors of that.
 
 ## Other rules
 - An event names the newest events of the whole laptop, and not just of its own issue. So an

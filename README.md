@@ -73,6 +73,8 @@ These hold for every order in which messages arrive, are lost or are repeated, a
 - Every hello and chase that arrives gets a reply. An answer or a chase carries each event that was
   asked for, if its sender shows it. While an announced event isn't shown, each welcome, chase and
   answer asks for at least one that hasn't arrived, and only for ones that the other side can send.
+- A laptop asks only for the events that the other side announced in that sync, and their ancestors.
+  For the caller, that's the first welcome to arrive, even if a repeated hello brings a newer one.
 - A request whose reply is overdue is sent again, until it has had all its tries. One sync's
   messages and timeouts never end another, and forgetting only ends the laptop's own.
 
@@ -93,7 +95,8 @@ And about issues:
   and none before a parent.
 
 ### Where the proofs stop
-- Whatever compares two laptops' events assumes that no two events have the same SHA-256 hash.
+- Whatever compares two laptops' events, or follows an ancestry from one to another, assumes that no
+  two events have the same SHA-256 hash.
 - They're about `Network` and the laptops in it, whose messages are values that nobody forges. The
   simulation that drives it, with its clock, is outside them.
 - The lone sync is `run` in src/lone_sync.stet. It delivers each request and reply once, and
@@ -106,7 +109,7 @@ And about issues:
 - That syncs complete while messages are being lost or repeated, or while they overlap, and that all
   laptops then end up with the same issues.
 - That filters are seldom mistaken, that remembering a meeting makes them smaller, and that a laptop
-  asks for all the holes behind its peer's newest events at once, and for no others.
+  asks for all the holes behind its peer's newest events at once, and for each just once.
 - That a message lists no event twice, and that if no sync was ever cut short, a lone one sends no
   event that its receiver has, even hidden.
 - That an id depends on all that its event says, and that a new event follows all that's shown.
@@ -120,7 +123,8 @@ src/simulation.stet gives it a clock and faults. scenario and workload drive tha
 laptop's issues, states decides which are closed or disputed, and report prints.
 
 src/duties.stet says, for the claims, what a laptop owes for each message. lone_sync proves from
-that what a whole sync achieves, with the lemmas in progress. src/proofs/ has other modules' lemmas.
+that what a whole sync achieves, with the lemmas in progress. announcements follows both sides of
+every sync, to show what each may ask for. src/proofs/ has other modules' lemmas.
 
 A laptop that has forgotten a peer, or never met it, has to put its whole history in the next
 filter. So a long run with `--forget`, or with many maintainers, takes time in proportion to its

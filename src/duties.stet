@@ -45,7 +45,9 @@ pub spec fn Laptop.has_called(self, peer: Address, sync: SyncId, hello: Message)
     and hello.from == @address
     and hello.to == peer
     and hello.sync == sync
+    and hello.round == 1
     and hello.events.is_empty()
+    and hello.wanted.is_empty()
     and @awaits(hello, @history.shown.heads, none)
 }
 
@@ -121,8 +123,11 @@ pub spec fn Laptop.carries_on(
       and meeting.caller_heads == own_heads
       and meeting.peer_heads == peer_heads
       and goodbye.kind is :goodbye
+      and goodbye.from == reply.to
       and goodbye.to == reply.from
+      and goodbye.sync == reply.sync
       and goodbye.events.is_empty()
+      and goodbye.wanted.is_empty()
       and (every id: Id {
         goodbye.confirmed.has(id) == (own_heads.has(id) or peer_heads.has(id))
       })

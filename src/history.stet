@@ -116,7 +116,7 @@ pub spec fn History.agrees_with(self, other: Graph) -> Bool {
 
 // Whether asking for `wanted` brings `heads` closer to being shown: none of it has arrived, whoever
 // shows the heads and sent `fetched` can send all of it, and it's only empty once the heads are
-// shown here.
+// shown here. Network's claims show that `fetched` only ever holds the heads and their ancestors.
 pub spec fn History.is_good_request(self, wanted: [Id], heads: [Id], fetched: [Event]) -> Bool {
   (every id in wanted { not @has(id) }) and every source: Graph {
     if @agrees_with(source)

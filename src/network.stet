@@ -2,6 +2,10 @@
 // arrives, is lost or is repeated next, so its claims hold for every such choice.
 part proofs/network
 
+import ./announcements {
+  Announced, after_receiving, announcements_last, calls_go_on, calls_keep_to_announced,
+  keeps_announcements, keeps_to_announced, response_keeps_to_announced,
+}
 import ./events { Action, Id }
 import ./laptop { Laptop, Meeting, Reaction, Settings, announced_by_peer }
 import ./messages { Address, Message, SyncId }
@@ -22,12 +26,19 @@ pub type Network {
   pub readonly in_flight: Map<Packet, Message> = Map(),
   pub readonly next_sync: SyncId = 0,
   next_packet: Packet = 0,
+  // What was announced in each sync, even one that has ended or been forgotten.
+  announced: ProofOnly<List<Announced>> = proof_only([]),
 }
   claim every address, laptop in @laptops { laptop.address == address }
   claim every _, message in @in_flight { is_truthful(message, @laptops) }
   claim every packet, _ in @in_flight { packet < @next_packet }
   // However stale its memory, a laptop never believes that a peer shows an event that it doesn't.
   claim every laptop in @laptops { is_right_about_peers(laptop, @laptops) }
+  // A laptop asks only for what the other side announced in that sync, and the ancestors of that.
+  claim every _, message in @in_flight { keeps_to_announced(message, @announced, @laptops) }
+  claim every laptop in @laptops { calls_keep_to_announced(laptop, @announced, @laptops) }
+  claim @announced.size == @next_sync
+  claim every method { keeps_announcements(@announced, old @announced) }
   // Nothing that happens loses an event, changes one or hides one again.
   claim every method { @extends(old self) }
 
@@ -88,6 +99,7 @@ pub fn Network.write(edit self, at: Address, author: Str, take action: Action) -
 
   id = @laptops[at].write(author, action)
   proof truth_lasts(old @laptops, @laptops)
+  proof announcements_last(@announced, @announced, old @laptops, @laptops)
   id
 }
 
@@ -96,6 +108,7 @@ pub fn Network.forget(edit self, at: Address) {
   claim @only_changes(old self, at)
 
   @laptops[at].forget()
+  proof announcements_last(@announced, @announced, old @laptops, @laptops)
 }
 
 // Starts a sync, and returns its hello. Syncs are numbered from 0, in the order that they start.
@@ -109,7 +122,11 @@ pub fn Network.call(edit self, caller: Address, peer: Address) -> Packet {
 
   sync = @next_sync
   @next_sync += 1
-  @send(@laptops[caller].call(peer, sync))
+  hello = @laptops[caller].call(peer, sync)
+  spec caller_heads = @laptops[caller].history.shown.heads
+  @announced = proof_only(@announced + [Announced { caller, peer, caller_heads, peer_heads: none }])
+  proof announcements_last(old @announced, @announced, old @laptops, @laptops)
+  @send(hello)
 }
 
 pub fn Network.time_out(edit self, caller: Address, sync: SyncId, round: Int) -> Outcome {
@@ -118,7 +135,9 @@ pub fn Network.time_out(edit self, caller: Address, sync: SyncId, round: Int) ->
     and @laptops[caller].has_timed_out((old @laptops)[caller], sync, round, reaction)
   claim @only_changes_call(old self, caller, sync)
 
-  @carry_out(@laptops[caller].time_out(sync, round))
+  reaction = @laptops[caller].time_out(sync, round)
+  proof announcements_last(@announced, @announced, old @laptops, @laptops)
+  @carry_out(reaction)
 }
 
 pub fn Network.deliver(edit self, packet: Packet) -> Outcome {
@@ -151,6 +170,10 @@ pub fn Network.deliver(edit self, packet: Packet) -> Outcome {
   reaction = @laptops[message.to].receive(message)
   proof truth_lasts(before, @laptops)
   proof learns_the_truth(before[message.to], @laptops, message, reaction)
+  proof response_keeps_to_announced(@announced, before, @laptops, message, reaction)
+  proof calls_go_on(@announced, before, @laptops, message, reaction)
+  @announced = proof_only(after_receiving(@announced, message, reaction))
+  proof announcements_last(old @announced, @announced, before, @laptops)
   @carry_out(reaction)
 }
 
@@ -169,7 +192,9 @@ pub fn Network.repeat(edit self, packet: Packet) -> Packet {
 }
 
 fn Network.carry_out(edit self, take reaction: Reaction) -> Outcome {
-  proved require if reaction.message() is some(sent) { is_truthful(sent, @laptops) }
+  proved require if reaction.message() is some(sent) {
+    is_truthful(sent, @laptops) and keeps_to_announced(sent, @announced, @laptops)
+  }
 
   match take reaction {
     :nothing => :nothing
@@ -182,6 +207,7 @@ fn Network.carry_out(edit self, take reaction: Reaction) -> Outcome {
 
 fn Network.send(edit self, take message: Message) -> Packet {
   proved require is_truthful(message, @laptops)
+    and keeps_to_announced(message, @announced, @laptops)
 
   packet = @next_packet
   @next_packet += 1
