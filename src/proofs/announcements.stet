@@ -23,27 +23,12 @@ pub proof fn announcements_last(
   } by {
     spec sync = earlier[message.sync]
     ancestry_lasts(message.wanted, sync.caller_heads, before, after)
-    ancestry_lasts(ids_of(message.events), sync.caller_heads, before, after)
-    if sync.peer_heads is some(heads) {
-      ancestry_lasts(message.wanted, heads, before, after)
-      ancestry_lasts(ids_of(message.events), heads, before, after)
-    }
   }
 }
 
 proof fn ancestry_lasts(ids: [Id], heads: [Id], before: [Laptop], after: [Laptop]) {
   require have_grown(after, before)
   claim if is_in_ancestry(ids, heads, before) { is_in_ancestry(ids, heads, after) }
-
-  prove every source: Graph {
-    if every laptop in after { laptop.history.agrees_with(source) } {
-      every laptop in before { laptop.history.agrees_with(source) }
-    }
-  } by {
-    prove every at, laptop in before { laptop.history.agrees_with(source) } by {
-      prove after[at].history.agrees_with(source) and after[at].history.extends(laptop.history)
-    }
-  }
 }
 
 // Looking behind the events that were just fetched only finds announced ones, if those were.
@@ -101,7 +86,6 @@ pub proof fn response_keeps_to_announced(
   claim keeps_announcements(syncs, earlier)
   claim if reaction.message() is some(sent) { keeps_to_announced(sent, syncs, after) }
 
-  prove keeps_announcements(syncs, earlier)
   announcements_last(earlier, syncs, before, after)
   prove keeps_to_announced(message, syncs, after)
   spec sync = syncs[message.sync]
@@ -110,20 +94,17 @@ pub proof fn response_keeps_to_announced(
       if message.kind is :hello(theirs) and sent.kind is :welcome(ours) {
         asks_within(after, message, sent, ours.heads, theirs.heads)
       } else if message.kind is :chase(heads) and sync.peer_heads is some(own) {
+        // The chase brought only what the caller announced, and asked only for what the peer did.
         asks_within(after, message, sent, [], heads)
         sends_within(after, message, sent, own)
       }
-
-      prove keeps_to_announced(sent, syncs, after)
     }
     :request(sent) => {
-      prove sync.peer_heads is not none
       if sync.peer_heads is some(heads) {
+        // The same goes the other way, with the heads of the welcome that the caller took up.
         asks_within(after, message, sent, sync.caller_heads, heads)
         sends_within(after, message, sent, sync.caller_heads)
       }
-
-      prove keeps_to_announced(sent, syncs, after)
     }
     else => {}
   }
@@ -159,11 +140,5 @@ pub proof fn calls_go_on(
   claim every laptop in after { calls_keep_to_announced(laptop, syncs, after) }
 
   announcements_last(earlier, syncs, before, after)
-  prove calls_keep_to_announced(before[message.to], earlier, before)
   prove calls_keep_to_announced(after[message.to], syncs, after)
-  prove every at, laptop in after {
-    at == message.to or calls_keep_to_announced(laptop, syncs, after)
-  } by {
-    prove calls_keep_to_announced(before[at], earlier, before)
-  }
 }

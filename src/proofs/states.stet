@@ -44,13 +44,6 @@ proof fn is_overruled_through_a_child(graph: Graph, at: Int, issue: Id) {
   spec id = graph.events.key_at(at)
   claim is_overruled(graph, id, issue) == is_told(graph, id, issue, at + 1)
 
-  prove graph.place(id) == at
-  prove every later, event in graph.events {
-    if later != id and is_change(event.action, issue) and graph.leads_to(id, [later]) {
-      is_told(graph, id, issue, at + 1)
-    }
-  }
-
   prove every child in at + 1..graph.events.size {
     if graph.events.value_at(child).parents.has(id) {
       every later: Id {
@@ -64,10 +57,6 @@ proof fn is_overruled_through_a_child(graph: Graph, at: Int, issue: Id) {
       ancestors_come_first(graph, graph.events.key_at(child), id)
     }
   }
-
-  prove every child in at + 1..graph.events.size {
-    graph.leads_to(graph.events.key_at(child), [graph.events.key_at(child)])
-  }
 }
 
 // If no reopen stands, following what overrules a change ends at a close.
@@ -80,7 +69,6 @@ proof fn leads_to_a_close(graph: Graph, issue: Id, id: Id) {
 
   decreases graph.events.size - graph.place(id)
 
-  prove graph.leads_to(id, [id])
   prove every later, event in graph.events {
     if later != id and is_change(event.action, issue) and graph.leads_to(id, [later]) {
       any last, close in graph.events {
