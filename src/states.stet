@@ -74,6 +74,7 @@ pub fn states_of(graph: Graph) -> Map<Id, State> {
 fn standing_changes(graph: Graph) -> List<Id> {
   claim every id: Id { result.has(id) == stands(graph, id) }
 
+  // `issues` has each issue's bit, and `changed_after` what the events not yet reached were told.
   var issues = Map<Id, Size>(), changed_after = Map<Id, BitSet>(), standing = List<Id>()
   for at in reverse 0..graph.events.size {
     invariant every issue, bit in issues { issues.position(issue) == bit }
@@ -105,6 +106,7 @@ fn standing_changes(graph: Graph) -> List<Id> {
       (issues.get(issue) is some(bit) and changed.has(bit)) == is_overruled(graph, event.id, issue)
     }
 
+    // A close or a reopen stands if no descendant has set its issue's bit.
     if event.action is :close(issue) | :reopen(issue) {
       if changed.add(issues.get_or_insert(issue, issues.size)) { standing.push(event.id) }
     }
