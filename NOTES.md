@@ -1,7 +1,10 @@
 # Notes
 
 ## Open questions
-None.
+- Is it all right for a laptop to name each event that a batch brought to light? `--batch` says that
+  no message lists the waiting events, but also that later batches skip these. Naming just the
+  newest isn't enough, since the sender may never have heard of them. So each is named once, by its
+  id, and that list can be as long as the run of events that was hidden.
 
 ## Rules that must always hold
 1. I never see an event before all of its ancestors, and I see it as soon as they're all here.
@@ -16,6 +19,9 @@ None.
    see, even if one of us has forgotten the other.
 7. An issue shows as closed only if each reopen was seen by someone who then closed it.
 8. My laptop asks only for what its peer announced in that sync, and the ancestors of that.
+9. With `--batch N`, no message carries more than N events, whatever is lost, repeated or forgotten.
+10. Whatever N is, a sync that runs alone on a working network completes, and each of us then shows
+    all that the other showed. Rule 6 holds for it too.
 
 ## Other rules
 - An event names the newest events of the whole laptop, and not just of its own issue. So an
@@ -36,7 +42,20 @@ None.
   it's lost, the peer remembers an earlier meeting, and its next filter is larger.
 - A laptop that already has all of its peer's newest events ignores the peer's filter, since it
   knows just what the peer lacks.
-- Forgetting ends the syncs that the laptop started. Those that it's answering go on.
+- Forgetting ends the syncs that the laptop started. Those that it's answering go on. If it had
+  events waiting, its next answer brings none, and the caller then reminds it where they had got to.
+  That request has the hello's filter again, unless only holes were left. With the filter, a trace
+  calls it a hello, though it carries events as a chase does.
+- Waiting events go in the order in which their sender came to show them. That puts parents first,
+  and a hole ahead of all that was waiting.
+- Holes that don't fit wait like other events, and aren't asked for again.
+- While more is to come, a laptop asks only for the holes behind each batch. It asks for any others
+  once nothing is waiting.
+- Later batches also skip events that the receiver has come to show through another sync.
+- A copy of a chase that comes after the next chase, or after the goodbye, may be answered with no
+  events, if any had to wait in that sync.
+- A peer keeps a sync's waiting events until the goodbye, or until a later hello from that caller
+  shows that the sync has ended.
 - Events that came in a sync that never completed are kept.
 - A message takes 10 to 50 ms, and its repeat up to 500 ms. A request is sent again after 150 ms.
 - `loss` and `repeat` don't affect messages that are already on their way.
