@@ -1,0 +1,41 @@
+// The events that one side of a sync has yet to send, because they didn't fit in a message.
+import ./events { Id }
+import ./graph { Graph }
+
+// The most events that a message may carry.
+pub type BatchSize = Int where it >= 1, "must be at least 1"
+
+// An event's place is its position in the sender's graph, where parents come first.
+data Entry { place: Int, id: Id }
+
+fn is_older(a: Entry, b: Entry) -> Bool { a.place < b.place }
+
+pub type Outbox { pub readonly waiting: Set<Id> = Set(), queue: Heap<Entry> = Heap() }
+
+pub fn Outbox.new() -> Outbox { Outbox {} }
+
+// Adds the events that have become due, and takes out those for the next message. They go oldest
+// first, so none goes while an ancestor waits, and a hole behind one batch leads the next.
+//
+// A peer only asks for the ancestry of heads that this laptop announced, so one that asks for an
+// event that isn't shown is mistaken, and there's nothing to send it.
+pub fn Outbox.next_batch(edit self, shown: Graph, due: [Id], limit: BatchSize?) -> List<Id> {
+  added = Set.of(due).filter_map(id => if shown.has(id) { id } else { none })
+  room = limit else Int.max_value()
+
+  // The order within a message doesn't matter.
+  if @waiting.is_empty() and added.size <= room { return added }
+
+  for id in added {
+    if shown.events.position(id) is some(place) and @waiting.add(id) {
+      @queue.push(Entry { place, id }, is_older)
+    }
+  }
+
+  var batch = List<Id>()
+  while batch.size < room and @queue.pop(is_older) is some(entry) {
+    if @waiting.swap_remove(entry.id) { batch.push(entry.id) }
+  }
+
+  batch
+}
