@@ -44,7 +44,7 @@ pub spec fn keeps_to_announced(message: Message, syncs: [Announced], laptops: [L
         message.round == 1 and summary.heads == sync.caller_heads and message.wanted.is_empty()
       :welcome(_) =>
         message.round == 1 and is_in_ancestry(message.wanted, sync.caller_heads, laptops)
-      :chase(heads) => heads == sync.caller_heads
+      :chase(heads, _) => heads == sync.caller_heads
         and sync.peer_heads is some(peer_heads)
         and is_in_ancestry(message.wanted, peer_heads, laptops)
         and is_in_ancestry(ids_of(message.events), sync.caller_heads, laptops)

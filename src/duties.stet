@@ -94,7 +94,7 @@ pub spec fn Laptop.has_responded(
       and @announces(ours, message.from)
       and @exchanges(message, welcome, ours.heads, theirs.heads)
       and @confirms(message, welcome, theirs.heads)
-    :chase(announced) => reaction is :reply(answer)
+    :chase(announced, _) => reaction is :reply(answer)
       and answer.kind is :answer
       and @exchanges(message, answer, [], announced)
       and @confirms(message, answer, announced)
@@ -134,7 +134,7 @@ pub spec fn Laptop.carries_on(
       and not @calls.has(reply.sync)
   } else {
     reaction is :request(chase)
-      and chase.kind is :chase(announced)
+      and chase.kind is :chase(announced, _)
       and announced == own_heads
       and chase.round == reply.round + 1
       and @exchanges(reply, chase, own_heads, peer_heads)
@@ -152,7 +152,7 @@ pub spec fn Laptop.exchanges(
   peer_heads: [Id],
 ) -> Bool {
   shown = @history.shown
-  fetched = if message.kind is :chase(_) | :answer { message.events } else { [] }
+  fetched = if message.kind is :chase(_, _) | :answer { message.events } else { [] }
   sent.from == message.to
     and sent.to == message.from
     and sent.sync == message.sync

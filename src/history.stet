@@ -162,13 +162,19 @@ pub fn History.holes(self, heads: [Id]) -> List<Id> {
   holes
 }
 
+// The holes behind events that have just arrived. Parents are sent first, so none of these is only
+// waiting its turn.
+pub fn History.holes_behind(self, fetched: [Event]) -> List<Id> {
+  @holes(fetched.map(event => event.id))
+}
+
 // The holes that are left behind `heads`, once `fetched` has filled all that were asked for. They
 // can only lie behind those events, so a long chase needn't walk back from the heads every round.
 pub fn History.next_holes(self, heads: [Id], fetched: [Event]) -> List<Id> {
   claim @is_good_request(result, heads, fetched)
 
   if @shown.has_all(heads) { return [] }
-  found = @holes(fetched.map(event => event.id))
+  found = @holes_behind(fetched)
 
   // A peer that sent less than it was asked for is asked again.
   if found.is_empty() { @holes(heads) } else { found }

@@ -6,8 +6,10 @@ import ./bloom { BitsPerEvent }
 import ./events { Action, Event, Id }
 import ./graph { Graph }
 import ./history { History }
-import ./messages { Address, Kind, Message, SyncId }
+import ./messages { Address, Bookmark, Kind, Message, SyncId }
+import ./outbox { BatchSize, Outbox }
 import ./summary { Summary }
+import ./transfers { Batch, Transfers }
 
 pub type Tries = Int where it >= 1, "must be at least 1"
 
@@ -15,9 +17,11 @@ pub data Settings {
   filter_bits: BitsPerEvent = 10,
   // How many times a request is sent before its sync is given up.
   tries: Tries = 20,
+  // With none, a message may carry any number of events.
+  batch: BatchSize? = none,
 }
 
-// A sync that this laptop started. Its peer keeps nothing between requests.
+// A sync that this laptop started.
 pub data Call {
   own_heads: List<Id>,
   // It's none until the peer's welcome comes.
@@ -25,6 +29,9 @@ pub data Call {
   // The request that awaits a reply.
   request: Message,
   times_sent: Int = 1,
+  outbox: Outbox = Outbox(),
+  // Whether a reply has left nothing waiting, so that all that's still missing lies behind a hole.
+  has_likely_events: Bool = false,
 }
 
 // What each side of a completed sync had announced.
@@ -51,12 +58,13 @@ pub type Laptop {
   pub readonly calls: Map<SyncId, Call> = Map(),
   // For each peer, heads that both held when they last met. These only make filters smaller.
   pub readonly last_meetings: Map<Address, List<Id>> = Map(),
+  pub readonly transfers: Transfers,
   settings: Settings,
 }
   claim every _, call in @calls {
     call.request.from == @address and call.request.confirmed == []
   }
-  claim every _, call in @calls { call.request.kind is :hello(_) | :chase(_) }
+  claim every _, call in @calls { call.request.kind is :hello(_) | :chase(_, _) }
   claim every _, call in @calls { @history.shown.has_all(call.own_heads) }
   // A call's peer and the heads that it announced stay as they were when it started.
   claim every method except [call] {
@@ -70,7 +78,7 @@ pub type Laptop {
 pub fn Laptop.new(address: Address, settings: Settings) -> Laptop {
   claim result.address == address
 
-  Laptop { address, settings }
+  Laptop { address, transfers: Transfers(settings.batch), settings }
 }
 
 // Whether the message is this laptop's, and confirms or offers only what it shows.
@@ -104,6 +112,7 @@ pub fn Laptop.call(edit self, peer: Address, sync: SyncId) -> Message {
 pub fn Laptop.forget(edit self) {
   @calls.clear()
   @last_meetings.clear()
+  @transfers.clear()
 }
 
 // Sends a request again, unless it has had its reply or its last try.
@@ -162,30 +171,40 @@ pub fn Laptop.receive(edit self, message: Message) -> Reaction {
 
   match message.kind {
     :hello(summary) => :reply(@welcome(message, summary))
-    :chase(announced) => :reply(@answer(message, announced))
+    :chase(announced, bookmark) => :reply(@answer(message, announced, bookmark))
     :welcome(_) | :answer => @continue_call(message)
     :goodbye => {
       @last_meetings[message.from] = message.confirmed
+      @transfers.end(message.sync)
       :nothing
     }
   }
 }
 
-fn Laptop.welcome(self, hello: Message, summary: Summary) -> Message {
+fn Laptop.welcome(edit self, hello: Message, summary: Summary) -> Message {
   shown = @history.shown
+  batch = @transfers.start(hello, shown.heads, shown, summary.likely_missing(shown, shown.heads))
   Message {
     ..hello.response(:welcome(@summary_for(hello.from))),
-    events: events_to_send(@history, summary.likely_missing(shown, shown.heads)),
+    events: events_to_send(@history, batch.ids),
+    has_more: batch.has_more,
     wanted: @history.holes(summary.heads),
     confirmed: summary.heads.filter(head => shown.has(head)),
   }
 }
 
-fn Laptop.answer(self, chase: Message, announced: [Id]) -> Message {
+fn Laptop.answer(edit self, chase: Message, announced: [Id], bookmark: Bookmark) -> Message {
+  batch = @transfers.carry_on(chase, bookmark, @history.shown)
+    else Batch { ids: [], has_more: false }
   Message {
     ..chase.response(:answer),
-    events: events_to_send(@history, chase.wanted),
-    wanted: @history.next_holes(announced, chase.events),
+    events: events_to_send(@history, batch.ids),
+    has_more: batch.has_more,
+    wanted: if chase.has_more {
+      @history.holes_behind(chase.events)
+    } else {
+      @history.next_holes(announced, chase.events)
+    },
     confirmed: announced.filter(head => @history.shown.has(head)),
   }
 }
@@ -199,8 +218,7 @@ fn Laptop.continue_call(edit self, reply: Message) -> Reaction {
   if reply.kind is :welcome(summary) { call.peer_heads = summary.heads }
   peer_heads = call.peer_heads else return :nothing
 
-  is_confirmed = call.own_heads.all(head => reply.confirmed.has(head))
-  if is_confirmed and @history.shown.has_all(peer_heads) {
+  if @history.shown.has_all(peer_heads) and call.own_heads.all(head => reply.confirmed.has(head)) {
     meeting = Meeting { caller_heads: call.own_heads, peer_heads }
     confirmed = call.own_heads + peer_heads.filter(head => not call.own_heads.has(head))
     @calls.swap_remove(reply.sync)
@@ -208,24 +226,38 @@ fn Laptop.continue_call(edit self, reply: Message) -> Reaction {
     return :complete(meeting, Message { ..reply.response(:goodbye), confirmed })
   }
 
-  call.request = next_request(@history, reply, call.own_heads, peer_heads)
-  call.times_sent = 1
+  call.move_on(@history, reply, peer_heads, @settings.batch)
   :request(call.request)
 }
 
-fn next_request(history: History, reply: Message, own_heads: [Id], peer_heads: [Id]) -> Message {
-  proved require history.shown.has_all(own_heads)
+// Replaces the request that `reply` is for with the next chase.
+fn Call.move_on(edit self, history: History, reply: Message, peer_heads: [Id], limit: BatchSize?) {
+  proved require history.shown.has_all(@own_heads)
 
-  (likely_missing, wanted): (List<Id>, List<Id>) = match reply.kind {
-    :welcome(summary) =>
-      (summary.likely_missing(history.shown, own_heads), history.holes(peer_heads))
-    else => ([], history.next_holes(peer_heads, reply.events))
+  likely_missing: List<Id> = match reply.kind {
+    :welcome(summary) => summary.likely_missing(history.shown, @own_heads)
+    else => []
   }
 
-  Message {
-    ..reply.response(:chase(own_heads)),
+  batch = @outbox.next_batch(history.shown, likely_missing + reply.wanted, limit)
+
+  // While more is to come, a head that's missing may only be waiting its turn.
+  wanted = if reply.has_more {
+    history.holes_behind(reply.events)
+  } else if @has_likely_events {
+    history.next_holes(peer_heads, reply.events)
+  } else {
+    history.holes(peer_heads)
+  }
+
+  if not reply.has_more { @has_likely_events = true }
+  bookmark = Bookmark { peer_heads, step: if reply.has_more { :onward } else { :afresh } }
+  @times_sent = 1
+  @request = Message {
+    ..reply.response(:chase(@own_heads, bookmark)),
     round: reply.round.checked_add(1) else too_many_rounds(),
-    events: events_to_send(history, likely_missing + reply.wanted),
+    events: events_to_send(history, batch),
+    has_more: not @outbox.waiting.is_empty(),
     wanted,
   }
 }
@@ -236,8 +268,6 @@ fn Laptop.summary_for(self, peer: Address) -> Summary {
   Summary.of(@history.shown, @last_meetings.get(peer) else [], @settings.filter_bits)
 }
 
-// Lists each event once. A peer only asks for the ancestry of heads that this laptop announced, so
-// one that asks for anything else is mistaken, and there's nothing to send it.
 fn events_to_send(history: History, ids: [Id]) -> List<Event> {
   claim every id, event in history.shown.events {
     if ids.has(id) { result.has(event) }
@@ -247,5 +277,5 @@ fn events_to_send(history: History, ids: [Id]) -> List<Event> {
     ids.has(event.id) and history.shown.events.get(event.id) == event
   }
 
-  Set.of(ids).filter_map(id => history.shown.events.get(id))
+  ids.filter_map(id => history.shown.events.get(id))
 }

@@ -101,3 +101,38 @@ test "a sync survives its peer forgetting, and leaves out what's written after t
   expect ann.receive(answer) is :complete(_, _)
   expect bob.history.shown.events.size == 2 and not bob.history.has(late)
 }
+
+test "a repeated request gets its batch again, and a late one doesn't disturb the transfer" {
+  pairs = Settings { batch: 2 }
+  var ann = laptop(0, 0, pairs), bob = laptop(1, 7, pairs)
+  hello = ann.call(1, 7)
+  welcome = sent_by(bob.receive(hello))
+  first = sent_by(ann.receive(welcome))
+  answer = sent_by(bob.receive(first))
+  expect sent_by(bob.receive(first)).events == answer.events
+
+  last_but_one = sent_by(bob.receive(sent_by(ann.receive(answer))))
+  expect sent_by(bob.receive(hello)).events == welcome.events
+  expect sent_by(bob.receive(first)).events.is_empty()
+
+  last = sent_by(bob.receive(sent_by(ann.receive(last_but_one))))
+  expect [welcome, answer, last_but_one, last].flat_map(reply => reply.events)
+    == bob.history.shown.events.values()
+  expect bob.receive(sent_by(ann.receive(last))) is :nothing and bob.transfers.under_way.is_empty()
+}
+
+test "the batches follow whichever welcome comes first" {
+  pairs = Settings { batch: 2 }
+  var ann = laptop(0, 0, pairs), bob = laptop(1, 3, pairs)
+  hello = ann.call(1, 7)
+  older = sent_by(bob.receive(hello))
+  bob.write("bob", :open("between"))
+  newer = sent_by(bob.receive(hello))
+  bob.write("bob", :open("after both"))
+
+  (first, second, announced) = each((older, newer, 3), (newer, older, 4))
+  chase = sent_by(ann.receive(first))
+  expect ann.receive(second) is :nothing
+  expect ann.receive(sent_by(bob.receive(chase))) is :complete(_, _)
+  expect ann.history.shown.events.size == announced
+}

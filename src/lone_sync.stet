@@ -183,7 +183,7 @@ spec fn is_chasing(
   network.in_flight.get(packet) is some(chase)
     and network.laptops.get(caller) is some(from)
     and network.laptops.get(peer) is some(to)
-    and chase.kind is :chase(announced)
+    and chase.kind is :chase(announced, _)
     and announced == ours.shown.heads
     and chase.from == caller
     and chase.to == peer

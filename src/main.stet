@@ -4,6 +4,7 @@ import io
 import system
 import ./bloom { BitsPerEvent }
 import ./laptop { Settings, Tries }
+import ./outbox { BatchSize }
 import ./report
 import ./scenario
 import ./simulation { Faults, Percent, Setup, Simulation }
@@ -16,6 +17,7 @@ data Options {
   repeat: Percent = 0,             // chance that a message arrives twice
   filter_bits: BitsPerEvent = 10,  // filter bits for each event; with 0, everything matches
   tries: Tries = 20,               // times that a request is sent before its sync gives up
+  batch: BatchSize?,               // the most events that a message carries
   brief: Bool,                     // count the issues and syncs without listing them
   trace: Bool,                     // print each message as it arrives (->) or is lost (-x)
   command: Command,
@@ -28,13 +30,14 @@ type Command =
 Options is cli.Cli {
   loss as "--loss PERCENT"
   repeat as "--repeat PERCENT"
+  batch as "--batch N"
   command as "COMMAND"
 }
 
 fn Options.setup(self) -> Setup {
   Setup {
     seed: @seed,
-    settings: Settings { filter_bits: @filter_bits, tries: @tries },
+    settings: Settings { filter_bits: @filter_bits, tries: @tries, batch: @batch },
     faults: Faults { loss: @loss, repeat: @repeat },
     is_traced: @trace,
   }

@@ -464,3 +464,290 @@ test "a repeated hello brings a newer announcement in the middle of a chase" wit
     """
   expect_report(scenario, report, "play - --filter-bits 0 --repeat 100")
 }
+
+test "a backlog moves in batches, whoever calls" with scenarios {
+  scenario = """
+    maintainers ann bob cat dan
+    open ann crash Crash on start
+    comment ann crash I can reproduce it
+    comment ann crash It needs an empty file
+    comment ann crash It began with 2.1
+    comment ann crash I have a fix
+    sync bob ann
+    sync bob ann
+    sync ann cat
+    close cat crash
+    sync dan cat
+    """
+  report = """
+    == ann, bob: 1 issue, 5 events shown, 0 hidden
+    [open] Crash on start
+      a83bce66  ann opened it
+      1894a4a2  ann: I can reproduce it  (after a83bce66)
+      28c6b6b9  ann: It needs an empty file  (after 1894a4a2)
+      7dcfd06e  ann: It began with 2.1  (after 28c6b6b9)
+      f353339f  ann: I have a fix  (after 7dcfd06e)
+
+    == cat, dan: 1 issue, 6 events shown, 0 hidden
+    [closed] Crash on start
+      a83bce66  ann opened it
+      1894a4a2  ann: I can reproduce it  (after a83bce66)
+      28c6b6b9  ann: It needs an empty file  (after 1894a4a2)
+      7dcfd06e  ann: It began with 2.1  (after 28c6b6b9)
+      f353339f  ann: I have a fix  (after 7dcfd06e)
+      834647f1  cat closed it  (after f353339f)
+
+    sync  caller  peer  result    round trips  retries  holes  events  redundant
+       1  bob     ann   complete            3        0      0       5          0
+       2  bob     ann   complete            1        0      0       0          0
+       3  ann     cat   complete            4        0      0       5          0
+       4  dan     cat   complete            3        0      0       6          0
+
+    Syncs          4  (4 complete)
+    Round trips   11  (1 sync took 1, 2 syncs took 3, 1 sync took 4)
+    Retries        0
+    Holes chased   0
+    Events moved  16  (0 redundant)
+    Filter bytes  27
+    Messages      26  (0 lost, 0 repeated)
+    The laptops differ.
+
+    """
+  expect_report(scenario, report, "play - --batch 2")
+}
+
+test "batches move in both directions at once" with scenarios {
+  scenario = """
+    maintainers ann bob
+    open ann crash Crash on start
+    comment ann crash I can reproduce it
+    comment ann crash It needs an empty file
+    comment ann crash It began with 2.1
+    comment ann crash I have a fix
+    comment ann crash It has a test now
+    comment ann crash The fix is merged
+    open bob hang Hang on exit
+    comment bob hang I can reproduce it
+    comment bob hang It needs an empty file
+    comment bob hang It began with 2.1
+    comment bob hang I have a fix
+    comment bob hang It has a test now
+    sync bob ann
+    """
+  report = """
+    == ann, bob: 2 issues, 13 events shown, 0 hidden
+    [open] Hang on exit
+      a778187d  bob opened it
+      e6fa43ae  bob: I can reproduce it  (after a778187d)
+      a823140f  bob: It needs an empty file  (after e6fa43ae)
+      8a418864  bob: It began with 2.1  (after a823140f)
+      f1279a14  bob: I have a fix  (after 8a418864)
+      4fcaaa8e  bob: It has a test now  (after f1279a14)
+    [open] Crash on start
+      a83bce66  ann opened it
+      1894a4a2  ann: I can reproduce it  (after a83bce66)
+      28c6b6b9  ann: It needs an empty file  (after 1894a4a2)
+      7dcfd06e  ann: It began with 2.1  (after 28c6b6b9)
+      f353339f  ann: I have a fix  (after 7dcfd06e)
+      91adaf7b  ann: It has a test now  (after f353339f)
+      4622fa06  ann: The fix is merged  (after 91adaf7b)
+
+    sync  caller  peer  result    round trips  retries  holes  events  redundant
+       1  bob     ann   complete            3        0      0      13          0
+
+    Syncs          1  (1 complete)
+    Round trips    3  (1 sync took 3)
+    Retries        0
+    Holes chased   0
+    Events moved  13  (0 redundant)
+    Filter bytes  17
+    Messages       7  (0 lost, 0 repeated)
+    All laptops agree.
+
+    """
+  expect_report(scenario, report, "play - --batch 3")
+}
+
+test "a sync that's cut short hides nothing, and the next carries on" with scenarios {
+  scenario = """
+    maintainers ann bob
+    open ann crash Crash on start
+    comment ann crash I can reproduce it
+    comment ann crash It needs an empty file
+    comment ann crash It began with 2.1
+    comment ann crash I have a fix
+    comment ann crash It has a test now
+    comment ann crash The fix is merged
+    call bob ann
+    wait 120
+    loss 100
+    wait
+    show bob
+    loss 0
+    sync bob ann
+    """
+  report = """
+    == bob, so far: 1 issue, 4 events shown, 0 hidden
+    [open] Crash on start
+      a83bce66  ann opened it
+      1894a4a2  ann: I can reproduce it  (after a83bce66)
+      28c6b6b9  ann: It needs an empty file  (after 1894a4a2)
+      7dcfd06e  ann: It began with 2.1  (after 28c6b6b9)
+
+    == ann, bob: 1 issue, 7 events shown, 0 hidden
+    [open] Crash on start
+      a83bce66  ann opened it
+      1894a4a2  ann: I can reproduce it  (after a83bce66)
+      28c6b6b9  ann: It needs an empty file  (after 1894a4a2)
+      7dcfd06e  ann: It began with 2.1  (after 28c6b6b9)
+      f353339f  ann: I have a fix  (after 7dcfd06e)
+      91adaf7b  ann: It has a test now  (after f353339f)
+      4622fa06  ann: The fix is merged  (after 91adaf7b)
+
+    sync  caller  peer  result    round trips  retries  holes  events  redundant
+       1  bob     ann   gave up             2        1      0       4          0
+       2  bob     ann   complete            2        0      0       3          0
+
+    Syncs          2  (1 complete, 1 gave up)
+    Round trips    4  (1 sync took 2)
+    Retries        1
+    Holes chased   0
+    Events moved   7  (0 redundant)
+    Filter bytes  24
+    Messages      11  (2 lost, 0 repeated)
+    All laptops agree.
+
+    """
+  expect_report(scenario, report, "play - --batch 2 --tries 2")
+}
+
+test "a lost answer only sends that round's batch again" with scenarios {
+  scenario = """
+    maintainers ann bob
+    open ann crash Crash on start
+    comment ann crash I can reproduce it
+    comment ann crash It needs an empty file
+    comment ann crash It began with 2.1
+    comment ann crash I have a fix
+    comment ann crash It has a test now
+    call ann bob
+    wait 160
+    loss 100
+    wait 60
+    show bob
+    loss 0
+    """
+  report = """
+    == bob, so far: 1 issue, 4 events shown, 0 hidden
+    [open] Crash on start
+      a83bce66  ann opened it
+      1894a4a2  ann: I can reproduce it  (after a83bce66)
+      28c6b6b9  ann: It needs an empty file  (after 1894a4a2)
+      7dcfd06e  ann: It began with 2.1  (after 28c6b6b9)
+
+    == ann, bob: 1 issue, 6 events shown, 0 hidden
+    [open] Crash on start
+      a83bce66  ann opened it
+      1894a4a2  ann: I can reproduce it  (after a83bce66)
+      28c6b6b9  ann: It needs an empty file  (after 1894a4a2)
+      7dcfd06e  ann: It began with 2.1  (after 28c6b6b9)
+      f353339f  ann: I have a fix  (after 7dcfd06e)
+      91adaf7b  ann: It has a test now  (after f353339f)
+
+    sync  caller  peer  result    round trips  retries  holes  events  redundant
+       1  ann     bob   complete            4        1      0       8          2
+
+    Syncs          1  (1 complete)
+    Round trips    4  (1 sync took 4)
+    Retries        1
+    Holes chased   0
+    Events moved   8  (2 redundant)
+    Filter bytes   9
+    Messages      11  (1 lost, 0 repeated)
+    All laptops agree.
+
+    """
+  expect_report(scenario, report, "play - --batch 2")
+}
+
+test "a hole behind a batch goes ahead of what's waiting" with scenarios {
+  scenario = """
+    maintainers ann bob
+    open bob docs Typo in the guide
+    open ann crash Crash in version 2
+    comment ann crash I can reproduce it
+    comment ann crash It needs an empty file
+    comment ann crash It began with 2.1
+    comment ann crash I have a fix
+    comment ann crash It has a test now
+    call bob ann
+    wait 80
+    show bob
+    wait 80
+    show bob
+    """
+  report = """
+    == bob, so far: 1 issue, 1 event shown, 2 hidden
+    [open] Typo in the guide
+      3657ab07  bob opened it
+
+    == bob, so far: 2 issues, 5 events shown, 0 hidden
+    [open] Typo in the guide
+      3657ab07  bob opened it
+    [open] Crash in version 2
+      4cc6ca96  ann opened it
+      65c8925b  ann: I can reproduce it  (after 4cc6ca96)
+      9599f64e  ann: It needs an empty file  (after 65c8925b)
+      fe146b39  ann: It began with 2.1  (after 9599f64e)
+
+    == ann, bob: 2 issues, 7 events shown, 0 hidden
+    [open] Typo in the guide
+      3657ab07  bob opened it
+    [open] Crash in version 2
+      4cc6ca96  ann opened it
+      65c8925b  ann: I can reproduce it  (after 4cc6ca96)
+      9599f64e  ann: It needs an empty file  (after 65c8925b)
+      fe146b39  ann: It began with 2.1  (after 9599f64e)
+      2ea516d4  ann: I have a fix  (after fe146b39)
+      71cf72ec  ann: It has a test now  (after 2ea516d4)
+
+    sync  caller  peer  result    round trips  retries  holes  events  redundant
+       1  bob     ann   complete            3        0      1       7          0
+
+    Syncs         1  (1 complete)
+    Round trips   3  (1 sync took 3)
+    Retries       0
+    Holes chased  1
+    Events moved  7  (0 redundant)
+    Filter bytes  3
+    Messages      7  (0 lost, 0 repeated)
+    All laptops agree.
+
+    """
+  expect_report(scenario, report, "play - --batch 2 --filter-bits 2")
+}
+
+test "a trace says which messages leave events waiting" with scenarios {
+  with_tool(() => {
+    printed = run_command("play in --batch 1 --trace").stdout
+    expect printed.lines().filter(line => line.contains("sync 2  ")) == [
+      "   198 ms  sync 2  ann -> bob  hello: 1 head, 2-byte filter",
+      "   235 ms  sync 2  bob -> ann  welcome: 1 head, 3-byte filter, sends 7da146fb, wants 54c9461a, more to come",
+      "   248 ms  sync 2  ann -> bob  chase: sends 54c9461a",
+      "   260 ms  sync 2  bob -> ann  answer: sends f9de689a",
+      "   260 ms  sync 2  complete",
+      "   295 ms  sync 2  ann -> bob  goodbye",
+    ]
+  })
+}
+
+test "a batch is a whole number of at least 1" with scenarios {
+  with_tool(() => {
+    for command in ["play in", "random"] {
+      for size in ["0", "-1", "1.5", "two", ""] {
+        result = run_command("{command} --batch={size}")
+        expect result.exit_code == 2 and result.stdout == "" and result.stderr.contains("--batch")
+      }
+    }
+  })
+}

@@ -6,6 +6,8 @@
 //              <-  answer      what the caller asked for, and the peer's holes
 //     …                        more of those two, until neither side has a hole
 //     goodbye  ->              the heads that both now hold, to remember. It gets no reply.
+//
+// If a message has a limit, the events that don't fit wait, and go in later chases and answers.
 import ./events { Event, Id }
 import ./summary { Summary }
 
@@ -18,9 +20,20 @@ pub type Kind =
   | hello(Summary)
   | welcome(Summary)
   // It repeats the heads that the hello announced, so that the peer needn't remember the sync.
-  | chase(announced: List<Id>)
+  | chase(announced: List<Id>, Bookmark)
   | answer
   | goodbye
+
+// Where a chase picks up the peer's side of the sync.
+pub data Bookmark {
+  // The heads of the welcome that counts.
+  peer_heads: List<Id>,
+  step: Step,
+}
+
+pub type Step =
+  | afresh  // The last reply left nothing waiting.
+  | onward  // It had more to come.
 
 pub data Message {
   from: Address,
@@ -30,6 +43,8 @@ pub data Message {
   round: Int,
   kind: Kind,
   events: List<Event> = [],
+  // Whether it leaves events waiting.
+  has_more: Bool = false,
   wanted: List<Id> = [],
   // Events that the sender shows. Since it never loses one, this stays true however late or often
   // the message arrives.
@@ -43,7 +58,7 @@ pub fn Message.description(self) -> Text {
       summary.heads.size.with_noun("head"),
       "{summary.gained.byte_count()}-byte filter",
     ]
-    :chase(_) | :answer | :goodbye => []
+    :chase(_, _) | :answer | :goodbye => []
   }
 
   if not @events.is_empty() {
@@ -51,6 +66,7 @@ pub fn Message.description(self) -> Text {
   }
 
   if not @wanted.is_empty() { parts.push("wants {short_ids(@wanted)}") }
+  if @has_more { parts.push("more to come") }
 
   if parts.is_empty() { @kind.word() } else { "{@kind.word()}: {parts.join(", ")}" }
 }
@@ -61,7 +77,7 @@ fn Kind.word(self) -> Text {
   match self {
     :hello(_) => "hello"
     :welcome(_) => "welcome"
-    :chase(_) => "chase"
+    :chase(_, _) => "chase"
     :answer => "answer"
     :goodbye => "goodbye"
   }

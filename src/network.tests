@@ -81,7 +81,7 @@ fn World.deliver(edit self, packet: Packet) {
 fn World.check_what_is_asked(self, message: Message, response: Packet) {
   announced: List<Id> = match message.kind {
     :hello(summary) | :welcome(summary) => summary.heads
-    :chase(heads) => heads
+    :chase(heads, _) => heads
     :answer | :goodbye =>
       @network.laptops[message.to].calls[message.sync].peer_heads else panic("no welcome came")
   }

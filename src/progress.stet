@@ -127,7 +127,7 @@ pub proof fn goes_on_within(
   own: Graph,
   announced: Graph,
 ) {
-  require message.kind is :chase(_) | :answer and stays_within(message, sender, announced, own)
+  require message.kind is :chase(_, _) | :answer and stays_within(message, sender, announced, own)
   require laptop.history.agrees_with(announced)
   require laptop.exchanges(message, sent, own_heads, announced.heads)
   claim stays_within(sent, laptop.history, own, announced)

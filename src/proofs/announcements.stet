@@ -93,7 +93,7 @@ pub proof fn response_keeps_to_announced(
     :reply(sent) => {
       if message.kind is :hello(theirs) and sent.kind is :welcome(ours) {
         asks_within(after, message, sent, ours.heads, theirs.heads)
-      } else if message.kind is :chase(heads) and sync.peer_heads is some(own) {
+      } else if message.kind is :chase(heads, _) and sync.peer_heads is some(own) {
         // The chase brought only what the caller announced, and asked only for what the peer did.
         asks_within(after, message, sent, [], heads)
         sends_within(after, message, sent, own)
