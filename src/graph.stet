@@ -57,6 +57,13 @@ pub fn Graph.add(edit self, take event: Event) {
   @events.put(event.id, event)
 }
 
+// The events that were added after the first `count`.
+pub fn Graph.added_after(self, count: Size) -> List<Id> {
+  var ids = List<Id>()
+  for at in count..@events.size { ids.push(@events.key_at(at)) }
+  ids
+}
+
 // Returns `heads` and their ancestors, without `known` and theirs, parents first. It walks back
 // only as far as the oldest event that it returns. `known` may name events that aren't here.
 pub fn Graph.events_since(self, known: [Id], heads: [Id]) -> List<Id> {

@@ -6,7 +6,7 @@ import ./bloom { BitsPerEvent }
 import ./events { Action, Event, Id }
 import ./graph { Graph }
 import ./history { History }
-import ./messages { Address, Bookmark, Kind, Message, SyncId }
+import ./messages { Address, Bookmark, Kind, Message, Step, SyncId }
 import ./outbox { BatchSize, Outbox }
 import ./summary { Summary }
 import ./transfers { Batch, Transfers }
@@ -103,7 +103,8 @@ pub fn Laptop.call(edit self, peer: Address, sync: SyncId) -> Message {
   claim @stands_by(result)
 
   kind = Kind.hello(@summary_for(peer))
-  request = Message { from: @address, to: peer, sync, round: 1, kind }
+  shown_count = @history.shown.events.size
+  request = Message { from: @address, to: peer, sync, round: 1, kind, shown_count }
   @calls[sync] = Call { own_heads: @history.shown.heads, request }
   request
 }
@@ -190,6 +191,7 @@ fn Laptop.welcome(edit self, hello: Message, summary: Summary) -> Message {
     has_more: batch.has_more,
     wanted: @history.holes(summary.heads),
     confirmed: summary.heads.filter(head => shown.has(head)),
+    shown_count: shown.events.size,
   }
 }
 
@@ -206,6 +208,12 @@ fn Laptop.answer(edit self, chase: Message, announced: [Id], bookmark: Bookmark)
       @history.next_holes(announced, chase.events)
     },
     confirmed: announced.filter(head => @history.shown.has(head)),
+    shown_count: @history.shown.events.size,
+    uncovered: if chase.has_more {
+      uncovered(@history.shown, bookmark.shown_count, chase)
+    } else {
+      []
+    },
   }
 }
 
@@ -239,6 +247,7 @@ fn Call.move_on(edit self, history: History, reply: Message, peer_heads: [Id], l
     else => []
   }
 
+  @outbox.skip(reply.uncovered)
   batch = @outbox.next_batch(history.shown, likely_missing + reply.wanted, limit)
 
   // While more is to come, a head that's missing may only be waiting its turn.
@@ -251,7 +260,8 @@ fn Call.move_on(edit self, history: History, reply: Message, peer_heads: [Id], l
   }
 
   if not reply.has_more { @has_likely_events = true }
-  bookmark = Bookmark { peer_heads, step: if reply.has_more { :onward } else { :afresh } }
+  step: Step = if reply.has_more { :onward } else { :afresh }
+  bookmark = Bookmark { peer_heads, shown_count: reply.shown_count, step }
   @times_sent = 1
   @request = Message {
     ..reply.response(:chase(@own_heads, bookmark)),
@@ -259,7 +269,19 @@ fn Call.move_on(edit self, history: History, reply: Message, peer_heads: [Id], l
     events: events_to_send(history, batch),
     has_more: not @outbox.waiting.is_empty(),
     wanted,
+    shown_count: history.shown.events.size,
+    uncovered: if reply.has_more {
+      uncovered(history.shown, @request.shown_count, reply)
+    } else {
+      []
+    },
   }
+}
+
+// The events that have been shown since there were `count`, other than those in the message.
+fn uncovered(shown: Graph, count: Size, message: Message) -> List<Id> {
+  brought = Set.of(message.events.map(event => event.id))
+  shown.added_after(count).filter(id => not brought.has(id))
 }
 
 fn too_many_rounds() -> never { panic("the count of rounds overflowed") }

@@ -8,7 +8,7 @@ fn laptop(address: Address, issue_count: Size, settings: Settings = Settings {})
 fn sent_by(reaction: Reaction) -> Message { reaction.message() else panic("nothing was sent") }
 
 // Runs a sync in which nothing is lost, and returns how many events each message carried.
-fn run_sync(edit caller: Laptop, edit peer: Laptop) -> List<Int> {
+fn exchange(edit caller: Laptop, edit peer: Laptop) -> List<Int> {
   var message = caller.call(peer.address, 0), carried = List<Int>()
   while message.kind is not :goodbye {
     carried.push(message.events.size)
@@ -17,6 +17,12 @@ fn run_sync(edit caller: Laptop, edit peer: Laptop) -> List<Int> {
   }
 
   expect peer.receive(message) is :nothing
+  carried
+}
+
+// The same, for a sync that leaves the laptops level.
+fn run_sync(edit caller: Laptop, edit peer: Laptop) -> List<Int> {
+  carried = exchange(edit caller, edit peer)
   expect caller.history.shown.events == peer.history.shown.events and caller.calls.is_empty()
   carried
 }
@@ -135,4 +141,30 @@ test "the batches follow whichever welcome comes first" {
   expect ann.receive(second) is :nothing
   expect ann.receive(sent_by(bob.receive(chase))) is :complete(_, _)
   expect ann.history.shown.events.size == announced
+}
+
+// Bob has written eight events. Ann has the third to the sixth hidden, and one that Cat wrote after
+// those, which Bob has never heard of.
+fn with_hidden_events(settings: Settings) -> (Laptop, Laptop) {
+  var ann = laptop(0, 0, settings)
+  bob = laptop(1, 8, settings)
+  hidden = copy bob.history.shown.events.values()[2..6]
+  ann.history.add_all(hidden + [Event([hidden[3].id], "cat", :open("Elsewhere"))])
+  (ann, bob)
+}
+
+test "events that come to light are skipped, even behind one that their sender doesn't know" {
+  var (ann, bob) = with_hidden_events(Settings { batch: 2 })
+  expect exchange(edit ann, edit bob) == [0, 2, 0, 2]
+
+  (ann, bob) = with_hidden_events(Settings { batch: 2 })
+  expect exchange(edit bob, edit ann) == [0, 0, 2, 0, 2, 0]
+}
+
+test "they're skipped even if the first answer to say so is lost" {
+  var (ann, bob) = with_hidden_events(Settings { batch: 2 })
+  chase = sent_by(bob.receive(sent_by(ann.receive(bob.call(0, 7)))))
+  _ = ann.receive(chase)
+  expect sent_by(bob.receive(sent_by(ann.receive(chase)))).events
+    == bob.history.shown.events.values()[6..]
 }

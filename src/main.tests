@@ -751,3 +751,58 @@ test "a batch is a whole number of at least 1" with scenarios {
     }
   })
 }
+
+test "later batches skip the hidden events that one brings to light" with scenarios {
+  scenario = """
+    maintainers ann bob
+    open bob docs Typo in the guide
+    open ann crash Crash on start
+    comment ann crash I can reproduce it
+    comment ann crash It needs an empty file
+    comment ann crash It began with 2.1
+    comment ann crash I have a fix
+    comment ann crash It has a test now
+    call bob ann
+    wait 280
+    loss 100
+    wait
+    show bob
+    loss 0
+    comment ann docs It is on page 2
+    close ann docs
+    sync bob ann
+    """
+  report = """
+    == bob, so far: 1 issue, 1 event shown, 4 hidden
+    [open] Typo in the guide
+      3657ab07  bob opened it
+
+    == ann, bob: 2 issues, 9 events shown, 0 hidden
+    [closed] Typo in the guide
+      3657ab07  bob opened it
+      51b19945  ann: It is on page 2  (after 3657ab07, 91adaf7b)
+      112cf2cc  ann closed it  (after 51b19945)
+    [open] Crash on start
+      a83bce66  ann opened it
+      1894a4a2  ann: I can reproduce it  (after a83bce66)
+      28c6b6b9  ann: It needs an empty file  (after 1894a4a2)
+      7dcfd06e  ann: It began with 2.1  (after 28c6b6b9)
+      f353339f  ann: I have a fix  (after 7dcfd06e)
+      91adaf7b  ann: It has a test now  (after f353339f)
+
+    sync  caller  peer  result    round trips  retries  holes  events  redundant
+       1  bob     ann   gave up             5        0      5       5          0
+       2  bob     ann   complete            2        0      0       4          0
+
+    Syncs          2  (1 complete, 1 gave up)
+    Round trips    7  (1 sync took 2)
+    Retries        0
+    Holes chased   5
+    Events moved   9  (0 redundant)
+    Filter bytes   4
+    Messages      16  (1 lost, 0 repeated)
+    All laptops agree.
+
+    """
+  expect_report(scenario, report, "play - --batch 2 --filter-bits 0 --tries 1")
+}

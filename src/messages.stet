@@ -28,6 +28,8 @@ pub type Kind =
 pub data Bookmark {
   // The heads of the welcome that counts.
   peer_heads: List<Id>,
+  // From the last reply.
+  shown_count: Size,
   step: Step,
 }
 
@@ -49,6 +51,12 @@ pub data Message {
   // Events that the sender shows. Since it never loses one, this stays true however late or often
   // the message arrives.
   confirmed: List<Id> = [],
+  // How many events the sender shows, so that its next message can say which are new.
+  shown_count: Size = 0,
+  // If it was told of more to come, the events that the sender has come to show since its last
+  // message, apart from the batch that it just got. Later batches skip them. Its heads wouldn't do,
+  // since the other side may never have heard of those.
+  uncovered: List<Id> = [],
 }
 
 // One line about what the message carries, for a trace.

@@ -10,9 +10,17 @@ data Entry { place: Int, id: Id }
 
 fn is_older(a: Entry, b: Entry) -> Bool { a.place < b.place }
 
-pub type Outbox { pub readonly waiting: Set<Id> = Set(), queue: Heap<Entry> = Heap() }
+pub type Outbox {
+  pub readonly waiting: Set<Id> = Set(),
+  // It may still have an event that's no longer waiting.
+  queue: Heap<Entry> = Heap(),
+}
 
 pub fn Outbox.new() -> Outbox { Outbox {} }
+
+pub fn Outbox.skip(edit self, ids: [Id]) {
+  for id in ids { @waiting.swap_remove(id) }
+}
 
 // Adds the events that have become due, and takes out those for the next message. They go oldest
 // first, so none goes while an ancestor waits, and a hole behind one batch leads the next.

@@ -52,6 +52,7 @@ pub fn Transfers.carry_on(edit self, chase: Message, bookmark: Bookmark, shown: 
     // The caller has moved on by a round, so the latest batch arrived.
     if bookmark.step is :onward and chase.round - 1 == transfer.round {
       transfer.round = chase.round
+      transfer.outbox.skip(chase.uncovered)
       transfer.batch = transfer.outbox.next_batch(shown, chase.wanted, @limit)
       return transfer.latest()
     }
