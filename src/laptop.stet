@@ -6,7 +6,7 @@ import ./bloom { BitsPerEvent }
 import ./events { Action, Event, Id }
 import ./graph { Graph }
 import ./history { History }
-import ./messages { Address, Bookmark, Kind, Message, Step, SyncId }
+import ./messages { Address, Bookmark, Kind, Message, Reminder, Step, SyncId }
 import ./outbox { BatchSize, Outbox }
 import ./summary { Summary }
 import ./transfers { Batch, Transfers }
@@ -30,8 +30,8 @@ pub data Call {
   request: Message,
   times_sent: Int = 1,
   outbox: Outbox = Outbox(),
-  // Whether a reply has left nothing waiting, so that all that's still missing lies behind a hole.
-  has_likely_events: Bool = false,
+  // Kept up to date in case the peer forgets.
+  reminder: Reminder,
 }
 
 // What each side of a completed sync had announced.
@@ -102,10 +102,11 @@ pub fn Laptop.call(edit self, peer: Address, sync: SyncId) -> Message {
   claim @keeps_other_calls(old self, sync)
   claim @stands_by(result)
 
-  kind = Kind.hello(@summary_for(peer))
+  summary = @summary_for(peer)
+  kind = Kind.hello(summary)
   shown_count = @history.shown.events.size
   request = Message { from: @address, to: peer, sync, round: 1, kind, shown_count }
-  @calls[sync] = Call { own_heads: @history.shown.heads, request }
+  @calls[sync] = Call { own_heads: @history.shown.heads, request, reminder: Reminder { summary } }
   request
 }
 
@@ -189,6 +190,7 @@ fn Laptop.welcome(edit self, hello: Message, summary: Summary) -> Message {
     ..hello.response(:welcome(@summary_for(hello.from))),
     events: events_to_send(@history, batch.ids),
     has_more: batch.has_more,
+    sent_up_to: batch.sent_up_to(shown),
     wanted: @history.holes(summary.heads),
     confirmed: summary.heads.filter(head => shown.has(head)),
     shown_count: shown.events.size,
@@ -196,12 +198,14 @@ fn Laptop.welcome(edit self, hello: Message, summary: Summary) -> Message {
 }
 
 fn Laptop.answer(edit self, chase: Message, announced: [Id], bookmark: Bookmark) -> Message {
-  batch = @transfers.carry_on(chase, bookmark, @history.shown)
-    else Batch { ids: [], has_more: false }
+  known = @transfers.carry_on(chase, bookmark, @history.shown)
+  batch = known else Batch { ids: [], has_more: false }
   Message {
     ..chase.response(:answer),
     events: events_to_send(@history, batch.ids),
     has_more: batch.has_more,
+    sent_up_to: batch.sent_up_to(@history.shown),
+    has_lost_track: known is none,
     wanted: if chase.has_more {
       @history.holes_behind(chase.events)
     } else {
@@ -250,17 +254,26 @@ fn Call.move_on(edit self, history: History, reply: Message, peer_heads: [Id], l
   @outbox.skip(reply.uncovered)
   batch = @outbox.next_batch(history.shown, likely_missing + reply.wanted, limit)
 
-  // While more is to come, a head that's missing may only be waiting its turn.
-  wanted = if reply.has_more {
-    history.holes_behind(reply.events)
-  } else if @has_likely_events {
-    history.next_holes(peer_heads, reply.events)
+  var wanted = List<Id>(), news = List<Id>(), step = Step.afresh
+  if reply.has_more or reply.has_lost_track {
+    // A head that's missing may only be waiting its turn.
+    wanted = history.holes_behind(reply.events)
+    news = uncovered(history.shown, @request.shown_count, reply)
+    @reminder.sent_up_to = max(@reminder.sent_up_to, reply.sent_up_to)
+    @reminder.uncovered.extend(news)
+    @reminder.holes.extend(@request.wanted)
+    if reply.has_lost_track { @reminder.holes.retain(id => not history.has(id)) }
+    step = if reply.has_lost_track { :remind(@reminder) } else { :onward }
   } else {
-    history.holes(peer_heads)
+    wanted = if @reminder.summary is none {
+      history.next_holes(peer_heads, reply.events)
+    } else {
+      history.holes(peer_heads)
+    }
+
+    @reminder = Reminder {}
   }
 
-  if not reply.has_more { @has_likely_events = true }
-  step: Step = if reply.has_more { :onward } else { :afresh }
   bookmark = Bookmark { peer_heads, shown_count: reply.shown_count, step }
   @times_sent = 1
   @request = Message {
@@ -270,11 +283,7 @@ fn Call.move_on(edit self, history: History, reply: Message, peer_heads: [Id], l
     has_more: not @outbox.waiting.is_empty(),
     wanted,
     shown_count: history.shown.events.size,
-    uncovered: if reply.has_more {
-      uncovered(history.shown, @request.shown_count, reply)
-    } else {
-      []
-    },
+    uncovered: news,
   }
 }
 

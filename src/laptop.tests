@@ -168,3 +168,27 @@ test "they're skipped even if the first answer to say so is lost" {
   expect sent_by(bob.receive(sent_by(ann.receive(chase)))).events
     == bob.history.shown.events.values()[6..]
 }
+
+test "they're skipped even if their sender forgets" {
+  var (ann, bob) = with_hidden_events(Settings { batch: 2 })
+  chase = sent_by(ann.receive(sent_by(bob.receive(ann.call(1, 7)))))
+  bob.forget()
+  reminder = sent_by(ann.receive(sent_by(bob.receive(chase))))
+  expect sent_by(bob.receive(reminder)).events == bob.history.shown.events.values()[6..]
+}
+
+test "a hello that's repeated after the peer forgot doesn't restart the transfer" {
+  single = Settings { batch: 1 }
+  var ann = laptop(0, 0, single), bob = laptop(1, 4, single)
+  hello = ann.call(1, 7)
+  var request = hello
+  for _ in 0..2 {
+    request = sent_by(ann.receive(sent_by(bob.receive(request))))
+  }
+
+  bob.forget()
+  _ = bob.receive(hello)
+
+  reminder = sent_by(ann.receive(sent_by(bob.receive(request))))
+  expect sent_by(bob.receive(reminder)).events == [bob.history.shown.events.value_at(2)]
+}

@@ -34,8 +34,21 @@ pub data Bookmark {
 }
 
 pub type Step =
-  | afresh  // The last reply left nothing waiting.
-  | onward  // It had more to come.
+  | afresh            // The last reply left nothing waiting.
+  | onward            // It had more to come.
+  | remind(Reminder)  // The peer had lost track.
+
+// All that a peer needs in order to work out again which of its events were waiting.
+pub data Reminder {
+  // The hello's summary. It's none once all the likely events have come.
+  summary: Summary? = none,
+  // The most that any reply has given.
+  sent_up_to: Size = 0,
+  // All that the chases have given.
+  uncovered: List<Id> = [],
+  // The events that the caller has asked for.
+  holes: List<Id> = [],
+}
 
 pub data Message {
   from: Address,
@@ -47,6 +60,10 @@ pub data Message {
   events: List<Event> = [],
   // Whether it leaves events waiting.
   has_more: Bool = false,
+  // In a reply that does, no event waits among this many of the sender's oldest.
+  sent_up_to: Size = 0,
+  // In an answer, whether the peer no longer knows which events were waiting.
+  has_lost_track: Bool = false,
   wanted: List<Id> = [],
   // Events that the sender shows. Since it never loses one, this stays true however late or often
   // the message arrives.
@@ -59,14 +76,20 @@ pub data Message {
   uncovered: List<Id> = [],
 }
 
+pub fn Message.summary(self) -> read Summary? {
+  match @kind {
+    :hello(summary) | :welcome(summary) => summary
+    :chase(_, Bookmark { step: :remind(Reminder { summary: some(summary), .. }), .. }) => summary
+    else => none
+  }
+}
+
 // One line about what the message carries, for a trace.
 pub fn Message.description(self) -> Text {
-  var parts: List<Text> = match @kind {
-    :hello(summary) | :welcome(summary) => [
-      summary.heads.size.with_noun("head"),
-      "{summary.gained.byte_count()}-byte filter",
-    ]
-    :chase(_, _) | :answer | :goodbye => []
+  var parts = List<Text>()
+  if @summary() is some(summary) {
+    parts.push(summary.heads.size.with_noun("head"))
+    parts.push("{summary.gained.byte_count()}-byte filter")
   }
 
   if not @events.is_empty() {
@@ -76,16 +99,17 @@ pub fn Message.description(self) -> Text {
   if not @wanted.is_empty() { parts.push("wants {short_ids(@wanted)}") }
   if @has_more { parts.push("more to come") }
 
-  if parts.is_empty() { @kind.word() } else { "{@kind.word()}: {parts.join(", ")}" }
+  if parts.is_empty() { @word() } else { "{@word()}: {parts.join(", ")}" }
 }
 
 fn short_ids(ids: [Id]) -> Text { ids.map(id => id.short()).join(" ") }
 
-fn Kind.word(self) -> Text {
-  match self {
+// A chase that repeats the caller's summary is saying hello again.
+fn Message.word(self) -> Text {
+  match @kind {
     :hello(_) => "hello"
     :welcome(_) => "welcome"
-    :chase(_, _) => "chase"
+    :chase(_, _) => if @summary() is none { "chase" } else { "hello" }
     :answer => "answer"
     :goodbye => "goodbye"
   }

@@ -177,7 +177,7 @@ fn Simulation.send_request(edit self, packet: Packet) {
 fn Simulation.send(edit self, packet: Packet) {
   message = @network.in_flight[packet]
   @traffic.sent += 1
-  if message.kind is :hello(summary) | :welcome(summary) {
+  if message.summary() is some(summary) {
     @syncs[message.sync].filter_bytes += summary.gained.byte_count()
   }
 

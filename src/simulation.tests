@@ -128,3 +128,49 @@ test "a message takes 10 to 50 ms, and its repeat up to 500" {
 fn Simulation.hellos_in_flight(self) -> Int {
   @network.in_flight.count((_, message) => message.kind is :hello(_))
 }
+
+// Ann and Bob have each opened this many issues, and Ann calls. Bob may forget after a while.
+fn with_backlogs(counts: [Int; 2], settings: Settings, forgets_after_ms: u32?) -> Simulation {
+  var simulation = Simulation(["ann", "bob"], Setup { settings, is_traced: true })
+  for at, count in counts {
+    for n in 0..count { simulation.write(at, :open("issue {n}")) }
+  }
+
+  simulation.call(0, 1)
+  if forgets_after_ms is some(ms) {
+    simulation.wait(ms)
+    simulation.forget(1)
+  }
+
+  simulation.wait_until_quiet()
+  simulation
+}
+
+test "with batches, the round trips are the largest of 1, A/N and 1 + B/N" {
+  (peer_lacks, caller_lacks, batch) = (each(0..8), each(0..8), each(1..=4))
+  settings = Settings { filter_bits: 64, batch }
+  record = with_backlogs([peer_lacks, caller_lacks], settings, none).syncs[0]
+  expect record.round_trips == max(caller_lacks.ceil_div(batch), 1 + peer_lacks.ceil_div(batch))
+  expect record.transfers == caller_lacks + peer_lacks and record.holes == 0
+}
+
+test "a peer that forgets midway costs a round trip and the caller's filter, at most" {
+  settings = Settings { filter_bits: each(0, 1, 8), batch: each(1, 3) }
+  counts = [each(2, 20), 12]
+  usual = with_backlogs(counts, settings, none).syncs[0]
+  for ms in 0..800 by 40 {
+    simulation = with_backlogs(counts, settings, u32(ms))
+    record = simulation.syncs[0]
+    expect record.status is :complete and record.round_trips <= usual.round_trips + 1
+    expect record.transfers == counts.sum() and record.holes <= usual.holes
+    expect [0, max(counts[0] * settings.filter_bits, 1).ceil_div(8)].has(
+      record.filter_bytes - usual.filter_bytes
+    )
+  }
+}
+
+test "the reminder shows in the trace as a hello, and its filter is counted" {
+  var simulation = with_backlogs([3, 12], Settings { filter_bits: 8, batch: 3 }, 100)
+  expect simulation.syncs[0].round_trips == 5 and simulation.syncs[0].filter_bytes == 3 + 12 + 3
+  expect simulation.take_trace().count("hello: 1 head, 3-byte filter\n") == 2
+}

@@ -2,10 +2,19 @@
 // sync in which no event has had to wait.
 import ./events { Id }
 import ./graph { Graph }
-import ./messages { Bookmark, Message, SyncId }
+import ./messages { Bookmark, Message, Reminder, SyncId }
 import ./outbox { BatchSize, Outbox }
 
 pub data Batch { ids: List<Id>, has_more: Bool }
+
+// If there's more, the batch is in the graph's order, and all that waits comes after it.
+pub fn Batch.sent_up_to(self, shown: Graph) -> Size {
+  if @has_more and @ids.last() is some(id) and shown.events.position(id) is some(place) {
+    place + 1
+  } else {
+    0
+  }
+}
 
 // A repeated hello may be welcomed with newer heads, and only the caller knows which welcome came
 // first. So each has a transfer of its own.
@@ -61,7 +70,24 @@ pub fn Transfers.carry_on(edit self, chase: Message, bookmark: Bookmark, shown: 
   match bookmark.step {
     :afresh => @start(chase, bookmark.peer_heads, shown, chase.wanted)
     :onward => none
+    :remind(reminder) => {
+      due = still_due(reminder, bookmark.peer_heads, shown) + chase.wanted
+      @start(chase, bookmark.peer_heads, shown, due)
+    }
   }
+}
+
+// The events that were waiting when this laptop lost track. If it has since got all of the caller's
+// heads, they may include some that the filter had concealed.
+fn still_due(reminder: Reminder, heads: [Id], shown: Graph) -> List<Id> {
+  likely_missing: List<Id> = if reminder.summary is some(summary) and shown.has_all(heads) {
+    summary.likely_missing(shown, heads)
+  } else {
+    []
+  }
+
+  unsent = Set.of(shown.added_after(reminder.sent_up_to)).difference(Set.of(reminder.uncovered))
+  likely_missing.filter(id => unsent.has(id)) + reminder.holes
 }
 
 pub fn Transfers.end(edit self, sync: SyncId) { @under_way.retain((id, _) => id.sync != sync) }
