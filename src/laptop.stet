@@ -105,7 +105,12 @@ pub fn Laptop.call(edit self, peer: Address, sync: SyncId) -> Message {
   summary = @summary_for(peer)
   kind = Kind.hello(summary)
   shown_count = @history.shown.events.size
-  request = Message { from: @address, to: peer, sync, round: 1, kind, shown_count }
+  var oldest_sync = sync
+  for other, call in @calls {
+    if call.request.to == peer { oldest_sync = min(oldest_sync, other) }
+  }
+
+  request = Message { from: @address, to: peer, sync, round: 1, kind, shown_count, oldest_sync }
   @calls[sync] = Call { own_heads: @history.shown.heads, request, reminder: Reminder { summary } }
   request
 }
@@ -185,6 +190,7 @@ pub fn Laptop.receive(edit self, message: Message) -> Reaction {
 
 fn Laptop.welcome(edit self, hello: Message, summary: Summary) -> Message {
   shown = @history.shown
+  @transfers.end_abandoned(hello)
   batch = @transfers.start(hello, shown.heads, shown, summary.likely_missing(shown, shown.heads))
   Message {
     ..hello.response(:welcome(@summary_for(hello.from))),

@@ -192,3 +192,14 @@ test "a hello that's repeated after the peer forgot doesn't restart the transfer
   reminder = sent_by(ann.receive(sent_by(bob.receive(request))))
   expect sent_by(bob.receive(reminder)).events == [bob.history.shown.events.value_at(2)]
 }
+
+test "a peer drops the waiting events of a sync that ended with no goodbye, and no others" {
+  settings = Settings { batch: 1, tries: 1 }
+  var ann = laptop(0, 0, settings), bob = laptop(1, 3, settings), cat = laptop(2, 0, settings)
+  _ = bob.receive(cat.call(1, 4))
+  for sync in [5, 6] { _ = bob.receive(ann.call(1, sync)) }
+  expect ann.time_out(5, 1) is :give_up
+
+  _ = bob.receive(ann.call(1, 7))
+  expect bob.transfers.under_way.keys().map(id => id.sync) == [4, 6, 7]
+}

@@ -74,6 +74,8 @@ pub data Message {
   // message, apart from the batch that it just got. Later batches skip them. Its heads wouldn't do,
   // since the other side may never have heard of those.
   uncovered: List<Id> = [],
+  // In a hello, the first sync that the caller still has under way with this peer.
+  oldest_sync: SyncId = 0,
 }
 
 pub fn Message.summary(self) -> read Summary? {

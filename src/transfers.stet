@@ -2,7 +2,7 @@
 // sync in which no event has had to wait.
 import ./events { Id }
 import ./graph { Graph }
-import ./messages { Bookmark, Message, Reminder, SyncId }
+import ./messages { Address, Bookmark, Message, Reminder, SyncId }
 import ./outbox { BatchSize, Outbox }
 
 pub data Batch { ids: List<Id>, has_more: Bool }
@@ -21,6 +21,7 @@ pub fn Batch.sent_up_to(self, shown: Graph) -> Size {
 pub data TransferId { sync: SyncId, heads: List<Id> }
 
 pub data Transfer {
+  caller: Address,
   // The latest request, and its batch, which goes again if that request does.
   round: Int,
   batch: List<Id>,
@@ -45,7 +46,7 @@ pub fn Transfers.start(edit self, request: Message, heads: [Id], shown: Graph, d
   id = TransferId { sync: request.sync, heads }
   is_late = @under_way.get(id) is some(transfer) and transfer.round >= request.round
   if not is_late {
-    @under_way.put(id, Transfer { round: request.round, batch: ids, outbox })
+    @under_way.put(id, Transfer { caller: request.from, round: request.round, batch: ids, outbox })
   }
 
   Batch { ids, has_more: true }
@@ -91,5 +92,10 @@ fn still_due(reminder: Reminder, heads: [Id], shown: Graph) -> List<Id> {
 }
 
 pub fn Transfers.end(edit self, sync: SyncId) { @under_way.retain((id, _) => id.sync != sync) }
+
+// A sync may end with no goodbye, so the caller's next hello clears up after it.
+pub fn Transfers.end_abandoned(edit self, hello: Message) {
+  @under_way.retain((id, transfer) => transfer.caller != hello.from or id.sync >= hello.oldest_sync)
+}
 
 pub fn Transfers.clear(edit self) { @under_way.clear() }
