@@ -1,10 +1,12 @@
 import random
 import ./bloom { BitsPerEvent }
 import ./events { Event }
+import ./outbox { BatchSize }
 import ./samples { with_ancestors }
 
 type Who = Int where 0 <= it <= 2
 type FewBits = Int where 0 <= it <= 3
+type SmallBatch = Int where 1 <= it <= 3
 
 // A number chooses among the packets in flight, or among a laptop's calls.
 type Step =
@@ -19,6 +21,7 @@ type Step =
 // Three laptops, and what an onlooker knows about them.
 type World {
   network: Network,
+  batch: BatchSize?,
   // The events that have reached each laptop.
   arrived: List<Set<Id>> = List.filled(3, Set<Id>()),
   written: List<Event> = [],
@@ -27,10 +30,12 @@ type World {
   // For each sync, all that the peer showed when the first hello reached it.
   owed_to_caller: Map<SyncId, List<Id>> = Map(),
   completed: Set<SyncId> = Set(),
+  // The holes that each sync has counted.
+  holes: Set<(SyncId, Id)> = Set(),
 }
 
-fn World.new(bits: BitsPerEvent) -> World {
-  World { network: Network(3, Settings { filter_bits: bits, tries: 3 }) }
+fn World.new(bits: BitsPerEvent, batch: BatchSize? = none) -> World {
+  World { network: Network(3, Settings { filter_bits: bits, tries: 3, batch }), batch }
 }
 
 fn World.shown(self, at: Address) -> List<Id> { @network.laptops[at].history.shown.events.keys() }
@@ -69,7 +74,18 @@ fn World.deliver(edit self, packet: Packet) {
   }
 
   outcome = @network.deliver(packet)
-  if outcome is :replied(sent) | :requested(sent) { @check_what_is_asked(message, sent) }
+  if outcome is :replied(sent) | :requested(sent) {
+    @check_what_is_asked(message, sent)
+    @check_batch(@network.in_flight[sent])
+  }
+
+  if outcome is :requested(chase) {
+    for id in @network.in_flight[chase].wanted { expect @holes.add((message.sync, id)) }
+    if message.kind is :answer {
+      for id in message.wanted { expect @holes.add((message.sync, id)) }
+    }
+  }
+
   if outcome is :completed(_, _) {
     expect @completed.add(message.sync)
     expect Set.of(@shown(message.from)).has_all(Set.of(@owed_to_peer[message.sync]))
@@ -78,6 +94,7 @@ fn World.deliver(edit self, packet: Packet) {
 }
 
 // The response asks for just the holes behind the heads that the other side announced, each once.
+// While more may come, it asks for just those behind the batch.
 fn World.check_what_is_asked(self, message: Message, response: Packet) {
   announced: List<Id> = match message.kind {
     :hello(summary) | :welcome(summary) => summary.heads
@@ -89,8 +106,31 @@ fn World.check_what_is_asked(self, message: Message, response: Packet) {
   // Following only the events that arrived stops at each hole.
   arrived = @arrived[message.to]
   newest_first = @written.filter(event => arrived.has(event.id)).reversed()
-  holes = with_ancestors(newest_first, announced).difference(arrived)
+  is_midway = message.has_more or message.has_lost_track
+  behind = if is_midway { message.events.map(event => event.id) } else { announced }
+  holes = with_ancestors(newest_first, behind).difference(arrived)
   expect @network.in_flight[response].wanted.sorted() == holes.keys().sorted()
+}
+
+// A message keeps to the limit. One that leaves events waiting is full, and none of them is an
+// ancestor of what it carries.
+fn World.check_batch(self, sent: Message) {
+  if @batch is some(limit) { expect sent.events.size <= limit }
+  if not sent.has_more { return }
+
+  ids = sent.events.map(event => event.id)
+  expect Set.of(ids).size == @batch
+  ancestry = with_ancestors(@written.reversed(), ids)
+  sender = @network.laptops[sent.from]
+  if sent.kind is :chase(_, _) {
+    expect not sender.calls[sent.sync].outbox.waiting.has_any(ancestry)
+  }
+
+  for id, transfer in sender.transfers.under_way {
+    if id.sync == sent.sync and transfer.batch == ids {
+      expect not transfer.outbox.waiting.has_any(ancestry)
+    }
+  }
 }
 
 fn World.check_what_is_shown(self) {
@@ -115,7 +155,7 @@ fn World.check_recovery(edit self) {
 }
 
 test "the rules hold whatever the network does" (steps: List<Step>, bits: FewBits) {
-  var world = World(bits)
+  var world = World(bits, each(none, some(1), some(2)))
   for step in steps {
     world.step(step)
     world.check_what_is_shown()
@@ -139,9 +179,10 @@ fn random_step(edit rng: random.Rng) -> Step {
 
 // Generated lists of steps are short, and seldom deliver enough to finish a sync.
 test "the rules hold through long runs of overlapping syncs" {
+  batch = each(none, some(1), some(3))
   var completed = 0
   for seed in 0..60 {
-    var rng = random.new(seed), world = World(seed % 4)
+    var rng = random.new(seed), world = World(seed % 4, batch)
     for _ in 0..300 { world.step(random_step(edit rng)) }
 
     world.check_what_is_shown()
@@ -152,11 +193,35 @@ test "the rules hold through long runs of overlapping syncs" {
   expect completed > 300
 }
 
-// Runs one sync alone. It may take two round trips, and one more for each mistaken match on the
-// side that has more of them. No event is sent to a laptop that shows it. Returns how many were
+// With 64 bits for each event, no filter here is mistaken.
+test "whatever happens to the batches, none leaves an event hidden or a hole to chase" (
+  seed: u32,
+  batch: SmallBatch,
+) {
+  var rng = random.new(seed), world = World(64, batch)
+  for _ in 0..12 { world.step(:write(rng.between(0, 2))) }
+  for _ in 0..200 {
+    world.step(random_step(edit rng))
+    expect world.holes.is_empty() and [0, 1, 2].all(at => world.hidden_count(at) == 0)
+  }
+}
+
+// The round trips that a sync may take if no match is mistaken.
+fn World.usual_round_trips(self, caller: Who, peer: Who) -> Int {
+  limit = @batch else return 2
+  (ours, theirs) = (Set.of(@shown(caller)), Set.of(@shown(peer)))
+  max(
+    theirs.difference(ours).size.ceil_div(limit),
+    1 + ours.difference(theirs).size.ceil_div(limit),
+  )
+}
+
+// Runs one sync alone. It may take the usual round trips, and one more for each mistaken match on
+// the side that has more of them. No event is sent to a laptop that shows it. Returns how many were
 // sent to one that had them hidden.
 fn World.check_cost_of_sync(edit self, caller: Who, peer: Who) -> Int {
   var round_trips = 0, most_mistakes = 0, sent_again = 0
+  usual = @usual_round_trips(caller, peer)
   @step(:call(caller, peer))
   while @network.in_flight.keys() is [packet] {
     message = @network.in_flight[packet]
@@ -175,7 +240,7 @@ fn World.check_cost_of_sync(edit self, caller: Who, peer: Who) -> Int {
   }
 
   expect @completed.has(@owed_to_peer.size - 1)
-  expect round_trips <= 2 + most_mistakes
+  expect round_trips <= usual + most_mistakes
   sent_again
 }
 
@@ -183,7 +248,7 @@ test "on a working network, a mistaken match costs a round trip at most, and not
   seed: u32,
   bits: FewBits,
 ) {
-  var rng = random.new(seed), world = World(bits * bits)
+  var rng = random.new(seed), world = World(bits * bits, each(none, some(1), some(3)))
   for _ in 0..60 {
     who = rng.between(0, 2)
     match rng.below(8) {
@@ -238,9 +303,10 @@ test "a sync picks up where one that was cut short left off" {
 }
 
 test "lost goodbyes and hidden events don't raise the cost of a later sync" {
+  batch = each(none, some(2), some(4))
   var after_lost_goodbye = 0, with_hidden = 0, sent_again = 0
   for seed in 0..40 {
-    var rng = random.new(seed), world = World(seed % 4)
+    var rng = random.new(seed), world = World(seed % 4, batch)
     for _ in 0..12 {
       for _ in 0..rng.below(8) { world.step(:write(rng.between(0, 2))) }
       if rng.below(6) == 0 { world.step(:forget(rng.between(0, 2))) }
@@ -270,7 +336,7 @@ test "a lone sync costs no more after overlapping syncs, repeats and late goodby
   seed: u32,
   bits: FewBits,
 ) {
-  var rng = random.new(seed), world = World(bits)
+  var rng = random.new(seed), world = World(bits, each(none, some(1), some(2)))
   for _ in 0..4 {
     for _ in 0..60 { world.step(random_step(edit rng)) }
     while not world.network.in_flight.is_empty() { world.step(:lose(0)) }

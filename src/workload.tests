@@ -13,7 +13,8 @@ test "if the last syncs complete, every laptop shows the same issues, with every
   filter_bits: FewBits,
 ) {
   workload = Workload { maintainers: u32(maintainers), events: 30, syncs: 15, forget }
-  simulation = run(workload, Setup { seed, faults, settings: Settings { filter_bits } })
+  settings = Settings { filter_bits, batch: each(none, some(2)) }
+  simulation = run(workload, Setup { seed, faults, settings })
   expect simulation.syncs.size == 15 + 2 * maintainers - 3
   expect simulation.syncs.all(sync => sync.status is not :under_way)
 
@@ -54,4 +55,25 @@ test "nobody forgets at a chance of 0, and somebody does before every sync at 10
   (forget, expected) = each((0, 0), (100, 500))
   var simulation = run(Workload { events: 0, syncs: 500, forget }, Setup { is_traced: true })
   expect simulation.take_trace().count("forgets every peer") == expected
+}
+
+test "a limit that no message would exceed changes nothing" (
+  seed: Int,
+  faults: Faults,
+  filter_bits: FewBits,
+) {
+  workload = Workload { events: 30, syncs: 15, forget: 20 }
+  setup = Setup { seed, faults, settings: Settings { filter_bits }, is_traced: true }
+  var unlimited = run(workload, setup)
+  trace = unlimited.take_trace()
+  largest = trace.lines().map(line => events_sent(line)).max() else 0
+
+  settings = Settings { filter_bits, batch: max(largest, 1) }
+  var limited = run(workload, Setup { ..setup, settings })
+  expect limited.take_trace() == trace and limited.syncs == unlimited.syncs
+}
+
+fn events_sent(line: Str) -> Int {
+  (_, some(rest)) = line.cut_text("sends ") else return 0
+  rest.cut(',').0.words().count()
 }
