@@ -305,6 +305,8 @@ fn Laptop.summary_for(self, peer: Address) -> Summary {
   Summary.of(@history.shown, @last_meetings.get(peer) else [], @settings.filter_bits)
 }
 
+// A peer only asks for the ancestry of heads that this laptop announced, so one that asks for
+// anything else is mistaken, and there's nothing to send it.
 fn events_to_send(history: History, ids: [Id]) -> List<Event> {
   claim every id, event in history.shown.events {
     if ids.has(id) { result.has(event) }

@@ -24,11 +24,9 @@ pub fn Outbox.skip(edit self, ids: [Id]) {
 
 // Adds the events that have become due, and takes out those for the next message. They go oldest
 // first, so none goes while an ancestor waits, and a hole behind one batch leads the next.
-//
-// A peer only asks for the ancestry of heads that this laptop announced, so one that asks for an
-// event that isn't shown is mistaken, and there's nothing to send it.
+// An event that isn't shown never waits.
 pub fn Outbox.next_batch(edit self, shown: Graph, due: [Id], limit: BatchSize?) -> List<Id> {
-  added = Set.of(due).filter_map(id => if shown.has(id) { id } else { none })
+  added = Set.of(due).into_list()
   room = limit else Int.max_value()
 
   // The order within a message doesn't matter.

@@ -11,16 +11,16 @@ fn chain() -> (Graph, List<Id>) {
 
 test "events that fit go at once, in the order given, and each just once" {
   (graph, ids) = chain()
-  stranger = Event([], "stranger", :open("Elsewhere")).id
   var outbox = Outbox()
-  batch = outbox.next_batch(graph, [ids[4], stranger, ids[1], ids[4]], each(none, some(2)))
+  batch = outbox.next_batch(graph, [ids[4], ids[1], ids[4]], each(none, some(2)))
   expect batch == [ids[4], ids[1]] and outbox.waiting.is_empty()
 }
 
 test "the rest wait, and a hole goes ahead of them" {
   (graph, ids) = chain()
+  stranger = Event([], "stranger", :open("Elsewhere")).id
   var outbox = Outbox()
-  expect outbox.next_batch(graph, ids[1..].reversed(), 2) == [ids[1], ids[2]]
+  expect outbox.next_batch(graph, ids[1..].reversed() + [stranger], 2) == [ids[1], ids[2]]
   expect outbox.next_batch(graph, [ids[0]], 2) == [ids[0], ids[3]]
   expect outbox.next_batch(graph, [], 2) == [ids[4], ids[5]] and outbox.waiting.is_empty()
 }

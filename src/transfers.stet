@@ -87,8 +87,13 @@ fn still_due(reminder: Reminder, heads: [Id], shown: Graph) -> List<Id> {
     []
   }
 
-  unsent = Set.of(shown.added_after(reminder.sent_up_to)).difference(Set.of(reminder.uncovered))
-  likely_missing.filter(id => unsent.has(id)) + reminder.holes
+  uncovered = Set.of(reminder.uncovered)
+  unsent = likely_missing.filter(
+    id => shown.events.position(id) is some(place)
+      and place >= reminder.sent_up_to
+      and not uncovered.has(id)
+  )
+  unsent + reminder.holes
 }
 
 pub fn Transfers.end(edit self, sync: SyncId) { @under_way.retain((id, _) => id.sync != sync) }
