@@ -1,5 +1,5 @@
 #!/bin/sh
-# Catching up is quick whatever the history's shape, the size of the filters and the faults. Each
+# Catching up is quick whatever the history's shape, the filters, the batches and the faults. Each
 # case here takes about a second at most, and only reaches its limit if every round trip goes over
 # the history again.
 set -eu
@@ -31,6 +31,10 @@ check_shape() {
   for bits in 0 1 10; do expect_quick "$1" 'sync bob ann' "--filter-bits $bits"; done
   expect_quick "$1" 'loss 20; repeat 20; sync ann bob' '--filter-bits 0'
   expect_quick "$1" 'call ann bob; call bob ann; sync bob cat' '--filter-bits 0'
+  for bits in 0 10; do
+    expect_quick "$1" 'sync bob ann' "--filter-bits $bits --batch 1"
+    expect_quick "$1" 'loss 20; repeat 20; sync ann bob' "--filter-bits $bits --batch 1"
+  done
 }
 
 check_shape 'one chain' 60000 60001
