@@ -3,9 +3,9 @@
 // having been announced. So this follows both sides of every sync. Nothing here runs.
 part proofs/announcements
 
-import ./events { Event, Id }
+import ./events { Id }
 import ./graph { Graph, ancestry_is_shared }
-import ./laptop { Laptop, Reaction, is_due }
+import ./laptop { Laptop, Reaction, is_due, responds }
 import ./messages { Address, Message, SyncId }
 
 pub spec data Announced {
@@ -28,10 +28,13 @@ pub spec fn is_in_ancestry(ids: [Id], heads: [Id], laptops: [Laptop]) -> Bool {
   }
 }
 
-spec fn ids_of(events: [Event]) -> [Id] { events.map(event => event.id) }
+// The same for one id.
+pub spec fn is_announced(id: Id, heads: [Id], laptops: [Laptop]) -> Bool {
+  is_in_ancestry([id], heads, laptops)
+}
 
 // Whether the message asks only for what its receiver announced in its sync, and the ancestors of
-// that. A chase or an answer also brings only what its sender announced, and the ancestors of that.
+// that. It also brings only what its sender announced, and the ancestors of that.
 pub spec fn keeps_to_announced(message: Message, syncs: [Announced], laptops: [Laptop]) -> Bool {
   syncs.get(message.sync) is some(sync)
     and (if message.kind is :welcome(_) | :answer {
@@ -42,15 +45,20 @@ pub spec fn keeps_to_announced(message: Message, syncs: [Announced], laptops: [L
     and match message.kind {
       :hello(summary) =>
         message.round == 1 and summary.heads == sync.caller_heads and message.wanted.is_empty()
-      :welcome(_) =>
-        message.round == 1 and is_in_ancestry(message.wanted, sync.caller_heads, laptops)
-      :chase(heads, _) => heads == sync.caller_heads
+      :welcome(summary) => message.round == 1
+        and is_in_ancestry(message.wanted, sync.caller_heads, laptops)
+        and is_in_ancestry(message.ids(), summary.heads, laptops)
+      :chase(heads, bookmark) => heads == sync.caller_heads
         and sync.peer_heads is some(peer_heads)
+        and bookmark.peer_heads == peer_heads
+        and (if bookmark.step is :remind(reminder) {
+          is_in_ancestry(reminder.holes, peer_heads, laptops)
+        })
         and is_in_ancestry(message.wanted, peer_heads, laptops)
-        and is_in_ancestry(ids_of(message.events), sync.caller_heads, laptops)
+        and is_in_ancestry(message.ids(), sync.caller_heads, laptops)
       :answer => sync.peer_heads is some(peer_heads)
         and is_in_ancestry(message.wanted, sync.caller_heads, laptops)
-        and is_in_ancestry(ids_of(message.events), peer_heads, laptops)
+        and is_in_ancestry(message.ids(), peer_heads, laptops)
       :goodbye => message.wanted.is_empty()
     }
 }
@@ -66,6 +74,25 @@ pub spec fn calls_keep_to_announced(laptop: Laptop, syncs: [Announced], laptops:
       and (call.peer_heads is none or call.request.round > 1)
       and call.request.sync == id
       and keeps_to_announced(call.request, syncs, laptops)
+      and (every event in call.outbox.waiting { is_announced(event, sync.caller_heads, laptops) })
+      and if sync.peer_heads is some(heads) {
+        is_in_ancestry(call.reminder.holes, heads, laptops)
+      } else {
+        call.reminder.holes.is_empty() and call.request.wanted.is_empty()
+      }
+  }
+}
+
+// Whether each transfer is for a sync that has started, and holds only what its welcome announced.
+pub spec fn transfers_keep_to_announced(
+  laptop: Laptop,
+  syncs: [Announced],
+  laptops: [Laptop],
+) -> Bool {
+  every id, _ in laptop.transfers.under_way {
+    id.sync < syncs.size and every event: Id {
+      if laptop.transfers.holds(id, event) { is_announced(event, id.heads, laptops) }
+    }
   }
 }
 

@@ -39,6 +39,23 @@ pub spec fn Graph.leads_to(self, id: Id, heads: [Id]) -> Bool {
     })
 }
 
+// Whether it has the events of `earlier` in the same places, and any others after them.
+pub spec fn Graph.keeps_order(self, earlier: Graph) -> Bool {
+  earlier.events.size <= @events.size
+    and every at in 0..earlier.events.size { @events.key_at(at) == earlier.events.key_at(at) }
+}
+
+pub proof fn places_last(graph: Graph, earlier: Graph) {
+  require graph.keeps_order(earlier)
+  claim every id: Id {
+    if earlier.has(id) {
+      graph.place(id) == earlier.place(id)
+    } else {
+      not graph.has(id) or graph.place(id) >= earlier.events.size
+    }
+  }
+}
+
 pub fn Graph.new() -> Graph { Graph {} }
 
 pub fn Graph.has(self, id: Id) -> Bool { @events.has(id) }
@@ -52,6 +69,8 @@ pub fn Graph.add(edit self, take event: Event) {
     other == old event.id or @events.get(other) == (old @events).get(other)
   }
 
+  claim @keeps_order(old self)
+
   @heads.retain(head => not event.parents.has(head))
   @heads.push(event.id)
   @events.put(event.id, event)
@@ -59,8 +78,15 @@ pub fn Graph.add(edit self, take event: Event) {
 
 // The events that were added after the first `count`.
 pub fn Graph.added_after(self, count: Size) -> List<Id> {
+  claim every id: Id { result.has(id) == (@place(id) >= count) }
+
   var ids = List<Id>()
-  for at in count..@events.size { ids.push(@events.key_at(at)) }
+  for at in count..@events.size {
+    invariant every id: Id { ids.has(id) == (count <= @place(id) < at) }
+
+    ids.push(@events.key_at(at))
+  }
+
   ids
 }
 

@@ -58,6 +58,7 @@ pub fn History.add(edit self, event: Event) -> ignorable Bool {
   }
 
   claim @extends(old self)
+  claim @shown.keeps_order(old @shown)
   claim every id: Id { id == event.id or @has(id) == (old self).has(id) }
 
   if @has(event.id) { return false }
@@ -71,6 +72,7 @@ pub fn History.add(edit self, event: Event) -> ignorable Bool {
     invariant @is_indexed()
     invariant @shown.events.get(event.id) == event or @hidden.get(event.id) == event
     invariant @extends(old self)
+    invariant @shown.keeps_order(old @shown)
     invariant every other: Id {
       if @shown.has(other) or @hidden.has(other) { other == event.id or (old self).has(other) }
     }
@@ -88,6 +90,7 @@ pub fn History.add(edit self, event: Event) -> ignorable Bool {
 pub fn History.add_all(edit self, events: [Event]) {
   claim every event in events { @has(event.id) }
   claim @extends(old self) and @comes_from(old self, events)
+  claim @shown.keeps_order(old @shown)
   claim if events.is_empty() { identical(self, old self) }
 
   for event in events { @add(event) }
@@ -165,6 +168,8 @@ pub fn History.holes(self, heads: [Id]) -> List<Id> {
 // The holes behind events that have just arrived. Parents are sent first, so none of these is only
 // waiting its turn.
 pub fn History.holes_behind(self, fetched: [Event]) -> List<Id> {
+  claim @is_good_request(result, fetched.map(event => event.id), [])
+
   @holes(fetched.map(event => event.id))
 }
 
@@ -188,6 +193,7 @@ pub fn History.write(edit self, author: Str, take action: Action) -> ignorable I
   claim fails == ((old action).issue() is some(issue) and not (old self).shows_issue(issue))
   claim if succeeds { @has(result) } else { identical(self, old self) }
   claim @extends(old self)
+  claim @shown.keeps_order(old @shown)
 
   if action.issue() is some(issue) and not @shows_issue(issue) { fail UnknownIssue {} }
   event = Event(@shown.heads, author, action)

@@ -1,15 +1,15 @@
 // The rules that each laptop follows. They use no clock or network: each takes what happened, and
 // returns what to send.
-part duties
+part duties, proofs/laptop
 
 import ./bloom { BitsPerEvent }
 import ./events { Action, Event, Id }
 import ./graph { Graph }
 import ./history { History }
 import ./messages { Address, Bookmark, Kind, Message, Reminder, Step, SyncId }
-import ./outbox { BatchSize, Outbox }
+import ./outbox { BatchSize, Outbox, is_batch, is_right_size, outbox_lasts }
 import ./summary { Summary }
-import ./transfers { Batch, Transfers }
+import ./transfers { Batch, TransferId, Transfers, transfers_last }
 
 pub type Tries = Int where it >= 1, "must be at least 1"
 
@@ -59,13 +59,19 @@ pub type Laptop {
   // For each peer, heads that both held when they last met. These only make filters smaller.
   pub readonly last_meetings: Map<Address, List<Id>> = Map(),
   pub readonly transfers: Transfers,
-  settings: Settings,
+  pub readonly settings: Settings,
 }
   claim every _, call in @calls {
     call.request.from == @address and call.request.confirmed == []
   }
   claim every _, call in @calls { call.request.kind is :hello(_) | :chase(_, _) }
   claim every _, call in @calls { @history.shown.has_all(call.own_heads) }
+  claim @transfers.limit == @settings.batch and @transfers.is_for(@history.shown)
+  claim every _, call in @calls { call.outbox.is_for(@history.shown) }
+  claim every _, call in @calls {
+    is_right_size(call.request.events.size, call.request.has_more, @settings.batch)
+  }
+  claim every method { @settings == old @settings }
   // A call's peer and the heads that it announced stay as they were when it started.
   claim every method except [call] {
     every sync, call in @calls {
@@ -76,14 +82,16 @@ pub type Laptop {
   }
 
 pub fn Laptop.new(address: Address, settings: Settings) -> Laptop {
-  claim result.address == address
+  claim result.address == address and result.settings == settings
 
   Laptop { address, transfers: Transfers(settings.batch), settings }
 }
 
-// Whether the message is this laptop's, and confirms or offers only what it shows.
+// Whether the message is this laptop's, keeps to its limit, and confirms or offers only what it
+// shows.
 pub spec fn Laptop.stands_by(self, message: Message) -> Bool {
   message.from == @address
+    and is_right_size(message.events.size, message.has_more, @settings.batch)
     and @history.shown.has_all(message.confirmed)
     and if message.kind is :welcome(summary) { @history.shown.has_all(summary.heads) }
 }
@@ -92,8 +100,11 @@ pub fn Laptop.write(edit self, author: Str, take action: Action) -> ignorable Id
   claim if succeeds { @history.has(result) }
   claim @history.extends(old @history)
   claim identical(@calls, old @calls) and identical(@last_meetings, old @last_meetings)
+  claim identical(@transfers, old @transfers)
 
-  @history.write(author, action)
+  id = @history.write(author, action)
+  proof backlogs_last(old self, @history.shown)
+  id
 }
 
 // Starts a sync, and returns its first request.
@@ -101,6 +112,7 @@ pub fn Laptop.call(edit self, peer: Address, sync: SyncId) -> Message {
   claim @has_called(peer, sync, result)
   claim @keeps_other_calls(old self, sync)
   claim @stands_by(result)
+  claim identical(@transfers, old @transfers)
 
   summary = @summary_for(peer)
   kind = Kind.hello(summary)
@@ -129,8 +141,11 @@ pub fn Laptop.time_out(edit self, sync: SyncId, round: Int) -> Reaction {
     (old @calls).get(id) is some(was)
       and call.own_heads == was.own_heads
       and call.peer_heads == was.peer_heads
+      and identical(call.outbox, was.outbox)
+      and identical(call.reminder, was.reminder)
   }
 
+  claim identical(@transfers, old @transfers)
   claim if result.message() is some(sent) { @stands_by(sent) }
   claim @has_timed_out(old self, sync, round, result)
   claim @keeps_other_calls(old self, sync)
@@ -153,6 +168,7 @@ pub fn Laptop.receive(edit self, message: Message) -> Reaction {
   claim @keeps_events(old self, message)
   claim @has_responded(old self, message, result)
   claim @learns_only_from(old self, message, result)
+  claim @keeps_only_what_is_due(old self, message)
   claim if result.message() is some(sent) { @stands_by(sent) }
   claim if result is :complete(meeting, _) {
     (old @calls).get(message.sync) is some(call)
@@ -175,6 +191,7 @@ pub fn Laptop.receive(edit self, message: Message) -> Reaction {
 
   // Events are worth keeping even if the message is too late for its sync.
   @history.add_all(message.events)
+  proof backlogs_last(old self, @history.shown)
 
   match message.kind {
     :hello(summary) => :reply(@welcome(message, summary))
@@ -189,6 +206,12 @@ pub fn Laptop.receive(edit self, message: Message) -> Reaction {
 }
 
 fn Laptop.welcome(edit self, hello: Message, summary: Summary) -> Message {
+  proved require hello.kind is :hello(theirs) and identical(theirs, summary)
+  claim @has_welcomed(old self, hello, result)
+  claim @keeps_only_what_is_due(old self, hello)
+  claim @stands_by(result) or hello.to != @address
+  claim @only_changes_transfers(old self)
+
   shown = @history.shown
   @transfers.end_abandoned(hello)
   batch = @transfers.start(hello, shown.heads, shown, summary.likely_missing(shown, shown.heads))
@@ -204,6 +227,14 @@ fn Laptop.welcome(edit self, hello: Message, summary: Summary) -> Message {
 }
 
 fn Laptop.answer(edit self, chase: Message, announced: [Id], bookmark: Bookmark) -> Message {
+  proved require chase.kind is :chase(heads, place)
+    and heads == announced
+    and identical(place, bookmark)
+  claim @has_answered(old self, chase, result)
+  claim @keeps_only_what_is_due(old self, chase)
+  claim @stands_by(result) or chase.to != @address
+  claim @only_changes_transfers(old self)
+
   known = @transfers.carry_on(chase, bookmark, @history.shown)
   batch = known else Batch { ids: [], has_more: false }
   Message {
@@ -229,7 +260,7 @@ fn Laptop.answer(edit self, chase: Message, announced: [Id], bookmark: Bookmark)
 
 // Completes the call if neither side has a hole left, and otherwise chases the holes.
 fn Laptop.continue_call(edit self, reply: Message) -> Reaction {
-  proved require reply.to == @address
+  proved require reply.to == @address and reply.kind is :welcome(_) | :answer
 
   edit call = @calls.get(reply.sync) else return :nothing
   if call.request.to != reply.from or call.request.round != reply.round { return :nothing }
@@ -250,7 +281,11 @@ fn Laptop.continue_call(edit self, reply: Message) -> Reaction {
 
 // Replaces the request that `reply` is for with the next chase.
 fn Call.move_on(edit self, history: History, reply: Message, peer_heads: [Id], limit: BatchSize?) {
-  proved require history.shown.has_all(@own_heads)
+  proved require history.shown.has_all(@own_heads) and @outbox.is_for(history.shown)
+  proved require reply.kind is :welcome(_) | :answer
+  claim @outbox.is_for(history.shown) and @request.confirmed == []
+  claim @own_heads == old @own_heads and @peer_heads == old @peer_heads
+  claim @has_moved_on(old self, history, reply, peer_heads, limit)
 
   likely_missing: List<Id> = match reply.kind {
     :welcome(summary) => summary.likely_missing(history.shown, @own_heads)
@@ -271,7 +306,7 @@ fn Call.move_on(edit self, history: History, reply: Message, peer_heads: [Id], l
     if reply.has_lost_track { @reminder.holes.retain(id => not history.has(id)) }
     step = if reply.has_lost_track { :remind(@reminder) } else { :onward }
   } else {
-    wanted = if @reminder.summary is none {
+    wanted = if reply.kind is :answer and @reminder.summary is none {
       history.next_holes(peer_heads, reply.events)
     } else {
       history.holes(peer_heads)
@@ -295,6 +330,10 @@ fn Call.move_on(edit self, history: History, reply: Message, peer_heads: [Id], l
 
 // The events that have been shown since there were `count`, other than those in the message.
 fn uncovered(shown: Graph, count: Size, message: Message) -> List<Id> {
+  claim every id: Id {
+    result.has(id) == (shown.place(id) >= count and not message.ids().has(id))
+  }
+
   brought = Set.of(message.events.map(event => event.id))
   shown.added_after(count).filter(id => not brought.has(id))
 }
@@ -315,6 +354,9 @@ fn events_to_send(history: History, ids: [Id]) -> List<Event> {
   claim every event in result {
     ids.has(event.id) and history.shown.events.get(event.id) == event
   }
+
+  claim result.size <= ids.size
+  claim if history.shown.has_all(ids) { result.map(event => event.id) == ids }
 
   ids.filter_map(id => history.shown.events.get(id))
 }

@@ -25,3 +25,8 @@ test "a filter that conceals a chain costs a round trip for each of its events" 
   expect round_trips([1, 5], blind) == 6
   expect round_trips([5, 1], blind) == 6
 }
+
+test "a backlog takes a round trip for each batch" {
+  expect round_trips([0, 5], Settings { batch: 2 }) == 3
+  expect round_trips([5, 5], Settings { batch: 2 }) == 4
+}

@@ -9,6 +9,7 @@
 //
 // If a message has a limit, the events that don't fit wait, and go in later chases and answers.
 import ./events { Event, Id }
+import ./graph { Graph }
 import ./summary { Summary }
 
 pub type Address = Size
@@ -50,6 +51,21 @@ pub data Reminder {
   holes: List<Id> = [],
 }
 
+// Whether the bookmark has a reminder by which this event was still waiting.
+pub spec fn Bookmark.reminds_of(self, id: Id, shown: Graph) -> Bool {
+  @step is :remind(reminder)
+    and (reminder.holes.has(id) or reminder.seems_to_lack(id, @peer_heads, shown))
+}
+
+pub spec fn Reminder.seems_to_lack(self, id: Id, heads: [Id], shown: Graph) -> Bool {
+  @summary is some(summary)
+    and shown.has_all(heads)
+    and shown.leads_to(id, heads)
+    and summary.seems_to_lack(shown, id)
+    and shown.place(id) >= @sent_up_to
+    and not @uncovered.has(id)
+}
+
 pub data Message {
   from: Address,
   to: Address,
@@ -76,6 +92,17 @@ pub data Message {
   uncovered: List<Id> = [],
   // In a hello, the first sync that the caller still has under way with this peer.
   oldest_sync: SyncId = 0,
+}
+
+pub spec fn Message.ids(self) -> [Id] { @events.map(event => event.id) }
+
+// Whether more events may follow from the same side without being asked for.
+pub spec fn Message.is_midway(self) -> Bool {
+  match @kind {
+    :chase(_, _) => @has_more
+    :welcome(_) | :answer => @has_more or @has_lost_track
+    :hello(_) | :goodbye => false
+  }
 }
 
 pub fn Message.summary(self) -> read Summary? {

@@ -4,11 +4,13 @@ part proofs/network
 
 import ./announcements {
   Announced, after_receiving, announcements_last, calls_go_on, calls_keep_to_announced,
-  keeps_announcements, keeps_to_announced, response_keeps_to_announced,
+  keeps_announcements, keeps_to_announced, response_keeps_to_announced, transfers_go_on,
+  transfers_keep_to_announced,
 }
 import ./events { Action, Id }
 import ./laptop { Laptop, Meeting, Reaction, Settings, announced_by_peer }
 import ./messages { Address, Message, SyncId }
+import ./outbox { is_right_size }
 
 // Names one copy of a message that's in flight.
 pub type Packet = Size
@@ -23,6 +25,7 @@ pub type Outcome =
 
 pub type Network {
   pub readonly laptops: List<Laptop>,
+  pub readonly settings: Settings,
   pub readonly in_flight: Map<Packet, Message> = Map(),
   pub readonly next_sync: SyncId = 0,
   next_packet: Packet = 0,
@@ -31,12 +34,19 @@ pub type Network {
 }
   claim every address, laptop in @laptops { laptop.address == address }
   claim every _, message in @in_flight { is_truthful(message, @laptops) }
+  // No message carries more events than a batch, and one that leaves any waiting is full.
+  claim every _, message in @in_flight {
+    is_right_size(message.events.size, message.has_more, @settings.batch)
+  }
+  claim every laptop in @laptops { laptop.settings == @settings }
+  claim every method { @settings == old @settings }
   claim every packet, _ in @in_flight { packet < @next_packet }
   // However stale its memory, a laptop never believes that a peer shows an event that it doesn't.
   claim every laptop in @laptops { is_right_about_peers(laptop, @laptops) }
   // A laptop asks only for what the other side announced in that sync, and the ancestors of that.
   claim every _, message in @in_flight { keeps_to_announced(message, @announced, @laptops) }
   claim every laptop in @laptops { calls_keep_to_announced(laptop, @announced, @laptops) }
+  claim every laptop in @laptops { transfers_keep_to_announced(laptop, @announced, @laptops) }
   claim @announced.size == @next_sync
   claim every method { keeps_announcements(@announced, old @announced) }
   // Nothing that happens loses an event, changes one or hides one again.
@@ -62,7 +72,9 @@ spec fn is_truthful(message: Message, laptops: [Laptop]) -> Bool {
 }
 
 pub fn Network.new(laptop_count: Size, settings: Settings) -> Network {
-  Network { laptops: List.filled_by(laptop_count, address => Laptop(address, settings)) }
+  claim result.settings == settings
+
+  Network { laptops: List.filled_by(laptop_count, address => Laptop(address, settings)), settings }
 }
 
 // Whether every laptop still has every event that it had in `earlier`.
@@ -117,6 +129,10 @@ pub fn Network.call(edit self, caller: Address, peer: Address) -> Packet {
   claim @next_sync == old @next_sync + 1
   claim @only_changes_call(old self, caller, old @next_sync)
   claim identical(@laptops[caller].history, (old @laptops)[caller].history)
+  claim every laptop in @laptops {
+    every id, _ in laptop.transfers.under_way { id.sync < old @next_sync }
+  }
+
   claim @in_flight.get(result) is some(hello)
     and @laptops[caller].has_called(peer, old @next_sync, hello)
 
@@ -172,6 +188,7 @@ pub fn Network.deliver(edit self, packet: Packet) -> Outcome {
   proof learns_the_truth(before[message.to], @laptops, message, reaction)
   proof response_keeps_to_announced(@announced, before, @laptops, message, reaction)
   proof calls_go_on(@announced, before, @laptops, message, reaction)
+  proof transfers_go_on(@announced, before, @laptops, message, reaction)
   @announced = proof_only(after_receiving(@announced, message, reaction))
   proof announcements_last(old @announced, @announced, before, @laptops)
   @carry_out(reaction)

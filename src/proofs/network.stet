@@ -5,7 +5,9 @@ part of network
 proof fn truth_lasts(before: [Laptop], after: [Laptop]) {
   require before.size == after.size
   require every at, laptop in after {
-    laptop.address == before[at].address and laptop.history.extends(before[at].history)
+    laptop.address == before[at].address
+      and laptop.settings == before[at].settings
+      and laptop.history.extends(before[at].history)
   }
 
   claim every message: Message {

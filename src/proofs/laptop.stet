@@ -1,0 +1,21 @@
+// Lemmas for the proofs in laptop.stet.
+part of laptop
+
+// The events that were waiting keep their places as more are shown.
+proof fn backlogs_last(earlier: Laptop, shown: Graph) {
+  require shown.keeps_order(earlier.history.shown)
+  claim earlier.transfers.is_for(shown)
+  claim every _, call in earlier.calls { call.outbox.is_for(shown) }
+
+  transfers_last(earlier.transfers, earlier.history.shown, shown)
+  prove every _, call in earlier.calls { call.outbox.is_for(shown) } by {
+    outbox_lasts(call.outbox, [], none, earlier.history.shown, shown)
+  }
+}
+
+spec fn Laptop.only_changes_transfers(self, earlier: Laptop) -> Bool {
+  @address == earlier.address
+    and identical(@history, earlier.history)
+    and identical(@calls, earlier.calls)
+    and identical(@last_meetings, earlier.last_meetings)
+}
