@@ -1,6 +1,6 @@
 // The events that one side of a sync has yet to send, because they didn't fit in a message.
 import ./events { Id }
-import ./graph { Graph, places_last }
+import ./graph { Graph, ancestors_come_first, places_last }
 
 // The most events that a message may carry.
 pub type BatchSize = Int where it >= 1, "must be at least 1"
@@ -39,13 +39,27 @@ pub spec fn are_different(ids: [Id]) -> Bool {
 }
 
 // Whether the batch is the right size, and has different events that all come before those that
-// wait. So it leaves no ancestor waiting.
+// wait.
 pub spec fn is_batch(ids: [Id], waiting: Set<Id>, shown: Graph, limit: BatchSize?) -> Bool {
   is_right_size(ids.size, not waiting.is_empty(), limit)
     and are_different(ids)
     and every id in waiting {
       every sent in ids { 0 <= shown.place(sent) < shown.place(id) }
     }
+}
+
+// No event is sent while an ancestor of it is waiting.
+pub proof fn parents_go_first(ids: [Id], waiting: Set<Id>, shown: Graph, limit: BatchSize?) {
+  require is_batch(ids, waiting, shown, limit)
+  claim every id in waiting {
+    every sent in ids { not shown.leads_to(id, [sent]) }
+  }
+
+  prove every id in waiting {
+    every sent in ids { not shown.leads_to(id, [sent]) }
+  } by {
+    ancestors_come_first(shown, id, sent)
+  }
 }
 
 // An outbox and its last batch stay right as the graph grows.
