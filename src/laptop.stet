@@ -287,9 +287,10 @@ fn Call.move_on(edit self, history: History, reply: Message, peer_heads: [Id], l
   claim @own_heads == old @own_heads and @peer_heads == old @peer_heads
   claim @has_moved_on(old self, history, reply, peer_heads, limit)
 
-  likely_missing: List<Id> = match reply.kind {
-    :welcome(summary) => summary.likely_missing(history.shown, @own_heads)
-    else => []
+  var likely_missing = List<Id>()
+  if reply.kind is :welcome(summary) {
+    likely_missing = summary.likely_missing(history.shown, @own_heads)
+    @reminder.ignores_filter = @own_heads.all(head => reply.confirmed.has(head))
   }
 
   @outbox.skip(reply.uncovered)
@@ -306,6 +307,7 @@ fn Call.move_on(edit self, history: History, reply: Message, peer_heads: [Id], l
     if reply.has_lost_track { @reminder.holes.retain(id => not history.has(id)) }
     step = if reply.has_lost_track { :remind(@reminder) } else { :onward }
   } else {
+    // The first time that nothing waits, the search starts from the heads.
     wanted = if reply.kind is :answer and @reminder.summary is none {
       history.next_holes(peer_heads, reply.events)
     } else {

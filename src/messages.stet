@@ -43,9 +43,12 @@ pub type Step =
 pub data Reminder {
   // The hello's summary. It's none once all the likely events have come.
   summary: Summary? = none,
-  // The most that any reply has given.
+  // Whether the peer had all of the summary's heads when it sent the welcome. It may have got them
+  // since, but it has to choose the same events as it did then.
+  ignores_filter: Bool = false,
+  // The highest `sent_up_to` of any reply.
   sent_up_to: Size = 0,
-  // All that the chases have given.
+  // All that the chases have said to skip.
   uncovered: List<Id> = [],
   // The events that the caller has asked for.
   holes: List<Id> = [],
@@ -61,7 +64,7 @@ pub spec fn Reminder.seems_to_lack(self, id: Id, heads: [Id], shown: Graph) -> B
   @summary is some(summary)
     and shown.has_all(heads)
     and shown.leads_to(id, heads)
-    and summary.seems_to_lack(shown, id)
+    and summary.is_judged_missing(shown, id, @ignores_filter)
     and shown.place(id) >= @sent_up_to
     and not @uncovered.has(id)
 }

@@ -344,3 +344,50 @@ test "a lone sync costs no more after overlapping syncs, repeats and late goodby
     _ = world.check_cost_of_sync(who, (who + rng.between(1, 2)) % 3)
   }
 }
+
+// Runs one sync alone, in which the peer forgets after this many round trips. Returns how many it
+// took, and what it brought the caller, batch by batch. No event is sent to a laptop that shows it.
+fn World.sync_with_forgetful_peer(
+  edit self,
+  caller: Who,
+  peer: Who,
+  forgets_after: Int?,
+) -> (Int, List<Id>) {
+  var round_trips = 0, brought = List<Id>()
+  @step(:call(caller, peer))
+  while @network.in_flight.keys() is [packet] {
+    message = @network.in_flight[packet]
+    shown = Set.of(@shown(message.to))
+    expect message.events.all(event => not shown.has(event.id))
+    if message.kind is :welcome(_) | :answer {
+      round_trips += 1
+      brought.extend(message.events.map(event => event.id).sorted())
+      if round_trips == forgets_after { @step(:forget(peer)) }
+    }
+
+    @deliver(packet)
+  }
+
+  expect @completed.has(@owed_to_peer.size - 1)
+  (round_trips, brought)
+}
+
+test "whenever the peer forgets, it sends the same events, in one more round trip at most" {
+  batch = each(1, 2, 3)
+  for seed in 0..200 {
+    var rng = random.new(seed), world = World(seed % 3, batch)
+    for _ in 0..4 {
+      for _ in 0..rng.below(12) { world.step(:write(rng.between(0, 2))) }
+      who = rng.between(0, 2)
+      _ = world.cut_sync_short(who, (who + rng.between(1, 2)) % 3, rng.between(1, 14))
+    }
+
+    var usual = copy world
+    (round_trips, brought) = usual.sync_with_forgetful_peer(0, 1, none)
+    for forgets_after in 1..round_trips {
+      var forgetful = copy world
+      (longer, same) = forgetful.sync_with_forgetful_peer(0, 1, forgets_after)
+      expect longer <= round_trips + 1 and same == brought
+    }
+  }
+}

@@ -28,36 +28,50 @@ pub fn Summary.of(graph: Graph, last_meeting: [Id], bits: BitsPerEvent) -> Summa
 // Whether one of our events is outside the ancestry that the summary names, and either the filter
 // isn't needed, or it doesn't match the event, or the sender seems to lack one of its parents.
 pub spec fn Summary.seems_to_lack(self, ours: Graph, id: Id) -> Bool {
+  @is_judged_missing(ours, id, ours.has_all(@heads))
+}
+
+pub spec fn Summary.is_judged_missing(self, ours: Graph, id: Id, ignores_filter: Bool) -> Bool {
   decreases ours.place(id) + 1
 
   ours.has(id)
     and not ours.leads_to(id, @last_meeting + @heads)
-    and (ours.has_all(@heads)
+    and (ignores_filter
       or not @gained.matches(id)
-      or any parent in ours.events[id].parents { @seems_to_lack(ours, parent) })
+      or any parent in ours.events[id].parents { @is_judged_missing(ours, parent, ignores_filter) })
 }
 
 // Which of our `heads` and their ancestors the summary's sender lacks, parents first. It leaves out
 // any that the filter matches by mistake, unless they descend from one that it doesn't match.
 pub fn Summary.likely_missing(self, ours: Graph, heads: [Id]) -> List<Id> {
+  require ours.has_all(heads)
   claim every id: Id {
     result.has(id) == (ours.leads_to(id, heads) and @seems_to_lack(ours, id))
   }
 
-  candidates = ours.events_since(@last_meeting + @heads, heads)
-
   // If we have all of the sender's events, we know just what it lacks without the filter.
-  if ours.has_all(@heads) { return candidates }
+  @judge_missing(ours, heads, ignores_filter: ours.has_all(@heads))
+}
+
+pub fn Summary.judge_missing(self, ours: Graph, heads: [Id], ignores_filter: Bool) -> List<Id> {
+  require ours.has_all(heads)
+  claim every id: Id {
+    result.has(id) == (ours.leads_to(id, heads) and @is_judged_missing(ours, id, ignores_filter))
+  }
+
+  candidates = ours.events_since(@last_meeting + @heads, heads)
+  if ignores_filter { return candidates }
 
   var missing = Set<Id>()
   for done, id in candidates {
     invariant every other: Id {
-      missing.has(other) == (candidates[..done].has(other) and @seems_to_lack(ours, other))
+      missing.has(other)
+        == (candidates[..done].has(other) and @is_judged_missing(ours, other, ignores_filter))
     }
 
     proof parents_lead_there_too(ours, id, heads)
     prove every parent in ours.events[id].parents {
-      if @seems_to_lack(ours, parent) { candidates[..done].has(parent) }
+      if @is_judged_missing(ours, parent, ignores_filter) { candidates[..done].has(parent) }
     }
 
     if not @gained.matches(id) or ours.events[id].parents.any(parent => missing.has(parent)) {

@@ -196,21 +196,20 @@ pub fn Transfers.carry_on(edit self, chase: Message, bookmark: Bookmark, shown: 
     :afresh => @start(chase, bookmark.peer_heads, shown, chase.wanted)
     :onward => none
     :remind(reminder) => {
-      due = still_due(reminder, bookmark.peer_heads, shown) + chase.wanted
+      due = chase.wanted + still_due(reminder, bookmark.peer_heads, shown)
       @start(chase, bookmark.peer_heads, shown, due)
     }
   }
 }
 
-// The events that were waiting when this laptop lost track. If it has since got all of the caller's
-// heads, they may include some that the filter had concealed.
+// The events that were waiting when this laptop lost track.
 fn still_due(reminder: Reminder, heads: [Id], shown: Graph) -> List<Id> {
   claim every id: Id {
     result.has(id) == (reminder.holes.has(id) or reminder.seems_to_lack(id, heads, shown))
   }
 
   likely_missing: List<Id> = if reminder.summary is some(summary) and shown.has_all(heads) {
-    summary.likely_missing(shown, heads)
+    summary.judge_missing(shown, heads, reminder.ignores_filter)
   } else {
     []
   }
@@ -221,7 +220,7 @@ fn still_due(reminder: Reminder, heads: [Id], shown: Graph) -> List<Id> {
       and place >= reminder.sent_up_to
       and not uncovered.has(id)
   )
-  unsent + reminder.holes
+  reminder.holes + unsent
 }
 
 pub fn Transfers.end(edit self, sync: SyncId) {
