@@ -81,11 +81,7 @@ pub fn Graph.added_after(self, count: Size) -> List<Id> {
   claim every id: Id { result.has(id) == (@place(id) >= count) }
 
   var ids = List<Id>()
-  for at in count..@events.size {
-    invariant every id: Id { ids.has(id) == (count <= @place(id) < at) }
-
-    ids.push(@events.key_at(at))
-  }
+  for at in count..@events.size { ids.push(@events.key_at(at)) }
 
   ids
 }

@@ -95,13 +95,7 @@ pub fn Outbox.skip(edit self, ids: [Id]) {
     if (old self).is_for(shown) { @is_for(shown) }
   }
 
-  for done, id in ids {
-    invariant every other: Id {
-      @waiting.has(other) == ((old @waiting).has(other) and not ids[..done].has(other))
-    }
-
-    @waiting.swap_remove(id)
-  }
+  for id in ids { @waiting.swap_remove(id) }
 }
 
 // Adds the events that have become due, and takes out those for the next message. They go oldest

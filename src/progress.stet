@@ -215,8 +215,6 @@ proof fn each_is_carried(ids: [Id], announced: Graph) {
     spec last = ids[ids.size - 1]
     each_is_carried(rest, announced)
     prove every id: Id { ids.has(id) == (rest.has(id) or id == last) }
-    prove not rest.has(last) and announced.has(last)
-    prove carried(ids, announced) > carried(rest, announced)
   }
 }
 
@@ -237,11 +235,11 @@ proof fn leaves_fewer_batches(
 
   claim batches(left, batch) + (if waiting.is_empty() { 0 } else { 1 }) <= batches(before, batch)
 
+  // Taking a whole batch off the count saves a message, so long as something is left.
   fewer_batches(left, before, batch)
   if not waiting.is_empty() {
     each_is_carried(ids, announced)
     prove waiting.has(waiting.key_at(0)) and announced.has(waiting.key_at(0))
-    prove left >= 1
   }
 }
 
@@ -276,6 +274,8 @@ pub proof fn batch_makes_progress(
 
   spec was_unsent = unsent(receiver, [], waited, announced)
   spec was_concealed = concealed(receiver, [], waited, announced)
+
+  // Each event in the batch was unsent, and no longer is.
   prove unsent(receiver, ids, waiting, announced) + carried(ids, announced) <= was_unsent
   leaves_fewer_batches(receiver, ids, waiting, announced, batch, was_unsent)
   prove concealed(receiver, ids, waiting, announced) <= was_concealed

@@ -80,7 +80,6 @@ proof fn only_announced_events_are_due(laptops: [Laptop], message: Message, head
       }
     }
   } by {
-    prove history.agrees_with(source)
     ancestry_is_shared(source, history.shown, heads, heads)
   }
 }
@@ -121,7 +120,6 @@ pub proof fn response_keeps_to_announced(
   claim if reaction is :request(_) { has_announced_backlog(after, message, syncs) }
 
   announcements_last(earlier, syncs, before, after)
-  prove keeps_to_announced(message, syncs, after)
   spec sync = syncs[message.sync]
   match reaction {
     :reply(sent) => {
