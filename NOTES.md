@@ -51,6 +51,8 @@
 - Holes that don't fit wait like other events, and aren't asked for again.
 - While more is to come, a laptop asks only for the holes behind each batch. It asks for any others
   once nothing is waiting.
+- A caller's head that the peer's filter conceals is asked for in the welcome, as it is without
+  `--batch`. It waits its turn, and isn't counted as a hole.
 - Later batches also skip events that the receiver has come to show through another sync.
 - A copy of a chase that comes after the next chase, or after the goodbye, may be answered with no
   events, if any had to wait in that sync.

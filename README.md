@@ -10,12 +10,25 @@ messages, and prints the issues, the round trips and the redundant transfers.
     tmp/main random --loss 20 --repeat 20 --forget 30
     tmp/main random --maintainers 5 --events 100000 --syncs 20000 --brief
     tmp/main play scenarios/hole.txt --filter-bits 2 --trace
+    tmp/main random --events 200 --syncs 0 --batch 20 --brief --trace
 
 `random` makes up a run from a seed, and ends it with a round of syncs that reaches everyone. `play`
 follows a scenario. `--help` lists the options, and so does `random --help`. The same options always
 give the same run. The exit code is 0 if the simulation ran, even if its syncs gave up, 1 for a
 mistake in the scenario, 2 for a wrong option or a file that can't be read, and 3 if the output
 can't be written.
+
+## Batches
+With `--batch N`, no message carries more than N events. The others wait, and go in later chases and
+answers of the same sync, parents first and in both directions at once. So a sync that's cut short
+keeps what it got, and a lost message costs just that round's batches. In a trace, the line of a
+message that leaves events waiting ends with `, more to come`.
+
+If the caller lacks A events and its peer lacks B, a sync on a working network takes the largest of
+1, A/N and 1 + B/N round trips, each rounded up, and at most one more for each mistaken match. A
+hole behind a batch is asked for at once, and goes ahead of what's waiting. Later batches skip any
+hidden events that come to light. If the peer forgets midway, that can cost one more round trip, in
+which the caller says `hello` again, with the same filter and its next batch.
 
 ## Scenarios
 A scenario has one step on each line. Blank lines and those that start with `#` are skipped. A `#`
@@ -54,7 +67,7 @@ Then each sync has a row:
 | result | `complete`, `gave up` after too many tries, or `forgotten` by its caller midway |
 | round trips | Requests that got their reply. Usually one if the caller has no news, and otherwise two |
 | retries | Requests that were sent again, because no reply came |
-| holes | Events that had to be asked for by id, after the likely ones had come |
+| holes | Events that had to be asked for by id, after the likely ones had come or from behind a batch. Not those that only waited their turn |
 | events | Events that arrived, in both directions |
 | redundant | Those of them that their receiver already had |
 
@@ -68,22 +81,31 @@ These hold for every order in which messages arrive, are lost or are repeated, a
   announced, and so their entire ancestry. That's all that the other showed when it announced.
 - A summary's filter matches every event that its sender has gained since the meeting that it names,
   and both laptops really show that meeting's events, even if a goodbye was lost or came late.
-- Of the events that a laptop announced, it first sends every one that its peer doesn't show, unless
-  the peer's filter matches it by mistake. A match that descends from an unmatched one is sent too.
-- Every hello and chase that arrives gets a reply. An answer or a chase carries each event that was
-  asked for, if its sender shows it. While an announced event isn't shown, each welcome, chase and
-  answer asks for at least one that hasn't arrived, and only for ones that the other side can send.
+- No message carries more events than `--batch` allows, and one that leaves any waiting is full. No
+  event is sent while an ancestor of it waits in that sync.
+- Of the events that a laptop announced, it first sends or puts to wait every one that its peer
+  doesn't show, unless the peer's filter matches it by mistake. A match that descends from an
+  unmatched one is sent too. A repeated hello doesn't change what's already waiting.
+- Every hello and chase that arrives gets a reply. Each event that was asked for or was waiting goes
+  in the next chase or answer, or waits on, if its sender shows it and wasn't told to skip it. That
+  leaves out a peer that has forgotten what was waiting, and a chase that it has already moved on
+  from or answered with a batch. A repeat of the latest such chase gets the same batch.
+- While an announced event isn't shown, each welcome, chase and answer asks for at least one that
+  hasn't arrived, and only for ones that the other side can send. While more is to come, the same
+  holds for the events of the batch that has just arrived.
 - A laptop asks only for the events that the other side announced in that sync, and their ancestors.
-  For the caller, that's the first welcome to arrive, even if a repeated hello brings a newer one.
+  Chases and answers carry only those. For the caller, that's the first welcome to arrive, even if a
+  repeated hello brings a newer one.
 - A request whose reply is overdue is sent again, until it has had all its tries. One sync's
   messages and timeouts never end another, and forgetting only ends the laptop's own.
 
 Whatever such faults have left behind, such as hidden events or a stale or forgotten meeting, these
-hold for a sync that then runs alone on a working network, with any size of filter:
+hold for a sync that then runs alone on a working network, with any size of filter or batch:
 - It completes, and each side then shows all that the other showed. So a mistaken match never leaves
   an event missing.
-- It takes at most two round trips, and one more for each mistaken match of the filter that has
-  more.
+- It takes at most the largest of 2, A/N and 1 + B/N round trips, and one more for each mistaken
+  match of the filter that has more. A and B count the events that each side doesn't show. Without
+  `--batch`, that's two round trips and the mistakes.
 - It never sends an event to a laptop that shows it.
 
 And about issues:
@@ -110,6 +132,11 @@ And about issues:
   laptops then end up with the same issues.
 - That filters are seldom mistaken, that remembering a meeting makes them smaller, and that a laptop
   asks for all the holes behind its peer's newest events at once, and for each just once.
+- That a sync with no mistaken match takes just the round trips given under Batches, that every hole
+  behind a batch is asked for at once and goes ahead of what's waiting, and that a `--batch` which
+  no message would exceed changes nothing.
+- That a peer which forgets midway goes on to send the same events, none of them already shown, in
+  one more round trip at most. And that it drops the waiting events of syncs that have ended.
 - That a message lists no event twice, and that if no sync was ever cut short, a lone one sends no
   event that its receiver has, even hidden.
 - That an id depends on all that its event says, and that a new event follows all that's shown.
@@ -118,7 +145,8 @@ And about issues:
 
 ## The code
 src/laptop.stet has the rules that each laptop follows, and src/messages.stet draws the exchange.
-They rest on history, graph, summary and bloom. src/network.stet joins the laptops, and
+They rest on history, graph, summary and bloom. outbox holds the events that wait, and transfers
+keeps a peer's outboxes between requests. src/network.stet joins the laptops, and
 src/simulation.stet gives it a clock and faults. scenario and workload drive that. issues lists a
 laptop's issues, states decides which are closed or disputed, and report prints.
 
@@ -131,3 +159,8 @@ filter. So a long run with `--forget`, or with many maintainers, takes time in p
 events times its syncs. Among five maintainers, 20,000 events and 4,000 syncs take about 3 seconds
 with `--forget 10`. Without it, five times as many take about one. Among 100, 10,000 events and
 5,000 syncs take about 13.
+
+A backlog of 100,000 events takes about a second with `--batch 1`, even with losses and repeats. One
+kind of run is slower: `--filter-bits 0` with a batch of a few events, where a long chain lies under
+more branches than a batch holds. Each round then looks for holes down the whole chain. With 50,000
+events in each part and `--batch 2`, that takes about 16 seconds.
