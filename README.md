@@ -65,7 +65,7 @@ Then each sync has a row:
 | Column | What it says |
 |-|-|
 | result | `complete`, `gave up` after too many tries, or `forgotten` by its caller midway |
-| round trips | Requests that got their reply. Usually one if the caller has no news, and otherwise two |
+| round trips | Requests that got their reply. Without `--batch`, usually one if the caller has no news, and otherwise two |
 | retries | Requests that were sent again, because no reply came |
 | holes | Events that had to be asked for by id, after the likely ones had come or from behind a batch. Not those that only waited their turn |
 | events | Events that arrived, in both directions |
@@ -82,14 +82,14 @@ These hold for every order in which messages arrive, are lost or are repeated, a
 - A summary's filter matches every event that its sender has gained since the meeting that it names,
   and both laptops really show that meeting's events, even if a goodbye was lost or came late.
 - No message carries more events than `--batch` allows, and one that leaves any waiting is full. No
-  event is sent while an ancestor of it waits in that sync.
+  new batch has an event whose ancestor is left waiting.
 - Of the events that a laptop announced, it first sends or puts to wait every one that its peer
   doesn't show, unless the peer's filter matches it by mistake. A match that descends from an
-  unmatched one is sent too. A repeated hello doesn't change what's already waiting.
+  unmatched one is sent too. That leaves out a hello that's repeated once events are waiting.
 - Every hello and chase that arrives gets a reply. Each event that was asked for or was waiting goes
   in the next chase or answer, or waits on, if its sender shows it and wasn't told to skip it. That
   leaves out a peer that has forgotten what was waiting, and a chase that it has already moved on
-  from or answered with a batch. A repeat of the latest such chase gets the same batch.
+  from or answered with a batch.
 - While an announced event isn't shown, each welcome, chase and answer asks for at least one that
   hasn't arrived, and only for ones that the other side can send. While more is to come, the same
   holds for the events of the batch that has just arrived.
@@ -135,6 +135,7 @@ And about issues:
 - That a sync with no mistaken match takes just the round trips given under Batches, that every hole
   behind a batch is asked for at once and goes ahead of what's waiting, and that a `--batch` which
   no message would exceed changes nothing.
+- That a repeated request gets the same batch, and that a late one doesn't disturb the transfer.
 - That a peer which forgets midway goes on to send the same events, none of them already shown, in
   one more round trip at most. And that it drops the waiting events of syncs that have ended.
 - That a message lists no event twice, and that if no sync was ever cut short, a lone one sends no
