@@ -1,10 +1,13 @@
 # Notes
 
 ## Open questions
-- Is it all right for a laptop to name each event that a batch brought to light? `--batch` says that
-  no message lists the waiting events, but also that later batches skip these. Naming just the
-  newest isn't enough, since the sender may never have heard of them. So each is named once, by its
-  id, and that list can be as long as the run of events that was hidden.
+- Which issue is the original when marks form a circle, as when two of us each mark our own issue as
+  a duplicate of the other's? If they all left their places, their events would be lost from the
+  list, against rule 2. So the circle's first issue, in the usual order, keeps its place and is
+  counted. The rest of the circle, and any duplicates of those, go under it.
+- Which of two marks is later, if neither author had seen the other's? It's the one that's listed
+  last among the issue's events, since the order of arrival would break rule 5. The same goes for
+  `not a duplicate`.
 
 ## Rules that must always hold
 1. I never see an event before all of its ancestors, and I see it as soon as they're all here.
@@ -22,6 +25,8 @@
 9. With `--batch N`, no message carries more than N events, whatever is lost, repeated or forgotten.
 10. Whatever N is, a sync that runs alone on a working network completes, and each of us then shows
     all that the other showed. Rule 6 holds for it too.
+11. Marking an issue as a duplicate never opens or closes it, or any other.
+12. A run with no marks lists and counts every issue in its usual place.
 
 ## Other rules
 - An event names the newest events of the whole laptop, and not just of its own issue. So an
@@ -34,6 +39,10 @@
 - Peers neither lie nor lose events. A laptop only forgets what it knows about its peers.
 - An issue's events are listed by the length of their longest chain of ancestors, and then by id.
   Issues are listed in the same order, by the events that opened them.
+- A mark's ID is matched against the issues that the laptop shows now. So a plain comment becomes a
+  mark when its original arrives, and a mark becomes a plain comment when a second issue that fits
+  does. A plain comment leaves any earlier mark in force.
+- An ID that fits the comment's own issue and just one other marks it as a duplicate of that other.
 - A sync has to bring what each side showed when it announced, and needn't bring what's written
   later. If a hello is answered more than once, the welcome that reaches the caller first counts.
   The others may bring newer events, even once the sync has ended. Those are kept, and counted in
@@ -53,6 +62,8 @@
   once nothing is waiting.
 - A caller's head that the peer's filter conceals is asked for in the welcome, as it is without
   `--batch`. It waits its turn, and isn't counted as a hole.
+- A laptop may name each event that a batch brought to light, so that later batches skip it. Each is
+  named once, by its id, and that list can be as long as the run of events that was hidden.
 - Later batches also skip events that the receiver has come to show through another sync.
 - A copy of a chase that comes after the next chase, or after the goodbye, may be answered with no
   events, if any had to wait in that sync.
