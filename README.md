@@ -39,6 +39,7 @@ later in a line is plain text, and doesn't start a remark.
 | `maintainers NAME...` | Names the laptops. It comes first. A name can't start with `#`. |
 | `open NAME LABEL TITLE` | Opens an issue on NAME's laptop. Later steps call it LABEL. |
 | `comment NAME LABEL TEXT`, `close NAME LABEL`, `reopen NAME LABEL` | Adds to an issue that NAME can see. |
+| `duplicate NAME LABEL ORIGINAL` | Comments `duplicate of ID` on LABEL, with the id of the issue labelled ORIGINAL. They have to be two issues that NAME can see. |
 | `sync CALLER PEER` | Starts a sync, and waits until the network is quiet. |
 | `call CALLER PEER` | Starts a sync, and doesn't wait, so that syncs can overlap or be cut short. |
 | `wait`, `wait MILLISECONDS` | Waits until the network is quiet, or for that long. |

@@ -1,5 +1,6 @@
 // Plays a scenario: a text with one step on each line. README.md lists the steps.
 import printf
+import ./duplicates
 import ./events { Action, Id }
 import ./messages { Address }
 import ./report
@@ -15,6 +16,7 @@ table Verb    | operands: Str {
   comment     | "NAME LABEL TEXT"
   close       | "NAME LABEL"
   reopen      | "NAME LABEL"
+  duplicate   | "NAME LABEL ORIGINAL"
   sync        | "CALLER PEER"
   call        | "CALLER PEER"
   wait        | "[MILLISECONDS]"
@@ -86,6 +88,7 @@ fn Player.step(edit self, word: Str, operands: [Str], edit output: Text) {
       @write(name, label, :comment(@issue(label), operands[2..].join(" ")))
     (:close, [name, label]) => @write(name, label, :close(@issue(label)))
     (:reopen, [name, label]) => @write(name, label, :reopen(@issue(label)))
+    (:duplicate, [name, label, original]) => @mark(name, label, original)
     (:sync, [caller, peer]) => {
       @call(caller, peer)
       @simulation.wait_until_quiet()
@@ -107,8 +110,23 @@ fn Player.step(edit self, word: Str, operands: [Str], edit output: Text) {
 
 fn Player.write(edit self, name: Str, label: Str, take action: Action) -> ignorable Id {
   at = @address(name)
-  @simulation.write(at, action) catch _ { fail Problem { text: "{name} can't see `{label}` yet" } }
+  @simulation.write(at, action) catch _ { fail not_seen(name, label) }
 }
+
+fn Player.mark(edit self, name: Str, label: Str, original_label: Str) {
+  (issue, original) = (@issue(label), @issue(original_label))
+  if label == original_label {
+    fail Problem { text: "an issue can't be a duplicate of itself" }
+  }
+
+  if not @simulation.history(@address(name)).shown.has(original) {
+    fail not_seen(name, original_label)
+  }
+
+  @write(name, label, :comment(issue, duplicates.mark_for(original)))
+}
+
+fn not_seen(name: Str, label: Str) -> Problem { Problem { text: "{name} can't see `{label}` yet" } }
 
 fn Player.call(edit self, caller: Str, peer: Str) {
   (from, to) = (@address(caller), @address(peer))

@@ -71,6 +71,26 @@ test "each mistake is named" {
   expect problem_with("wait -1") == "`-1` isn't a whole number from 0 to 4294967295"
 }
 
+test "`duplicate` writes a comment with the original's id" {
+  (simulation, _) =
+    played(["maintainers ann", "open ann a Crash", "open ann b Segfault", "duplicate ann b a"])
+  [crash, segfault] = issues.list(simulation.history(0).shown) else panic("expected two issues")
+  expect segfault.events.map(event => event.action)
+    == [:open("Segfault"), :comment(segfault.id, "duplicate of {crash.id.short()}")]
+}
+
+test "`duplicate` needs two different issues that its author can see" {
+  expect problem_with("duplicate ann crash") == "expected `duplicate NAME LABEL ORIGINAL`"
+  expect problem_with("duplicate ann crash crash") == "an issue can't be a duplicate of itself"
+  expect problem_with("duplicate ann crash hang") == "no issue has the label `hang`"
+
+  apart: List<Str> = ["maintainers ann bob", "open ann a Crash", "open bob b Segfault"]
+  expect played(apart + [each("duplicate bob a b", "duplicate bob b a")]) fails Mistake {
+    line_number: 4,
+    problem: "bob can't see `a` yet",
+  }
+}
+
 const readme: [u8] = embed "../README.md"
 
 test "the steps that are known are just those that README.md lists" {
@@ -122,13 +142,14 @@ test "any line is played or refused, and no sync is left under way" (
   expect player.simulation.syncs.all(sync => sync.status is not :under_way)
 }
 
-// A line on which the step works, once Ann has opened an issue.
+// A line on which the step works, once Ann has opened two issues.
 table sample_of(verb: Verb) -> Str {
   :maintainers => "maintainers ann bob"
   :open        => "open ann hang Hang"
   :comment     => "comment ann crash Thanks"
   :close       => "close ann crash"
   :reopen      => "reopen ann crash"
+  :duplicate   => "duplicate ann leak crash"
   :sync        => "sync ann bob"
   :call        => "call ann bob"
   :wait        => "wait"
@@ -147,7 +168,7 @@ test "a remark after any step is refused, unless it's part of a title or a comme
   before: List<Str> = if verb is :maintainers {
     []
   } else {
-    ["maintainers ann bob", "open ann crash Crash"]
+    ["maintainers ann bob", "open ann crash Crash", "open ann leak Leak"]
   }
 
   _ = played(before + [sample_of(verb)])
@@ -156,7 +177,7 @@ test "a remark after any step is refused, unless it's part of a title or a comme
   if verb is :open | :comment {
     :open(text) | :comment(_, text) = played(before + [line]).0
         .history(0).shown.events
-        .value_at(1).action
+        .value_at(2).action
       else panic("the step wrote some text")
     expect text.ends_with(remark.trim())
   } else {
