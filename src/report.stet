@@ -1,9 +1,10 @@
 // Describes a simulation's issues, round trips and transfers as text.
 import printf
 import unicode { Align }
+import ./duplicates
 import ./events { Event, Id }
 import ./history { History }
-import ./issues
+import ./issues { Issue }
 import ./simulation { Simulation, Status, SyncRecord }
 
 // A brief report counts the issues and the syncs, and doesn't list them.
@@ -43,17 +44,26 @@ fn laptops_by_view(simulation: Simulation) -> List<List<Int>> {
 
 pub fn laptop_section(owners: Str, history: History, detail: Detail) -> Text {
   listed = issues.list(history.shown)
+  groups = duplicates.groups_of(listed)
   events = history.shown.events.size.with_noun("event")
-  var text = "== {owners}: {listed.size.with_noun("issue")}, {events} shown"
+  var text = "== {owners}: {groups.size.with_noun("issue")}, {events} shown"
   text.add(", {history.hidden.size.with_commas()} hidden\n")
   if detail is :brief { return text }
 
-  for issue in listed {
-    text.add("[{issue.state.text}] {printf.replace_control_chars(issue.title)}\n")
-    for event in issue.events { text.add("  {event_line(event)}\n") }
+  for root, under in groups {
+    add_issue(edit text, listed[root], prefix: "", indent: "  ")
+    for at in under {
+      add_issue(edit text, listed[at], prefix: "  duplicate: ", indent: "    ")
+    }
   }
 
   text
+}
+
+// `prefix` goes before the heading, and `indent` before each event.
+fn add_issue(edit text: Text, issue: Issue, prefix: Str, indent: Str) {
+  text.add("{prefix}[{issue.state.text}] {printf.replace_control_chars(issue.title)}\n")
+  for event in issue.events { text.add("{indent}{event_line(event)}\n") }
 }
 
 fn event_line(event: Event) -> Text {
