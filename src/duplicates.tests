@@ -1,4 +1,5 @@
-import ./events { Event }
+import random
+import ./events { Action, Event }
 import ./history { History }
 import ./issues
 import ./samples { graph_of }
@@ -56,4 +57,86 @@ test "a mark counts only while its id fits just one other issue that's shown" {
 
   fits_its_own = Event([hang.id], "bob", :comment(hang.id, mark_for(crash.id)))
   expect marks_among([crash, hang, fits_its_own]) == [("Hang 28940", "Crash 64627")]
+}
+
+// Follows each issue's originals for as long as any chain could be, and then once round its circle.
+fn plain_roots(originals: [Size]) -> List<Size> {
+  List.filled_by(originals.size, start => {
+    var trail: List<Size> = [start]
+    for step in 0..2 * originals.size { trail.push(originals[trail[step]]) }
+
+    trail[originals.size..].sorted()[0]
+  })
+}
+
+test "an older issue that leads into a circle doesn't take the place of the circle's first" {
+  expect roots_of([3, 2, 3, 1, 4]) == [1, 1, 1, 1, 4]
+}
+
+test "every way of marking five issues has the roots that a plain model gives" {
+  for way in 0..5.pow(5) {
+    originals: List<Size> = List.filled_by(5, at => way / 5.pow(at) % 5)
+    expect roots_of(originals) == plain_roots(originals)
+  }
+}
+
+// Reads the issue's comments from the top, as a person would.
+fn plain_original(listed: [Issue], at: Size) -> Size {
+  var original = at
+  for event in listed[at].events {
+    :comment(_, text) = event.action else continue
+    if text == "not a duplicate" { original = at }
+    id = text.strip_prefix("duplicate of ") else continue
+    var fits = List<Size>()
+    for other, issue in listed {
+      if other != at and issue.events[0].id.short() == id { fits.push(other) }
+    }
+
+    if fits.size == 1 { original = fits[0] }
+  }
+
+  original
+}
+
+// Three maintainers who open, mark, unmark, close and reopen issues, and now and then catch up. A
+// mark may name an issue that its author hasn't seen.
+fn triage(edit rng: random.Rng) -> List<History> {
+  var laptops = List.filled(3, History()), opened = List<Id>()
+  for step in 0..40 {
+    who = rng.below(3)
+    if rng.below(3) == 0 {
+      laptops[who].add_all(laptops[rng.below(3)].shown.events.values())
+    }
+
+    seen = opened.filter(id => laptops[who].shown.has(id))
+    action: Action = match (rng.choice(seen), rng.below(8)) {
+      (some(issue), 0..=3) => :comment(issue, mark_for(opened[rng.below(opened.size)]))
+      (some(issue), 4) => :comment(issue, retraction)
+      (some(issue), 5) => :close(issue)
+      (some(issue), 6) => :reopen(issue)
+      else => :open("issue {step}")
+    }
+
+    id = laptops[who].write("maintainer {who}", action)
+    if action is :open(_) { opened.push(id) }
+  }
+
+  laptops
+}
+
+test "marks made apart group the issues as a plain model does, however they arrived" (seed: u32) {
+  var rng = random.new(seed)
+  for laptop in triage(edit rng) {
+    listed = issues.list(laptop.shown)
+    all: List<Size> = List.filled_by(listed.size, at => at)
+    roots = plain_roots(all.map(at => plain_original(listed, at)))
+
+    var arrivals = laptop.shown.events.values()
+    rng.shuffle(edit arrivals)
+    groups = groups_of(issues.list(graph_of(arrivals)))
+    expect groups.keys() == all.filter(at => roots[at] == at)
+    for root, under in groups {
+      expect under == all.filter(at => at != root and roots[at] == root)
+    }
+  }
 }
