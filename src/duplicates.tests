@@ -1,5 +1,5 @@
 import random
-import ./events { Action, Event }
+import ./events { Action }
 import ./history { History }
 import ./issues
 import ./samples { graph_of }
