@@ -1,5 +1,7 @@
 // Reads the comments that mark an issue as a duplicate of another, and groups the duplicates under
 // their originals. Issues are known here by their positions in the usual order.
+part proofs/duplicates
+
 import ./events { Event, Id }
 import ./issues { Issue }
 
@@ -112,29 +114,94 @@ fn original_of(issues: [Issue], at: Size, fitting: Map<Text, List<Size>>) -> Siz
   at
 }
 
-// For each issue, the one that it's listed under, or itself if it keeps its place. Following the
-// originals always ends in a circle, since an issue with no mark is a circle of one, and the root
-// is that circle's first issue. A walk stops at any issue whose root is known, so long chains are
-// quick.
+// The issue that's reached by going from an issue to its original this many times.
+spec fn follow(originals: [Size], from: Int, steps: Int) -> Int {
+  decreases max(steps, 0)
+
+  if steps <= 0 { from } else { follow(originals, originals.get(from) else from, steps - 1) }
+}
+
+spec data Steps { count: Int }
+
+spec fn leads_to(originals: [Size], from: Int, to: Int) -> Bool {
+  any steps: Steps { follow(originals, from, steps.count) == to }
+}
+
+// Following the originals always ends in a circle, since an issue with no mark is a circle of one.
+// An issue's root is the first issue of that circle.
+spec fn has_root(originals: [Size], at: Int, root: Int) -> Bool {
+  leads_to(originals, at, root) and every other: Int {
+    if leads_to(originals, root, other) { root <= other and leads_to(originals, other, root) }
+  }
+}
+
+// For each issue, the one that it's listed under, or itself if it keeps its place. A walk stops at
+// any issue whose root is known, so long chains are quick.
 fn roots_of(originals: [Size]) -> List<Size> {
+  proved require every original in originals { original < originals.size }
+  claim result.size == originals.size
+  claim every at, root in result { root < originals.size and has_root(originals, at, root) }
+
   var roots = Map<Size, Size>()
   for start in 0..originals.size {
-    var path = Set<Size>(), at: Size = start
-    while not roots.has(at) and path.add(at) { at = originals[at] }
+    invariant every at, root in roots { root < originals.size and has_root(originals, at, root) }
 
-    root = roots.get(at) else first_reached(originals, at)
+    var path = Set<Size>(), at: Size = start
+    while not roots.has(at) and path.add(at) {
+      invariant at < originals.size
+      invariant every passed in path {
+        passed < originals.size and leads_to(originals, originals[passed], at)
+      }
+
+      proof one_step(originals, at)
+      at = originals[at]
+    }
+
+    root = roots.get(at) else first_in_circle(originals, at)
+    prove every passed in path { has_root(originals, passed, root) } by {
+      one_step(originals, passed)
+      leading_is_transitive(originals, originals[passed], at, root)
+    }
+
     for passed in path { roots[passed] = root }
   }
 
   List.filled_by(originals.size, at => roots[at])
 }
 
-// The first in the usual order of `start`, its original, that one's original and so on.
-fn first_reached(originals: [Size], start: Size) -> Size {
+fn first_in_circle(originals: [Size], start: Size) -> Size {
+  proved require start < originals.size and leads_to(originals, originals[start], start)
+  claim result <= start and has_root(originals, start, result)
+
   var reached = Set<Size>(), at = start, first = start
+  proof one_step(originals, start)
   while reached.add(at) {
+    invariant leads_to(originals, start, at) and leads_to(originals, start, first)
+    invariant first <= start and (at == start or reached.has(start))
+    invariant every passed in reached {
+      first <= passed < originals.size
+        and (originals[passed] == at or reached.has(originals[passed]))
+    }
+
+    proof one_step(originals, at)
     first = min(first, at)
     at = originals[at]
+  }
+
+  prove every other: Int {
+    if leads_to(originals, first, other) { first <= other and leads_to(originals, other, first) }
+  } by {
+    leading_is_transitive(originals, start, first, other)
+    prove every steps: Steps {
+      if follow(originals, start, steps.count) == other {
+        first <= other and leads_to(originals, other, start)
+      }
+    } by {
+      stays_among(originals, reached, start, steps.count)
+      circle_leads_back(originals, start, steps.count)
+    }
+
+    leading_is_transitive(originals, other, start, first)
   }
 
   first

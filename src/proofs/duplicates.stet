@@ -1,0 +1,82 @@
+// Lemmas for the proofs in duplicates.stet.
+part of duplicates
+
+proof fn steps_add_up(originals: [Size], from: Int, first: Int, second: Int) {
+  claim follow(originals, follow(originals, from, first), second)
+    == follow(originals, from, max(first, 0) + max(second, 0))
+  decreases max(first, 0)
+
+  if first > 0 {
+    steps_add_up(originals, originals.get(from) else from, first - 1, second)
+  }
+}
+
+proof fn leading_is_transitive(originals: [Size], from: Int, middle: Int, to: Int) {
+  require leads_to(originals, from, middle) and leads_to(originals, middle, to)
+  claim leads_to(originals, from, to)
+
+  prove every first: Steps, second: Steps {
+    if follow(originals, from, first.count) == middle
+        and follow(originals, middle, second.count) == to {
+      leads_to(originals, from, to)
+    }
+  } by {
+    steps_add_up(originals, from, first.count, second.count)
+    spec both = Steps { count: max(first.count, 0) + max(second.count, 0) }
+    prove follow(originals, from, both.count) == to
+  }
+}
+
+// What's learned by going from an issue to its original.
+proof fn one_step(originals: [Size], at: Int) {
+  spec next = originals.get(at) else at
+  claim leads_to(originals, next, next)
+  claim every to: Int {
+    leads_to(originals, at, to) == (to == at or leads_to(originals, next, to))
+  }
+
+  claim every from: Int {
+    if leads_to(originals, from, at) { leads_to(originals, from, next) }
+  }
+
+  prove follow(originals, at, 0) == at and follow(originals, next, 0) == next
+  prove follow(originals, at, 1) == next
+  prove every to: Int {
+    if leads_to(originals, next, to) { leads_to(originals, at, to) }
+  } by {
+    leading_is_transitive(originals, at, next, to)
+  }
+
+  prove every from: Int {
+    if leads_to(originals, from, at) { leads_to(originals, from, next) }
+  } by {
+    leading_is_transitive(originals, from, at, next)
+  }
+}
+
+// No steps lead out of a set that has the original of each of its issues.
+proof fn stays_among(originals: [Size], among: Set<Size>, from: Size, steps: Int) {
+  require among.has(from)
+  require every at in among { at < originals.size and among.has(originals[at]) }
+  claim any at in among { at == follow(originals, from, steps) }
+  decreases max(steps, 0)
+
+  if steps > 0 { stays_among(originals, among, originals[from], steps - 1) }
+}
+
+proof fn circle_leads_back(originals: [Size], start: Int, steps: Int) {
+  spec next = originals.get(start) else start
+
+  require leads_to(originals, next, start)
+
+  claim leads_to(originals, follow(originals, start, steps), start)
+
+  decreases max(steps, 0)
+
+  one_step(originals, start)
+  if steps > 0 {
+    circle_leads_back(originals, start, steps - 1)
+    steps_add_up(originals, start, steps - 1, 1)
+    one_step(originals, follow(originals, start, steps - 1))
+  }
+}
