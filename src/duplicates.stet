@@ -12,19 +12,59 @@ const retraction = "not a duplicate"
 
 // The issues that keep their places, each with the duplicates that are listed under it.
 pub fn groups_of(issues: [Issue]) -> Map<Size, List<Size>> {
+  claim has_roots(result, roots_of(originals_of(issues)), issues.size)
+  claim has_duplicates(result, roots_of(originals_of(issues)), issues.size)
+
+  // Whatever the marks say, no issue is lost or listed twice.
+  claim every at in 0..issues.size {
+    result.has(at) != any _, under in result { under.has(at) }
+  }
+
+  claim every root, under in result {
+    every other, more in result {
+      other == root or every at in under { not more.has(at) }
+    }
+  }
+
+  // An issue with no mark keeps its place.
+  claim every at, original in originals_of(issues) {
+    if original == at { result.has(at) }
+  }
+
+  claim terminates
+
   roots = roots_of(originals_of(issues))
   var groups = Map<Size, List<Size>>()
 
   // The roots go in first, so that an older duplicate doesn't move its original up the list.
   for at, root in roots {
+    invariant has_roots(groups, roots, at) and has_duplicates(groups, roots, 0)
+
     if root == at { groups[at] = [] }
   }
 
   for at, root in roots {
+    invariant has_roots(groups, roots, roots.size) and has_duplicates(groups, roots, at)
+
     if root != at { groups[root].push(at) }
   }
 
   groups
+}
+
+// Whether the keys are those of the first `count` issues that are their own roots, in order.
+spec fn has_roots(groups: Map<Size, List<Size>>, roots: [Size], count: Int) -> Bool {
+  is_rising(groups.keys())
+    and every at: Size { groups.has(at) == (at < count and roots.get(at) == at) }
+}
+
+// Whether each group has the others of the first `count` issues that share its root, in order.
+spec fn has_duplicates(groups: Map<Size, List<Size>>, roots: [Size], count: Int) -> Bool {
+  every root, under in groups {
+    is_rising(under) and every at: Size {
+      under.has(at) == (at < count and at != root and roots.get(at) == root)
+    }
+  }
 }
 
 spec fn fits(issues: [Issue], text: Str, at: Int) -> Bool {
@@ -141,6 +181,10 @@ fn roots_of(originals: [Size]) -> List<Size> {
   proved require every original in originals { original < originals.size }
   claim result.size == originals.size
   claim every at, root in result { root < originals.size and has_root(originals, at, root) }
+  claim every root in result { result[root] == root }
+  claim every at, original in originals {
+    if original == at { result[at] == at }
+  }
 
   var roots = Map<Size, Size>()
   for start in 0..originals.size {
@@ -153,6 +197,9 @@ fn roots_of(originals: [Size]) -> List<Size> {
         passed < originals.size and leads_to(originals, originals[passed], at)
       }
 
+      decreases originals.size - path.size
+
+      proof no_more_than_all(path, originals.size)
       proof one_step(originals, at)
       at = originals[at]
     }
@@ -166,10 +213,22 @@ fn roots_of(originals: [Size]) -> List<Size> {
     for passed in path { roots[passed] = root }
   }
 
+  prove every at, root in roots {
+    if originals.get(at) == at { root == at }
+  } by {
+    one_step(originals, root)
+    prove every steps: Steps {
+      if originals.get(at) == at { follow(originals, at, steps.count) == at }
+    } by {
+      unmarked_stays(originals, at, steps.count)
+    }
+  }
+
   List.filled_by(originals.size, at => roots[at])
 }
 
 fn first_in_circle(originals: [Size], start: Size) -> Size {
+  proved require every original in originals { original < originals.size }
   proved require start < originals.size and leads_to(originals, originals[start], start)
   claim result <= start and has_root(originals, start, result)
 
@@ -177,12 +236,15 @@ fn first_in_circle(originals: [Size], start: Size) -> Size {
   proof one_step(originals, start)
   while reached.add(at) {
     invariant leads_to(originals, start, at) and leads_to(originals, start, first)
-    invariant first <= start and (at == start or reached.has(start))
+    invariant at < originals.size and first <= start and (at == start or reached.has(start))
     invariant every passed in reached {
       first <= passed < originals.size
         and (originals[passed] == at or reached.has(originals[passed]))
     }
 
+    decreases originals.size - reached.size
+
+    proof no_more_than_all(reached, originals.size)
     proof one_step(originals, at)
     first = min(first, at)
     at = originals[at]

@@ -80,3 +80,18 @@ proof fn circle_leads_back(originals: [Size], start: Int, steps: Int) {
     one_step(originals, follow(originals, start, steps - 1))
   }
 }
+
+proof fn unmarked_stays(originals: [Size], at: Size, steps: Int) {
+  require originals.get(at) == at
+  claim follow(originals, at, steps) == at
+  decreases max(steps, 0)
+
+  if steps > 0 { unmarked_stays(originals, at, steps - 1) }
+}
+
+proof fn no_more_than_all(passed: Set<Size>, count: Size) {
+  require every at in passed { at < count }
+  claim passed.size <= count
+
+  pigeonhole_in_range(passed.keys(), at => at, 0, count)
+}
