@@ -172,3 +172,19 @@ pub proof fn same_events_same_state(mine: Graph, theirs: Graph, issue: Id) {
   prove every id, event in mine.events { theirs.events.get(id) == event }
   prove every id, event in theirs.events { mine.events.get(id) == event }
 }
+
+// A mark is a comment, so marking an issue never opens or closes it, or any other.
+pub proof fn comments_change_no_state(earlier: Graph, later: Graph, issue: Id) {
+  require every id, event in earlier.events { later.events.get(id) == event }
+  require every id, event in later.events { earlier.has(id) or event.action is :comment(_, _) }
+  claim state_of(later, issue) == state_of(earlier, issue)
+
+  prove every id: Id { stands(earlier, id) == stands(later, id) } by {
+    prove every change, _ in earlier.events {
+      earlier.leads_to(id, [change]) == later.leads_to(id, [change])
+    } by {
+      ancestry_is_shared(earlier, later, [change], [change])
+      ancestry_is_shared(later, earlier, [change], [change])
+    }
+  }
+}
