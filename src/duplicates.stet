@@ -192,7 +192,6 @@ fn roots_of(originals: [Size]) -> List<Size> {
 
     var path = Set<Size>(), at: Size = start
     while not roots.has(at) and path.add(at) {
-      invariant at < originals.size
       invariant every passed in path {
         passed < originals.size and leads_to(originals, originals[passed], at)
       }
@@ -204,6 +203,7 @@ fn roots_of(originals: [Size]) -> List<Size> {
       at = originals[at]
     }
 
+    // The walk has either joined an earlier one, or come round to an issue that it had passed.
     root = roots.get(at) else first_in_circle(originals, at)
     prove every passed in path { has_root(originals, passed, root) } by {
       one_step(originals, passed)
@@ -216,7 +216,6 @@ fn roots_of(originals: [Size]) -> List<Size> {
   prove every at, root in roots {
     if originals.get(at) == at { root == at }
   } by {
-    one_step(originals, root)
     prove every steps: Steps {
       if originals.get(at) == at { follow(originals, at, steps.count) == at }
     } by {
@@ -233,7 +232,6 @@ fn first_in_circle(originals: [Size], start: Size) -> Size {
   claim result <= start and has_root(originals, start, result)
 
   var reached = Set<Size>(), at = start, first = start
-  proof one_step(originals, start)
   while reached.add(at) {
     invariant leads_to(originals, start, at) and leads_to(originals, start, first)
     invariant at < originals.size and first <= start and (at == start or reached.has(start))
@@ -263,6 +261,7 @@ fn first_in_circle(originals: [Size], start: Size) -> Size {
       circle_leads_back(originals, start, steps.count)
     }
 
+    // The way back to `first` goes round the circle, through `start`.
     leading_is_transitive(originals, other, start, first)
   }
 

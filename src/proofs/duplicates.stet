@@ -22,8 +22,6 @@ proof fn leading_is_transitive(originals: [Size], from: Int, middle: Int, to: In
     }
   } by {
     steps_add_up(originals, from, first.count, second.count)
-    spec both = Steps { count: max(first.count, 0) + max(second.count, 0) }
-    prove follow(originals, from, both.count) == to
   }
 }
 
@@ -39,18 +37,11 @@ proof fn one_step(originals: [Size], at: Int) {
     if leads_to(originals, from, at) { leads_to(originals, from, next) }
   }
 
-  prove follow(originals, at, 0) == at and follow(originals, next, 0) == next
   prove follow(originals, at, 1) == next
   prove every to: Int {
     if leads_to(originals, next, to) { leads_to(originals, at, to) }
   } by {
     leading_is_transitive(originals, at, next, to)
-  }
-
-  prove every from: Int {
-    if leads_to(originals, from, at) { leads_to(originals, from, next) }
-  } by {
-    leading_is_transitive(originals, from, at, next)
   }
 }
 
@@ -74,11 +65,7 @@ proof fn circle_leads_back(originals: [Size], start: Int, steps: Int) {
   decreases max(steps, 0)
 
   one_step(originals, start)
-  if steps > 0 {
-    circle_leads_back(originals, start, steps - 1)
-    steps_add_up(originals, start, steps - 1, 1)
-    one_step(originals, follow(originals, start, steps - 1))
-  }
+  if steps > 0 { circle_leads_back(originals, start, steps - 1) }
 }
 
 proof fn unmarked_stays(originals: [Size], at: Size, steps: Int) {
