@@ -72,6 +72,26 @@ Then each sync has a row:
 | events | Events that arrived, in both directions |
 | redundant | Those of them that their receiver already had |
 
+## Duplicates
+A comment whose whole text is `duplicate of ID` *marks* its issue as a duplicate. ID is the eight
+characters that are listed for another issue's opening, and that issue is the *original*. If ID fits
+no other issue that the laptop shows, or fits several, it's just a comment. A later mark replaces an
+earlier one, and the comment `not a duplicate` takes it off. Later means listed later, even if the
+two authors hadn't seen each other's comments.
+
+In the report and in `show`, a duplicate follows its original's events, and isn't counted as an
+issue. It keeps its own state and events, and can still be commented on, closed and reopened.
+
+    [open] Crash on exit
+      99d73a8c  ann opened it
+      duplicate: [open] Segfault when quitting
+        e13ac85f  bob opened it
+        dd12f90d  bob: duplicate of 99d73a8c  (after 99d73a8c, e13ac85f)
+
+A duplicate of a duplicate goes under the same original, and several under one are in the usual
+order. If marks form a circle, its first issue in that order keeps its place, and the others go
+under it.
+
 ## What's proved
 These hold for every order in which messages arrive, are lost or are repeated, and whoever forgets:
 - A laptop shows an event only if it shows its entire ancestry, and keeps one hidden only while a
@@ -116,6 +136,11 @@ And about issues:
   if each of its reopens is an ancestor of one of its closes.
 - Events are sorted for listing by their longest chain of ancestors and then by id, each just once,
   and none before a parent.
+- Showing more comments, and so more marks, never changes any issue's state.
+- An issue's original is the one that its last listed mark names, unless that was taken off. It's
+  grouped under the end of its chain of originals, or the first issue of the circle that they reach.
+- Whatever the marks say, grouping ends, and has each issue just once. An issue with no mark keeps
+  its place. The groups are in the usual order, and so are the duplicates in each.
 
 ### Where the proofs stop
 - Whatever compares two laptops' events, or follows an ancestry from one to another, assumes that no
@@ -143,6 +168,8 @@ And about issues:
   event that its receiver has, even hidden.
 - That an id depends on all that its event says, and that a new event follows all that's shown.
 - How the sorted events are gathered into issues.
+- The wording of a mark, and how groups of duplicates are printed and counted. So that a run with no
+  marks prints what it always did is only tested, though its grouping is proved.
 - The simulated delays and faults, the scenarios, and all that the command counts and prints.
 
 ## The code
@@ -150,7 +177,8 @@ src/laptop.stet has the rules that each laptop follows, and src/messages.stet dr
 They rest on history, graph, summary and bloom. outbox holds the events that wait, and transfers
 keeps a peer's outboxes between requests. src/network.stet joins the laptops, and
 src/simulation.stet gives it a clock and faults. scenario and workload drive that. issues lists a
-laptop's issues, states decides which are closed or disputed, and report prints.
+laptop's issues, states decides which are closed or disputed, duplicates groups them under their
+originals, and report prints.
 
 src/duties.stet says, for the claims, what a laptop owes for each message. lone_sync proves from
 that what a whole sync achieves, with the lemmas in progress. announcements follows both sides of
