@@ -5,10 +5,15 @@ part proofs/duplicates
 import ./events { Event, Id }
 import ./issues { Issue }
 
-// The whole text of a comment that marks its issue as a duplicate of `original`.
-pub fn mark_for(original: Id) -> Text { "duplicate of {original.short()}" }
-
+const mark_start = "duplicate of "
 const retraction = "not a duplicate"
+
+// The whole text of a comment that marks its issue as a duplicate of `original`.
+pub fn mark_for(original: Id) -> Text {
+  claim result.starts_with(mark_start)
+
+  "{mark_start}{original.short()}"
+}
 
 // The issues that keep their places, each with the duplicates that are listed under it.
 pub fn groups_of(issues: [Issue]) -> Map<Size, List<Size>> {
@@ -106,8 +111,17 @@ fn originals_of(issues: [Issue]) -> List<Size> {
     original < issues.size and has_original(issues, at, original)
   }
 
+  // A history with no marks needn't pay for the index.
+  if not issues.any(issue => issue.events.any(event => may_be_mark(event))) {
+    return List.filled_by(issues.size, at => at)
+  }
+
   fitting = issues_by_mark(issues)
   List.filled_by(issues.size, at => original_of(issues, at, fitting))
+}
+
+fn may_be_mark(event: Event) -> Bool {
+  event.action is :comment(_, text) and text.starts_with(mark_start)
 }
 
 spec fn is_rising(positions: [Size]) -> Bool {
@@ -190,6 +204,13 @@ fn roots_of(originals: [Size]) -> List<Size> {
   for start in 0..originals.size {
     invariant every at, root in roots { root < originals.size and has_root(originals, at, root) }
 
+    // Most issues have no mark, and need no walk.
+    if originals[start] == start {
+      proof unmarked_leads_nowhere(originals, start)
+      roots[start] = start
+      continue
+    }
+
     var path = Set<Size>(), at: Size = start
     while not roots.has(at) and path.add(at) {
       invariant every passed in path {
@@ -216,11 +237,7 @@ fn roots_of(originals: [Size]) -> List<Size> {
   prove every at, root in roots {
     if originals.get(at) == at { root == at }
   } by {
-    prove every steps: Steps {
-      if originals.get(at) == at { follow(originals, at, steps.count) == at }
-    } by {
-      unmarked_stays(originals, at, steps.count)
-    }
+    unmarked_leads_nowhere(originals, at)
   }
 
   List.filled_by(originals.size, at => roots[at])

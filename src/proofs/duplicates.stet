@@ -76,6 +76,16 @@ proof fn unmarked_stays(originals: [Size], at: Size, steps: Int) {
   if steps > 0 { unmarked_stays(originals, at, steps - 1) }
 }
 
+proof fn unmarked_leads_nowhere(originals: [Size], at: Size) {
+  require originals.get(at) == at
+  claim every other: Int { leads_to(originals, at, other) == (other == at) }
+
+  one_step(originals, at)
+  prove every steps: Steps { follow(originals, at, steps.count) == at } by {
+    unmarked_stays(originals, at, steps.count)
+  }
+}
+
 proof fn no_more_than_all(passed: Set<Size>, count: Size) {
   require every at in passed { at < count }
   claim passed.size <= count
