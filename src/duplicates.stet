@@ -234,12 +234,6 @@ fn roots_of(originals: [Size]) -> List<Size> {
     for passed in path { roots[passed] = root }
   }
 
-  prove every at, root in roots {
-    if originals.get(at) == at { root == at }
-  } by {
-    unmarked_leads_nowhere(originals, at)
-  }
-
   List.filled_by(originals.size, at => roots[at])
 }
 

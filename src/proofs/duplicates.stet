@@ -80,7 +80,6 @@ proof fn unmarked_leads_nowhere(originals: [Size], at: Size) {
   require originals.get(at) == at
   claim every other: Int { leads_to(originals, at, other) == (other == at) }
 
-  one_step(originals, at)
   prove every steps: Steps { follow(originals, at, steps.count) == at } by {
     unmarked_stays(originals, at, steps.count)
   }
