@@ -48,9 +48,12 @@ later in a line is plain text, and doesn't start a remark.
 | `show NAME` | Prints NAME's issues as they are now. |
 
 ## The report
-Laptops that hold the same events share one list of issues. An issue's heading depends on the events
-that are shown, as it does for `show`. A close or a reopen *stands* unless it's an ancestor of
-another close or reopen of the same issue, through the events of any issue.
+Laptops that hold the same events share one list of issues. The *usual order* of events is by their
+longest chain of ancestors, and then by id. Issues go in the order of the events that opened them.
+
+An issue's heading depends on the events that are shown, as it does for `show`. A close or a reopen
+*stands* unless it's an ancestor of another close or reopen of the same issue, through the events of
+any issue.
 
 | What stands | Heading |
 |-|-|
@@ -104,19 +107,19 @@ These hold for every order in which messages arrive, are lost or are repeated, a
   and both laptops really show that meeting's events, even if a goodbye was lost or came late.
 - No message carries more events than `--batch` allows, and one that leaves any waiting is full. No
   new batch has an event whose ancestor is left waiting.
-- Of the events that a laptop announced, it first sends or puts to wait every one that its peer
-  doesn't show, unless the peer's filter matches it by mistake. A match that descends from an
-  unmatched one is sent too. That leaves out a hello that's repeated once events are waiting.
-- Every hello and chase that arrives gets a reply. Each event that was asked for or was waiting goes
-  in the next chase or answer, or waits on, if its sender shows it and wasn't told to skip it. That
-  leaves out a peer that has forgotten what was waiting, and a chase that it has already moved on
-  from or answered with a batch.
-- While an announced event isn't shown, each welcome, chase and answer asks for at least one that
-  hasn't arrived, and only for ones that the other side can send. While more is to come, the same
-  holds for the events of the batch that has just arrived.
+- Given the other side's summary, a laptop picks each event that it announced and the other doesn't
+  show, to go now or in a later batch. It misses one only if the filter matches it by mistake and no
+  ancestor of it was picked. This doesn't cover a hello that's repeated once events are waiting.
+- Every hello and chase that arrives gets a reply.
+- A shown event that's asked for, or is waiting, goes in the next chase or answer or keeps waiting,
+  unless the other side has said to skip it. This doesn't cover a late or repeated chase, or a peer
+  that has dropped what was waiting.
+- While an announced event isn't shown, each welcome, chase and answer asks for at least one event
+  that hasn't arrived, and only for ones that the other side can send. While more is to come, it
+  only has to ask if an event of the latest batch is hidden.
 - A laptop asks only for the events that the other side announced in that sync, and their ancestors.
-  Chases and answers carry only those. For the caller, that's the first welcome to arrive, even if a
-  repeated hello brings a newer one.
+  Its chases and answers carry only those that it announced itself, and their ancestors. If a
+  repeated hello brings several welcomes, the first to arrive is the peer's announcement.
 - A request whose reply is overdue is sent again, until it has had all its tries. One sync's
   messages and timeouts never end another, and forgetting only ends the laptop's own.
 
@@ -124,9 +127,9 @@ Whatever such faults have left behind, such as hidden events or a stale or forgo
 hold for a sync that then runs alone on a working network, with any size of filter or batch:
 - It completes, and each side then shows all that the other showed. So a mistaken match never leaves
   an event missing.
-- It takes at most the largest of 2, A/N and 1 + B/N round trips, and one more for each mistaken
-  match of the filter that has more. A and B count the events that each side doesn't show. Without
-  `--batch`, that's two round trips and the mistakes.
+- It takes at most two round trips, or with `--batch N`, the largest of 2, A/N and 1 + B/N, rounded
+  up. A counts the peer's events that the caller doesn't show, and B the reverse. Each mistaken
+  match may add one more, but only those of the filter that makes more mistakes count.
 - It never sends an event to a laptop that shows it.
 
 And about issues:
@@ -134,13 +137,18 @@ And about issues:
   the events came. Laptops that show the same events give each issue the same state.
 - Each listed issue is open, closed or disputed just as the table of headings says. It's closed only
   if each of its reopens is an ancestor of one of its closes.
-- Events are sorted for listing by their longest chain of ancestors and then by id, each just once,
-  and none before a parent.
-- Showing more comments, and so more marks, never changes any issue's state.
+- Sorting puts the shown events in the usual order, each just once, and none before a parent.
+- A comment, and so a mark, never itself changes any issue's state. Its arrival can still bring a
+  hidden close or reopen to light.
 - An issue's original is the one that its last listed mark names, unless that was taken off. It's
   grouped under the end of its chain of originals, or the first issue of the circle that they reach.
-- Whatever the marks say, grouping ends, and has each issue just once. An issue with no mark keeps
-  its place. The groups are in the usual order, and so are the duplicates in each.
+- Whatever the marks say, grouping the duplicates ends, and neither loses an issue nor repeats one.
+  An issue with no mark keeps its place. The groups keep the order that the issues had, and so do
+  the duplicates in each.
+
+Between sorting and grouping, the events are gathered into issues, and that step is only tested. So
+it isn't proved that the list has every issue and event, that they're still in the usual order, or
+that a mark is listed after one that its author had seen, and so replaces it.
 
 ### Where the proofs stop
 - Whatever compares two laptops' events, or follows an ancestry from one to another, assumes that no
@@ -149,9 +157,11 @@ And about issues:
   simulation that drives it, with its clock, is outside them.
 - The lone sync is `run` in src/lone_sync.stet. It delivers each request and reply once, and
   meanwhile nobody writes, forgets or times out, and no other message arrives.
-- They say nothing of a call that panics or runs out of memory. Receiving a message is proved not to
-  panic, short of overflowing the count of rounds. Other guards are checked at run time, such as
-  that an event's issue was opened before it's listed.
+- A peer should drop a sync's waiting events only when it forgets, or that sync has ended. It isn't
+  proved that another sync's messages leave them alone.
+- The proofs say nothing of code that panics or runs out of memory. Receiving a message is proved
+  not to panic, short of overflowing the count of rounds. Other guards are checked at run time, such
+  as that an event's issue was opened before it's listed.
 
 ## What's only tested
 - That syncs complete while messages are being lost or repeated, or while they overlap, and that all
@@ -168,8 +178,9 @@ And about issues:
   event that its receiver has, even hidden.
 - That an id depends on all that its event says, and that a new event follows all that's shown.
 - How the sorted events are gathered into issues.
-- The wording of a mark, and how groups of duplicates are printed and counted. So that a run with no
-  marks prints what it always did is only tested, though its grouping is proved.
+- That a mark reads `duplicate of ID`, with the ID that the list prints, and that the step
+  `duplicate` writes just that comment.
+- How duplicates are printed and counted, and that a run with no marks prints what it always did.
 - The simulated delays and faults, the scenarios, and all that the command counts and prints.
 
 ## The code
