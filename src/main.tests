@@ -605,16 +605,16 @@ test "a sync that's cut short hides nothing, and the next carries on" with scena
       4622fa06  ann: The fix is merged  (after 91adaf7b)
 
     sync  caller  peer  result    round trips  retries  holes  events  redundant
-       1  bob     ann   gave up             2        1      0       4          0
+       1  bob     ann   gave up             2        3      0       4          0
        2  bob     ann   complete            2        0      0       3          0
 
     Syncs          2  (1 complete, 1 gave up)
     Round trips    4  (1 sync took 2)
-    Retries        1
+    Retries        3
     Holes chased   0
     Events moved   7  (0 redundant)
     Filter bytes  24
-    Messages      11  (2 lost, 0 repeated)
+    Messages      13  (4 lost, 0 repeated)
     All laptops agree.
 
     """
@@ -1099,4 +1099,26 @@ test "marking with an unseen original, or with the issue itself, is a mistake" w
       stderr: "issue-sync: line 3: an issue can't be a duplicate of itself\n",
     }
   })
+}
+
+test "a request late in a long sync has ten times `--tries`, and no more" with scenarios {
+  notes = List.filled_by(39, n => "comment ann a Note {n + 1}\n").join("")
+  scenario =
+    "maintainers ann bob\nopen ann a Crash on exit\n{notes}call bob ann\nwait 1800\nloss 100\nwait"
+  report = """
+    == ann: 1 issue, 40 events shown, 0 hidden
+
+    == bob: 1 issue, 31 events shown, 0 hidden
+
+    Syncs          1  (1 gave up)
+    Round trips   31
+    Retries       19
+    Holes chased   0
+    Events moved  31  (0 redundant)
+    Filter bytes  51
+    Messages      83  (20 lost, 0 repeated)
+    The laptops differ.
+
+    """
+  expect_report(scenario, report, "play - --batch 1 --tries 2 --brief")
 }
