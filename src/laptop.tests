@@ -1,3 +1,5 @@
+import random
+
 // A laptop that has opened this many issues.
 fn laptop(address: Address, issue_count: Size, settings: Settings = Settings {}) -> Laptop {
   var made = Laptop(address, settings)
@@ -202,4 +204,48 @@ test "a peer drops the waiting events of a sync that ended with no goodbye, and 
 
   _ = bob.receive(ann.call(1, 7))
   expect bob.transfers.under_way.keys().map(id => id.sync) == [4, 6, 7]
+}
+
+// How many times in all the request would be sent, if no reply to it ever came.
+fn tries_left(take caller: Laptop, request: Message) -> Int {
+  var times = 1
+  while caller.time_out(request.sync, request.round) is :request(_) { times += 1 }
+
+  times
+}
+
+test "once events have waited, each request passes on its unused tries, up to ten times its own" (
+  seed: u32,
+) {
+  var rng = random.new(seed)
+  settings = Settings {
+    filter_bits: each(0, 10),
+    tries: rng.between(1, 4),
+    batch: each(none, some(1), some(3)),
+  }
+
+  var ann = laptop(0, 0, settings), bob = laptop(1, 0, settings)
+  for sync in 0..3 {
+    for n in 0..rng.below(2) * rng.below(25) { ann.write("ann", :open("issue {n}")) }
+    for n in 0..rng.below(2) * rng.below(25) { bob.write("bob", :open("issue {n}")) }
+
+    var request = ann.call(1, sync), allowed = settings.tries, has_waited = false
+    while request.kind is not :goodbye {
+      expect tries_left(ann, request) == allowed
+
+      used = if rng.below(8) == 0 { rng.between(1, allowed) } else { 1 }
+      for _ in 1..used {
+        expect ann.time_out(sync, request.round) == :request(request)
+      }
+
+      if rng.below(10) == 0 { bob.forget() }
+      reply = sent_by(bob.receive(request))
+      has_waited = has_waited or request.has_more or reply.has_more
+      if has_waited {
+        allowed = min(allowed - used + settings.tries, 10 * settings.tries)
+      }
+
+      request = sent_by(ann.receive(reply))
+    }
+  }
 }

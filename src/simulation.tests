@@ -174,3 +174,25 @@ test "the reminder shows in the trace as a hello, and its filter is counted" {
   expect simulation.syncs[0].round_trips == 5 and simulation.syncs[0].filter_bytes == 3 + 12 + 3
   expect simulation.take_trace().count("hello: 1 head, 3-byte filter\n") == 2
 }
+
+test "on a poor connection, a sync in batches completes about as often as one without" {
+  counts = each([0, 300], [300, 0], [300, 300])
+  completed = [none, some(1), some(5)].map(batch => {
+    var count = 0
+    for seed in 0..20 {
+      setup = Setup { seed, settings: Settings { batch }, faults: Faults { loss: 55 } }
+      var simulation = Simulation(["ann", "bob"], setup)
+      for at, backlog in counts {
+        for n in 0..backlog { simulation.write(at, :open("issue {n}")) }
+      }
+
+      simulation.call(0, 1)
+      simulation.wait_until_quiet()
+      if simulation.syncs[0].status is :complete { count += 1 }
+    }
+
+    count
+  })
+
+  expect completed.all(count => count >= 18)
+}
