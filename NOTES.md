@@ -27,6 +27,8 @@
     all that the other showed. Rule 6 holds for it too.
 11. Marking an issue as a duplicate never opens or closes it, or any other.
 12. A run with no marks lists and counts every issue in its usual place.
+13. My sync gives up only when a request has used all its tries, and no request is sent more than
+    ten times `--tries`.
 
 ## Other rules
 - An event names the newest events of the whole laptop, and not just of its own issue. So an
@@ -57,6 +59,8 @@
   calls it a hello, though it carries events as a chase does.
 - Waiting events go in the order in which their sender came to show them. That puts parents first,
   and a hole ahead of all that was waiting.
+- Only the reply that the caller takes up can start the passing on of tries, and not a lost or late
+  one. A request has used as many tries as it had been sent when that reply came.
 - Holes that don't fit wait like other events, and aren't asked for again.
 - While more is to come, a laptop asks only for the holes behind each batch. It asks for any others
   once nothing is waiting.

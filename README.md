@@ -30,6 +30,11 @@ hole behind a batch is asked for at once, and goes ahead of what's waiting. Late
 hidden events that come to light. If the peer forgets midway, that can cost one more round trip, in
 which the caller says `hello` again, with the same filter and its next batch.
 
+A sync gives up when a request has been sent `--tries` times with no reply. But once a request or
+its reply leaves events waiting, that request and each later one in that sync passes its unused
+tries to the next. That one has them on top of its own, up to ten times `--tries` in all. Each sync
+starts afresh.
+
 ## Scenarios
 A scenario has one step on each line. Blank lines and those that start with `#` are skipped. A `#`
 later in a line is plain text, and doesn't start a remark.
@@ -120,8 +125,10 @@ These hold for every order in which messages arrive, are lost or are repeated, a
 - A laptop asks only for the events that the other side announced in that sync, and their ancestors.
   Its chases and answers carry only those that it announced itself, and their ancestors. If a
   repeated hello brings several welcomes, the first to arrive is the peer's announcement.
-- A request whose reply is overdue is sent again, until it has had all its tries. One sync's
-  messages and timeouts never end another, and forgetting only ends the laptop's own.
+- A request whose reply is overdue is sent again until it has had all its tries, and only then does
+  its sync give up. Tries are passed on just as Batches says, so no request is sent more than ten
+  times `--tries`.
+- One sync's messages and timeouts never end another, and forgetting only ends the laptop's own.
 
 Whatever such faults have left behind, such as hidden events or a stale or forgotten meeting, these
 hold for a sync that then runs alone on a working network, with any size of filter or batch:
@@ -165,7 +172,8 @@ that a mark is listed after one that its author had seen, and so replaces it.
 
 ## What's only tested
 - That syncs complete while messages are being lost or repeated, or while they overlap, and that all
-  laptops then end up with the same issues.
+  laptops then end up with the same issues. And that on a poor connection, a sync in batches
+  completes about as often as one without.
 - That filters are seldom mistaken, that remembering a meeting makes them smaller, and that a laptop
   asks for all the holes behind its peer's newest events at once, and for each just once.
 - That a sync with no mistaken match takes just the round trips given under Batches, that every hole
@@ -201,7 +209,12 @@ events times its syncs. Among five maintainers, 20,000 events and 4,000 syncs ta
 with `--forget 10`. Without it, five times as many take about one. Among 100, 10,000 events and
 5,000 syncs take about 13.
 
-A backlog of 100,000 events takes about a second with `--batch 1`, even with losses and repeats. One
-kind of run is slower: `--filter-bits 0` with a batch of a few events, where a long chain lies under
-more branches than a batch holds. Each round then looks for holes down the whole chain. With 50,000
-events in each part and `--batch 2`, that takes about 16 seconds.
+A backlog of 100,000 events takes about a second with `--batch 1`, even with repeats, or at a loss
+of up to 70. Catching up is still slow once a request needs, on average, nearly `--tries` tries or
+more, so that it has few to pass on. With the usual 20, that's from a loss of about 75. Most calls
+then give up early, and each new one sends a filter of all that has come so far. Calling 3,500 times
+for that backlog takes 6 seconds at `loss 75`. At `loss 80`, or at `loss 60` with `--tries 5`, it
+takes minutes and fetches only a seventh. More `--tries` or a larger batch makes it quick again.
+
+Another kind of run is slow too: `--filter-bits 0` with a batch of a few events, where a long chain
+lies under more branches than a batch holds. Each round then looks for holes down the whole chain.

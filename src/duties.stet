@@ -51,6 +51,7 @@ pub spec fn Laptop.has_called(self, peer: Address, sync: SyncId, hello: Message)
     and hello.wanted.is_empty()
     and hello.shown_count == @history.shown.events.size
     and @awaits(hello, @history.shown.heads, none)
+    and not @calls[sync].has_waited
     and @calls[sync].outbox.waiting.is_empty()
     and @calls[sync].reminder.holes.is_empty()
 }
@@ -71,12 +72,14 @@ pub spec fn Laptop.has_timed_out(
   reaction: Reaction,
 ) -> Bool {
   if earlier.calls.get(sync) is some(call) and call.request.round == round {
-    if call.times_sent < @settings.tries {
+    if call.times_sent < call.tries {
       reaction is :request(again)
         and identical(again, call.request)
         and @calls.get(sync) is some(now)
         and identical(now.request, again)
         and now.times_sent == call.times_sent + 1
+        and now.tries == call.tries
+        and now.has_waited == call.has_waited
     } else {
       reaction is :give_up and not @calls.has(sync)
     }
@@ -134,8 +137,17 @@ pub spec fn Laptop.carries_on(
     reaction is :request(chase)
       and @awaits(chase, own_heads, some(peer_heads))
       and @calls[chase.sync].has_moved_on(call, @history, reply, peer_heads, @settings.batch)
+      and @calls[chase.sync].has_tries_from(call, reply, @settings.tries)
       and chase.sync == reply.sync
   }
+}
+
+// From the first request or reply that leaves events waiting, each request has its own tries and
+// those that the last one didn't use, up to ten times its own.
+pub spec fn Call.has_tries_from(self, earlier: Call, reply: Message, own_tries: Int) -> Bool {
+  unused = earlier.tries - earlier.times_sent
+  @has_waited == (earlier.has_waited or earlier.request.has_more or reply.has_more)
+    and @tries == if @has_waited { min(own_tries + unused, 10 * own_tries) } else { own_tries }
 }
 
 // A welcome carries only events that are due. Unless its hello is a repeat, it's the first batch of

@@ -15,7 +15,7 @@ pub type Tries = Int where it >= 1, "must be at least 1"
 
 pub data Settings {
   filter_bits: BitsPerEvent = 10,
-  // How many times a request is sent before its sync is given up.
+  // How many times a request is sent before its sync is given up, apart from any tries passed on.
   tries: Tries = 20,
   // With none, a message may carry any number of events.
   batch: BatchSize? = none,
@@ -29,6 +29,10 @@ pub data Call {
   // The request that awaits a reply.
   request: Message,
   times_sent: Int = 1,
+  // How many times it may be sent. Ten times the setting needn't fit in an Int.
+  tries: i128,
+  // Whether an earlier request of this sync, or its reply, left events waiting.
+  has_waited: Bool = false,
   outbox: Outbox = Outbox(),
   // Kept up to date in case the peer forgets.
   reminder: Reminder,
@@ -71,6 +75,11 @@ pub type Laptop {
   claim every _, call in @calls {
     is_right_size(call.request.events.size, call.request.has_more, @settings.batch)
   }
+  // A request has at least the tries that were set, and is never sent over ten times as often.
+  claim every _, call in @calls {
+    1 <= call.times_sent <= call.tries and @settings.tries <= call.tries <= 10 * @settings.tries
+  }
+  claim every _, call in @calls { call.has_waited or call.tries == @settings.tries }
   claim every method { @settings == old @settings }
   // A call's peer and the heads that it announced stay as they were when it started.
   claim every method except [call] {
@@ -123,7 +132,13 @@ pub fn Laptop.call(edit self, peer: Address, sync: SyncId) -> Message {
   }
 
   request = Message { from: @address, to: peer, sync, round: 1, kind, shown_count, oldest_sync }
-  @calls[sync] = Call { own_heads: @history.shown.heads, request, reminder: Reminder { summary } }
+  @calls[sync] = Call {
+    own_heads: @history.shown.heads,
+    request,
+    tries: @settings.tries,
+    reminder: Reminder { summary },
+  }
+
   request
 }
 
@@ -152,7 +167,7 @@ pub fn Laptop.time_out(edit self, sync: SyncId, round: Int) -> Reaction {
 
   edit call = @calls.get(sync) else return :nothing
   if call.request.round != round { return :nothing }
-  if call.times_sent >= @settings.tries {
+  if call.times_sent >= call.tries {
     @calls.swap_remove(sync)
     return :give_up
   }
@@ -275,8 +290,18 @@ fn Laptop.continue_call(edit self, reply: Message) -> Reaction {
     return :complete(meeting, Message { ..reply.response(:goodbye), confirmed })
   }
 
+  call.pass_on_tries(reply, @settings.tries)
   call.move_on(@history, reply, peer_heads, @settings.batch)
   :request(call.request)
+}
+
+// A sync in batches may need thousands of requests, and any one that runs out of tries ends it. So
+// the lucky ones save tries for the unlucky.
+fn Call.pass_on_tries(edit self, reply: Message, own_tries: Tries) {
+  @has_waited = @has_waited or @request.has_more or reply.has_more
+  if @has_waited {
+    @tries = min(@tries - @times_sent + own_tries, 10 * i128(own_tries))
+  }
 }
 
 // Replaces the request that `reply` is for with the next chase.
@@ -285,6 +310,7 @@ fn Call.move_on(edit self, history: History, reply: Message, peer_heads: [Id], l
   proved require reply.kind is :welcome(_) | :answer
   claim @outbox.is_for(history.shown) and @request.confirmed == []
   claim @own_heads == old @own_heads and @peer_heads == old @peer_heads
+  claim @tries == old @tries and @has_waited == old @has_waited
   claim @has_moved_on(old self, history, reply, peer_heads, limit)
 
   var likely_missing = List<Id>()

@@ -249,3 +249,9 @@ test "once events have waited, each request passes on its unused tries, up to te
     }
   }
 }
+
+test "tries are passed on even if they're the most that can be set" {
+  settings = Settings { tries: Int.max_value(), batch: 1 }
+  var ann = laptop(0, 0, settings), bob = laptop(1, 15, settings)
+  expect run_sync(edit ann, edit bob).sum() == 15
+}
