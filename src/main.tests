@@ -1122,3 +1122,115 @@ test "a request late in a long sync has ten times `--tries`, and no more" with s
     """
   expect_report(scenario, report, "play - --batch 1 --tries 2 --brief")
 }
+
+test "marks made apart are disputed, until someone who has seen both sides settles it"
+    with scenarios {
+  scenario = """
+    maintainers ann bob
+    open ann a Crash on exit
+    open ann b Memory leak
+    open ann c Killed after an hour
+    duplicate ann c a
+    sync bob ann
+    comment ann c not a duplicate
+    comment bob a I have a fix.
+    duplicate bob c b
+    sync ann bob
+    comment ann c Let me look again.
+    show ann
+    duplicate ann c b
+    sync ann bob
+    """
+  report = """
+    == ann, so far: 3 issues, 8 events shown, 0 hidden
+    [open] Crash on exit
+      99d73a8c  ann opened it
+      537b0492  bob: I have a fix.  (after fa3ab778)
+    [open] Memory leak
+      42467d35  ann opened it  (after 99d73a8c)
+    [open] Killed after an hour  (duplicate disputed)
+      63ed3e6c  ann opened it  (after 42467d35)
+      fa3ab778  ann: duplicate of 99d73a8c  (after 63ed3e6c)
+      8c17109b  ann: not a duplicate  (after fa3ab778)
+      59b10944  bob: duplicate of 42467d35  (after 537b0492)
+      32668f3c  ann: Let me look again.  (after 59b10944, 8c17109b)
+
+    == ann, bob: 2 issues, 9 events shown, 0 hidden
+    [open] Crash on exit
+      99d73a8c  ann opened it
+      537b0492  bob: I have a fix.  (after fa3ab778)
+    [open] Memory leak
+      42467d35  ann opened it  (after 99d73a8c)
+      duplicate: [open] Killed after an hour
+        63ed3e6c  ann opened it  (after 42467d35)
+        fa3ab778  ann: duplicate of 99d73a8c  (after 63ed3e6c)
+        8c17109b  ann: not a duplicate  (after fa3ab778)
+        59b10944  bob: duplicate of 42467d35  (after 537b0492)
+        32668f3c  ann: Let me look again.  (after 59b10944, 8c17109b)
+        d6c3d4ce  ann: duplicate of 42467d35  (after 32668f3c)
+
+    sync  caller  peer  result    round trips  retries  holes  events  redundant
+       1  bob     ann   complete            1        0      0       4          0
+       2  ann     bob   complete            2        0      0       3          0
+       3  ann     bob   complete            2        0      0       2          0
+
+    Syncs          3  (3 complete)
+    Round trips    5  (1 sync took 1, 2 syncs took 2)
+    Retries        0
+    Holes chased   0
+    Events moved   9  (0 redundant)
+    Filter bytes  15
+    Messages      13  (0 lost, 0 repeated)
+    All laptops agree.
+
+    """
+  expect_report(scenario, report)
+}
+
+test "an issue whose mark is disputed keeps its state and its own duplicates" with scenarios {
+  scenario = """
+    maintainers ann bob
+    open ann a Crash on exit
+    open ann b Memory leak
+    open ann c Killed after an hour
+    open ann d Out of memory
+    sync bob ann
+    duplicate ann c a
+    duplicate bob c b
+    duplicate ann d c
+    duplicate bob d c
+    close bob c
+    sync ann bob
+    """
+  report = """
+    == ann, bob: 3 issues, 9 events shown, 0 hidden
+    [open] Crash on exit
+      99d73a8c  ann opened it
+    [open] Memory leak
+      42467d35  ann opened it  (after 99d73a8c)
+    [closed] Killed after an hour  (duplicate disputed)
+      63ed3e6c  ann opened it  (after 42467d35)
+      8a92b619  bob: duplicate of 42467d35  (after 72c2f079)
+      da532f0c  ann: duplicate of 99d73a8c  (after 72c2f079)
+      3d04b6fb  bob closed it  (after 42538440)
+      duplicate: [open] Out of memory
+        72c2f079  ann opened it  (after 63ed3e6c)
+        42538440  bob: duplicate of 63ed3e6c  (after 8a92b619)
+        97b8d570  ann: duplicate of 63ed3e6c  (after da532f0c)
+
+    sync  caller  peer  result    round trips  retries  holes  events  redundant
+       1  bob     ann   complete            1        0      0       4          0
+       2  ann     bob   complete            2        0      0       5          0
+
+    Syncs          2  (2 complete)
+    Round trips    3  (1 sync took 1, 1 sync took 2)
+    Retries        0
+    Holes chased   0
+    Events moved   9  (0 redundant)
+    Filter bytes  13
+    Messages       8  (0 lost, 0 repeated)
+    All laptops agree.
+
+    """
+  expect_report(scenario, report)
+}
