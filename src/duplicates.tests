@@ -2,7 +2,7 @@ import random
 import ./events { Action }
 import ./history { History }
 import ./issues
-import ./samples { graph_of }
+import ./samples { graph_of, with_ancestors }
 
 // The title of each marked issue, and that of its original.
 fn marks_among(arrivals: [Event]) -> List<(Text, Text)> {
@@ -80,22 +80,30 @@ test "every way of marking five issues has the roots that a plain model gives" {
   }
 }
 
-// Reads the issue's comments from the top, as a person would.
-fn plain_original(listed: [Issue], at: Size) -> Size {
-  var original = at
-  for event in listed[at].events {
-    :comment(_, text) = event.action else continue
-    if text == "not a duplicate" { original = at }
-    id = text.strip_prefix("duplicate of ") else continue
-    var fits = List<Size>()
-    for other, issue in listed {
-      if other != at and issue.events[0].id.short() == id { fits.push(other) }
-    }
-
-    if fits.size == 1 { original = fits[0] }
+// The issue that this event of the issue at `at` names. Taking a mark off names the issue itself.
+fn plain_named(listed: [Issue], at: Size, event: Event) -> Size? {
+  :comment(_, text) = event.action else return none
+  if text == "not a duplicate" { return at }
+  id = try text.strip_prefix("duplicate of ")
+  var fits = List<Size>()
+  for other, issue in listed {
+    if other != at and issue.events[0].id.short() == id { fits.push(other) }
   }
 
-  original
+  if fits is [only] { only } else { none }
+}
+
+// The different issues that are named by those of the issue's marks that no other had seen.
+fn plain_standing(listed: [Issue], at: Size) -> List<Size> {
+  all = listed.flat_map(issue => issue.events)
+  marks = listed[at].events.filter(event => plain_named(listed, at, event) is not none)
+  seen = with_ancestors(all, marks.flat_map(mark => mark.parents))
+  standing = marks.filter(mark => not seen.has(mark.id))
+  Set.of(standing.filter_map(mark => plain_named(listed, at, mark))).into_list()
+}
+
+fn plain_original(listed: [Issue], at: Size) -> Size {
+  if plain_standing(listed, at) is [only] { only } else { at }
 }
 
 // Three maintainers who open, mark, unmark, close and reopen issues, and now and then catch up. A
@@ -139,4 +147,30 @@ test "marks made apart group the issues as a plain model does, however they arri
       expect under == all.filter(at => at != root and roots[at] == root)
     }
   }
+}
+
+// One maintainer's events: a few comments on the first issue, and then these texts on the third.
+fn apart(take start: History, author: Str, texts: [Text], edit rng: random.Rng) -> List<Event> {
+  ids = start.shown.events.keys()
+  for n in 0..rng.below(4) { start.write(author, :comment(ids[0], "remark {n}")) }
+  for text in texts { start.write(author, :comment(ids[2], text)) }
+
+  start.shown.events.values()
+}
+
+test "an issue leaves its place only if all who wrote apart agree, whatever else they wrote" (
+  seed: u32,
+) {
+  var rng = random.new(seed), start = History()
+  ids = ["Crash", "Leak", "Hang"].map(title => start.write("ann", :open(title)))
+  choices: List<Text> = [mark_for(ids[0]), mark_for(ids[1]), "not a duplicate"]
+  var all = List<Event>(), last_words = Set<Text>()
+  for who in 0..rng.between(2, 3) {
+    texts = List.filled_by(rng.between(1, 2), _ => choices[rng.below(3)])
+    last_words.add(texts[texts.size - 1])
+    all.append(apart(start, "maintainer {who}", texts, edit rng))
+  }
+
+  is_agreed = last_words.size == 1 and not last_words.has("not a duplicate")
+  expect groups_of(issues.list(graph_of(all))).size == if is_agreed { 2 } else { 3 }
 }
