@@ -1,9 +1,9 @@
 // Decides whether each issue is open, closed or disputed, from the closes and reopens that stand.
 part proofs/states
 
-import bitset { BitSet }
 import ./events { Action, Id }
 import ./graph { Graph, ancestors_come_first, ancestry_is_shared, ancestry_is_transitive }
+import ./standing
 
 pub table State | text: Str {
   open          | "open"
@@ -43,16 +43,16 @@ pub fn states_of(graph: Graph) -> Map<Id, State> {
   claim every issue: Id { (result.get(issue) else :open) == state_of(graph, issue) }
 
   var closed = Set<Id>(), reopened = Set<Id>()
-  standing = standing_changes(graph)
-  for done, id in standing {
+  changes = standing_changes(graph)
+  for done, id in changes {
     invariant every issue: Id {
       closed.has(issue)
-        == any change in standing[..done] { graph.events[change].action == :close(issue) }
+        == any change in changes[..done] { graph.events[change].action == :close(issue) }
     }
 
     invariant every issue: Id {
       reopened.has(issue)
-        == any change in standing[..done] { graph.events[change].action == :reopen(issue) }
+        == any change in changes[..done] { graph.events[change].action == :reopen(issue) }
     }
 
     action = graph.events[id].action
@@ -68,69 +68,22 @@ pub fn states_of(graph: Graph) -> Map<Id, State> {
   states
 }
 
-// One walk from the newest event serves every issue, since a search for each would be slow when
-// thousands of them span the history. Each event tells its parents which issues it or a descendant
-// has closed or reopened, as one bit for each issue.
 fn standing_changes(graph: Graph) -> List<Id> {
   claim every id: Id { result.has(id) == stands(graph, id) }
 
-  // `issues` has each issue's bit, and `changed_after` what the events not yet reached were told.
-  var issues = Map<Id, Size>(), changed_after = Map<Id, BitSet>(), standing = List<Id>()
-  for at in reverse 0..graph.events.size {
-    invariant every issue, bit in issues { issues.position(issue) == bit }
-    invariant every id: Id, bit: Int {
-      if has_bit_for(changed_after, id, bit) { 0 <= bit < issues.size }
+  var changes = Map<Id, Id>()
+  for id, event in graph.events {
+    invariant every other: Id, issue: Id {
+      (changes.get(other) == issue)
+        == (not _rest.has(other)
+          and graph.events.get(other) is some(change)
+          and is_change(change.action, issue))
     }
 
-    invariant every later in at..graph.events.size {
-      if graph.events.value_at(later).action is :close(issue) | :reopen(issue) { issues.has(issue) }
-    }
-
-    invariant every id: Id, issue: Id {
-      if 0 <= graph.place(id) < at {
-        (issues.get(issue) is some(bit) and has_bit_for(changed_after, id, bit))
-          == is_told(graph, id, issue, at)
-      }
-    }
-
-    invariant every id: Id {
-      standing.has(id) == (graph.place(id) >= at and stands(graph, id))
-    }
-
-    event = graph.events.value_at(at)
-    proof one_event_back(graph, at)
-    prove event.id == graph.events.key_at(at) and graph.place(event.id) == at
-    prove every id: Id { (graph.place(id) == at) == (id == event.id) }
-    var changed = changed_after.swap_remove(event.id) else BitSet()
-    prove every issue: Id {
-      (issues.get(issue) is some(bit) and changed.has(bit)) == is_overruled(graph, event.id, issue)
-    }
-
-    // A close or a reopen stands if no descendant has set its issue's bit.
-    if event.action is :close(issue) | :reopen(issue) {
-      if changed.add(issues.get_or_insert(issue, issues.size)) { standing.push(event.id) }
-    }
-
-    prove every issue: Id {
-      (issues.get(issue) is some(bit) and changed.has(bit))
-        == (is_change(event.action, issue) or is_overruled(graph, event.id, issue))
-    }
-
-    tell_parents(edit changed_after, event.parents, changed)
+    if event.action is :close(issue) | :reopen(issue) { changes[id] = issue }
   }
 
-  standing
-}
-
-fn tell_parents(edit changed_after: Map<Id, BitSet>, parents: [Id], changed: BitSet) {
-  claim every id: Id, bit: Int {
-    has_bit_for(changed_after, id, bit)
-      == (has_bit_for(old changed_after, id, bit) or (parents.has(id) and changed.has(bit)))
-  }
-
-  for parent in parents {
-    changed_after.get_or_insert(parent, BitSet()).add_all(changed)
-  }
+  standing.among(graph, changes)
 }
 
 // Whether each reopen of the issue was seen by someone who then closed it.
