@@ -5,9 +5,6 @@
   a duplicate of the other's? If they all left their places, their events would be lost from the
   list, against rule 2. So the circle's first issue, in the usual order, keeps its place and is
   counted. The rest of the circle, and any duplicates of those, go under it.
-- Which of two marks is later, if neither author had seen the other's? It's the one that's listed
-  last among the issue's events, since the order of arrival would break rule 5. The same goes for
-  `not a duplicate`.
 
 ## Rules that must always hold
 1. I never see an event before all of its ancestors, and I see it as soon as they're all here.
@@ -29,6 +26,9 @@
 12. A run with no marks lists and counts every issue in its usual place.
 13. My sync gives up only when a request has used all its tries, and no request is sent more than
     ten times `--tries`.
+14. An issue is listed as a duplicate only if all that stands on it names the same original.
+15. Whatever the marks say, each issue is listed once, and laptops that show the same events list
+    them alike.
 
 ## Other rules
 - An event names the newest events of the whole laptop, and not just of its own issue. So an

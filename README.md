@@ -83,9 +83,13 @@ Then each sync has a row:
 ## Duplicates
 A comment whose whole text is `duplicate of ID` *marks* its issue as a duplicate. ID is the eight
 characters that are listed for another issue's opening, and that issue is the *original*. If ID fits
-no other issue that the laptop shows, or fits several, it's just a comment. A later mark replaces an
-earlier one, and the comment `not a duplicate` takes it off. Later means listed later, even if the
-two authors hadn't seen each other's comments.
+no other issue that the laptop shows, or fits several, it's just a comment. The comment
+`not a duplicate` takes a mark off.
+
+A mark or a `not a duplicate` *stands* unless it's an ancestor of another of either kind on the same
+issue. If those that stand all say the same, that counts. Otherwise the issue keeps its place and is
+counted, and its heading ends with `(duplicate disputed)`. Its own duplicates go under it as usual.
+A mark or a `not a duplicate` by someone who has seen all sides settles it. A plain comment doesn't.
 
 In the report and in `show`, a duplicate follows its original's events, and isn't counted as an
 issue. It keeps its own state and events, and can still be commented on, closed and reopened.

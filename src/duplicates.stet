@@ -1,19 +1,9 @@
-// Reads the comments that mark an issue as a duplicate of another, and groups the duplicates under
-// their originals. Issues are known here by their positions in the usual order.
+// Groups the duplicates under their originals. Issues are known here by their positions in the
+// usual order.
 part proofs/duplicates
 
-import ./events { Event, Id }
+import ./events { Id }
 import ./issues { Issue }
-
-const mark_start = "duplicate of "
-const retraction = "not a duplicate"
-
-// The whole text of a comment that marks its issue as a duplicate of `original`.
-pub fn mark_for(original: Id) -> Text {
-  claim result.starts_with(mark_start)
-
-  "{mark_start}{original.short()}"
-}
 
 // The issues that keep their places, each with the duplicates that are listed under it.
 pub fn groups_of(issues: [Issue]) -> Map<Size, List<Size>> {
@@ -31,10 +21,8 @@ pub fn groups_of(issues: [Issue]) -> Map<Size, List<Size>> {
     }
   }
 
-  // An issue with no mark keeps its place.
-  claim every at, original in originals_of(issues) {
-    if original == at { result.has(at) }
-  }
+  // An issue that's unmarked, or whose mark is disputed, keeps its place.
+  claim every at, issue in issues { issue.marking is :duplicate(_) or result.has(at) }
 
   claim terminates
 
@@ -72,100 +60,34 @@ spec fn has_duplicates(groups: Map<Size, List<Size>>, roots: [Size], count: Int)
   }
 }
 
-spec fn fits(issues: [Issue], text: Str, at: Int) -> Bool {
-  issues.get(at) is some(issue) and text == mark_for(issue.id)
-}
-
-// Whether this event of the issue at `at` marks it as a duplicate of `original`. Taking the mark
-// off counts as naming the issue itself.
-spec fn names(issues: [Issue], at: Int, event: Event, original: Int) -> Bool {
-  :comment(_, text) = event.action else return false
-  if text == "not a duplicate" { return original == at }
-  original != at and fits(issues, text, original) and every other in 0..issues.size {
-    if fits(issues, text, other) { other == at or other == original }
-  }
-}
-
-// Whether none of the issue's events from `first` on marks it, or takes a mark off.
-spec fn is_plain_from(issues: [Issue], at: Int, events: [Event], first: Int) -> Bool {
-  every later in max(first, 0)..events.size {
-    every original: Int { not names(issues, at, events[later], original) }
-  }
-}
-
-// Whether the last of the issue's events to name an original names this one. If none does, the
-// issue is its own.
-spec fn has_original(issues: [Issue], at: Int, original: Int) -> Bool {
-  issue = issues.get(at) else return false
-  (original == at and is_plain_from(issues, at, issue.events, 0))
-    or any last in 0..issue.events.size {
-      names(issues, at, issue.events[last], original)
-        and is_plain_from(issues, at, issue.events, last + 1)
-    }
-}
-
-// For each issue, the original that its latest mark names, or the issue itself if it has no mark.
+// For each issue, the original that it's marked as a duplicate of, or else the issue itself.
 fn originals_of(issues: [Issue]) -> List<Size> {
   claim result.size == issues.size
   claim every at, original in result {
-    original < issues.size and has_original(issues, at, original)
+    original < issues.size
+      and if issues[at].marking is :duplicate(id) {
+        issues[original].id == id
+      } else {
+        original == at
+      }
   }
 
-  // A history with no marks needn't pay for the index.
-  if not issues.any(issue => issue.events.any(event => may_be_mark(event))) {
-    return List.filled_by(issues.size, at => at)
+  // A history with no duplicates needn't pay for the index.
+  var positions = Map<Id, Size>()
+  if issues.any(issue => issue.marking is :duplicate(_)) {
+    for at, issue in issues { positions[issue.id] = at }
   }
 
-  fitting = issues_by_mark(issues)
-  List.filled_by(issues.size, at => original_of(issues, at, fitting))
-}
-
-fn may_be_mark(event: Event) -> Bool {
-  event.action is :comment(_, text) and text.starts_with(mark_start)
+  List.filled_by(issues.size, at => {
+    :duplicate(id) = issues[at].marking else return at
+    positions.get(id) else panic("an original is among the issues")
+  })
 }
 
 spec fn is_rising(positions: [Size]) -> Bool {
   every j in 0..positions.size {
     every i in 0..j { positions[i] < positions[j] }
   }
-}
-
-// Whether `fitting` has each of the first `count` issues once, under its own mark, and no others.
-spec fn is_index(fitting: Map<Text, List<Size>>, issues: [Issue], count: Int) -> Bool {
-  (every _, found in fitting { is_rising(found) }) and every text: Text, at: Size {
-    (fitting.get(text) is some(found) and found.has(at)) == (at < count and fits(issues, text, at))
-  }
-}
-
-// The issues that each mark fits. There can be several, since it has only the start of an id.
-fn issues_by_mark(issues: [Issue]) -> Map<Text, List<Size>> {
-  claim is_index(result, issues, issues.size)
-
-  var fitting = Map<Text, List<Size>>()
-  for at, issue in issues {
-    invariant is_index(fitting, issues, at)
-
-    fitting.get_or_insert(mark_for(issue.id), []).push(at)
-  }
-
-  fitting
-}
-
-fn original_of(issues: [Issue], at: Size, fitting: Map<Text, List<Size>>) -> Size {
-  proved require at < issues.size and is_index(fitting, issues, issues.size)
-  claim result < issues.size and has_original(issues, at, result)
-
-  for done, event in reverse issues[at].events {
-    invariant is_plain_from(issues, at, issues[at].events, done)
-
-    :comment(_, text) = event.action else continue
-    if text == retraction { break }
-    if fitting.get(text) is some(found) and found.filter(other => other != at) is [only] {
-      return only
-    }
-  }
-
-  at
 }
 
 // The issue that's reached by going from an issue to its original this many times.

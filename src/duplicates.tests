@@ -1,7 +1,8 @@
 import random
-import ./events { Action }
+import ./events { Action, Event }
 import ./history { History }
 import ./issues
+import ./marks { mark_for }
 import ./samples { graph_of, with_ancestors }
 
 // The title of each marked issue, and that of its original.
@@ -20,7 +21,7 @@ test "a later mark replaces an earlier one, and only the exact words take it off
   [crash, leak, hang] = ["Crash", "Leak", "Hang"].map(title => history.write("ann", :open(title)))
     else panic("three issues were opened")
   steps: List<(Text, Text?)> = [
-    (retraction, none),
+    ("not a duplicate", none),
     (mark_for(crash), "Crash"),
     (mark_for(leak), "Leak"),
     (mark_for(hang), "Leak"),
@@ -119,7 +120,7 @@ fn triage(edit rng: random.Rng) -> List<History> {
     seen = opened.filter(id => laptops[who].shown.has(id))
     action: Action = match (rng.choice(seen), rng.below(8)) {
       (some(issue), 0..=3) => :comment(issue, mark_for(opened[rng.below(opened.size)]))
-      (some(issue), 4) => :comment(issue, retraction)
+      (some(issue), 4) => :comment(issue, "not a duplicate")
       (some(issue), 5) => :close(issue)
       (some(issue), 6) => :reopen(issue)
       else => :open("issue {step}")
@@ -143,6 +144,8 @@ test "marks made apart group the issues as a plain model does, however they arri
     rng.shuffle(edit arrivals)
     groups = groups_of(issues.list(graph_of(arrivals)))
     expect groups.keys() == all.filter(at => roots[at] == at)
+    expect listed.map(issue => issue.marking is :disputed)
+      == all.map(at => plain_standing(listed, at).size > 1)
     for root, under in groups {
       expect under == all.filter(at => at != root and roots[at] == root)
     }

@@ -3,6 +3,7 @@ part proofs/issues
 
 import ./events { Event, Id }
 import ./graph { Graph }
+import ./marks { Marking, has_marking, markings_of }
 import ./states {
   State, is_closed_after_each_reopen, no_reopen_is_buried, same_events_same_state, state_of,
   states_of,
@@ -12,6 +13,7 @@ pub data Issue {
   id: Id,
   title: Text,
   state: State,
+  marking: Marking = :unmarked,
   // Starts with the event that opened the issue.
   events: List<Event>,
 }
@@ -71,10 +73,14 @@ pub fn list(graph: Graph) -> List<Issue> {
     if issue.state is :closed { is_closed_after_each_reopen(graph, issue.id) }
   }
 
+  claim every issue in result { has_marking(graph, issue.id, issue.marking) }
+
   states = states_of(graph)
+  markings = markings_of(graph)
   var issues = Map<Id, Issue>()
   for id in reading_order(graph) {
     invariant every _, issue in issues { issue.state == state_of(graph, issue.id) }
+    invariant every _, issue in issues { has_marking(graph, issue.id, issue.marking) }
 
     event = graph.events[id]
     match event.action {
@@ -82,6 +88,7 @@ pub fn list(graph: Graph) -> List<Issue> {
         id,
         title,
         state: states.get(id) else :open,
+        marking: markings.get(id) else :unmarked,
         events: [event],
       }
       :comment(issue, _) | :close(issue) | :reopen(issue) => {

@@ -62,7 +62,9 @@ pub fn laptop_section(owners: Str, history: History, detail: Detail) -> Text {
 
 // `prefix` goes before the heading, and `indent` before each event.
 fn add_issue(edit text: Text, issue: Issue, prefix: Str, indent: Str) {
-  text.add("{prefix}[{issue.state.text}] {printf.replace_control_chars(issue.title)}\n")
+  title = printf.replace_control_chars(issue.title)
+  dispute = if issue.marking is :disputed { "  (duplicate disputed)" } else { "" }
+  text.add("{prefix}[{issue.state.text}] {title}{dispute}\n")
   for event in issue.events { text.add("{indent}{event_line(event)}\n") }
 }
 

@@ -1,4 +1,5 @@
 import ./laptop { Settings }
+import ./marks { mark_for }
 import ./simulation { Faults, Setup }
 import ./workload { Workload }
 
@@ -89,8 +90,8 @@ test "two issues that are marked as duplicates of each other are both listed, un
   segfault = simulation.write(0, :open("Segfault"))
   simulation.call(1, 0)
   simulation.wait_until_quiet()
-  by_ann = simulation.write(0, :comment(crash, duplicates.mark_for(segfault)))
-  by_bob = simulation.write(1, :comment(segfault, duplicates.mark_for(crash)))
+  by_ann = simulation.write(0, :comment(crash, mark_for(segfault)))
+  by_bob = simulation.write(1, :comment(segfault, mark_for(crash)))
   simulation.call(1, 0)
   simulation.wait_until_quiet()
 

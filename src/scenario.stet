@@ -1,7 +1,7 @@
 // Plays a scenario: a text with one step on each line. README.md lists the steps.
 import printf
-import ./duplicates
 import ./events { Action, Id }
+import ./marks
 import ./messages { Address }
 import ./report
 import ./simulation { Percent, Setup, Simulation }
@@ -123,7 +123,7 @@ fn Player.mark(edit self, name: Str, label: Str, original_label: Str) {
     fail not_seen(name, original_label)
   }
 
-  @write(name, label, :comment(issue, duplicates.mark_for(original)))
+  @write(name, label, :comment(issue, marks.mark_for(original)))
 }
 
 fn not_seen(name: Str, label: Str) -> Problem { Problem { text: "{name} can't see `{label}` yet" } }

@@ -1,0 +1,2 @@
+// Lemmas for the proofs in marks.stet.
+part of marks
