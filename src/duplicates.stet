@@ -75,7 +75,11 @@ fn originals_of(issues: [Issue]) -> List<Size> {
   // A history with no duplicates needn't pay for the index.
   var positions = Map<Id, Size>()
   if issues.any(issue => issue.marking is :duplicate(_)) {
-    for at, issue in issues { positions[issue.id] = at }
+    for at, issue in issues {
+      invariant every id, found in positions { found < issues.size and issues[found].id == id }
+
+      positions[issue.id] = at
+    }
   }
 
   List.filled_by(issues.size, at => {

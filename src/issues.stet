@@ -3,7 +3,7 @@ part proofs/issues
 
 import ./events { Event, Id }
 import ./graph { Graph }
-import ./marks { Marking, has_marking, markings_of }
+import ./marks { Marking, has_marking, markings_of, same_events_same_marking }
 import ./states {
   State, is_closed_after_each_reopen, no_reopen_is_buried, same_events_same_state, state_of,
   states_of,

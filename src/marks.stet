@@ -69,7 +69,16 @@ pub fn markings_of(graph: Graph) -> Map<Id, Marking> {
 
   marks = marks_in(graph)
   var markings = Map<Id, Marking>()
-  for id in standing.among(graph, marks.issues) {
+  standing_marks = standing.among(graph, marks.issues)
+  prove every id: Id, issue: Id {
+    stands_on(graph, id, issue) == (standing_marks.has(id) and marks.issues.get(id) == issue)
+  }
+
+  for done, id in standing_marks {
+    invariant every issue: Id {
+      sums_up(markings.get(issue), marks, standing_marks[..done], issue)
+    }
+
     (issue, original) = (marks.issues[id], marks.originals[id])
     said: Marking = if original == issue { :unmarked } else { :duplicate(original) }
     edit marking = markings.get_or_insert(issue, said)
@@ -98,8 +107,18 @@ fn marks_in(graph: Graph) -> Marks {
 
   fitting = issues_by_mark(graph)
   for id, event in graph.events {
+    invariant every other: Id, issue: Id {
+      (marks.issues.get(other) == issue)
+        == (not _rest.has(other) and is_mark_on(graph, other, issue))
+    }
+
+    invariant every other: Id, original: Id {
+      (marks.originals.get(other) == original)
+        == (not _rest.has(other) and names(graph, other, original))
+    }
+
     :comment(issue, _) = event.action else continue
-    if named_by(event, fitting) is some(original) {
+    if named_by(graph, id, fitting) is some(original) {
       marks.issues[id] = issue
       marks.originals[id] = original
     }
@@ -114,17 +133,62 @@ fn may_be_mark(event: Event) -> Bool {
 
 // The issues that each mark fits. There can be several, since it has only the start of an id.
 fn issues_by_mark(graph: Graph) -> Map<Text, List<Id>> {
+  claim is_index(result, graph, graph.events.size)
+
   var fitting = Map<Text, List<Id>>()
-  for id, event in graph.events {
-    if event.action is :open(_) { fitting.get_or_insert(mark_for(id), []).push(id) }
+  for at in 0..graph.events.size {
+    invariant is_index(fitting, graph, at)
+
+    event = graph.events.value_at(at)
+    if event.action is :open(_) { fitting.get_or_insert(mark_for(event.id), []).push(event.id) }
   }
 
   fitting
 }
 
-fn named_by(event: Event, fitting: Map<Text, List<Id>>) -> Id? {
-  :comment(issue, text) = event.action else return none
+fn named_by(graph: Graph, id: Id, fitting: Map<Text, List<Id>>) -> Id? {
+  proved require graph.has(id) and is_index(fitting, graph, graph.events.size)
+  claim every original: Id { (result == original) == names(graph, id, original) }
+
+  :comment(issue, text) = graph.events[id].action else return none
   if text == retraction { return issue }
   others = (try fitting.get(text)).filter(other => other != issue)
+  prove if others is [one, two, ..] {
+    one != two
+      and fits(graph, text, one)
+      and fits(graph, text, two)
+      and one != issue
+      and two != issue
+  }
+
+  prove every other: Id {
+    others.has(other) == (other != issue and fits(graph, text, other))
+  }
+
   if others is [only] { only } else { none }
+}
+
+// An issue's marking doesn't depend on the order in which the events came.
+pub proof fn same_events_same_marking(
+  mine: Graph,
+  theirs: Graph,
+  issue: Id,
+  ours: Marking,
+  others: Marking,
+) {
+  require mine.events == theirs.events
+  require has_marking(mine, issue, ours) and has_marking(theirs, issue, others)
+  claim ours == others
+
+  prove every id: Id, original: Id { names(mine, id, original) == names(theirs, id, original) }
+  prove every id: Id { is_mark_on(mine, id, issue) == is_mark_on(theirs, id, issue) }
+  prove every id: Id, later: Id { mine.leads_to(id, [later]) == theirs.leads_to(id, [later]) } by {
+    ancestry_is_shared(mine, theirs, [later], [later])
+    ancestry_is_shared(theirs, mine, [later], [later])
+  }
+
+  prove every id: Id { stands_on(mine, id, issue) == stands_on(theirs, id, issue) }
+  prove every original: Id {
+    any_stands(mine, issue, original) == any_stands(theirs, issue, original)
+  }
 }

@@ -37,6 +37,14 @@ proof fn same_issues_so_far(mine: Graph, theirs: Graph, count: Int) {
 
   if count > 0 {
     same_issues_so_far(mine, theirs, count - 1)
-    same_events_same_state(mine, theirs, reading_order(mine)[count - 1])
+    spec id = reading_order(mine)[count - 1]
+    same_events_same_state(mine, theirs, id)
+    same_events_same_marking(
+      mine,
+      theirs,
+      id,
+      markings_of(mine).get(id) else :unmarked,
+      markings_of(theirs).get(id) else :unmarked,
+    )
   }
 }

@@ -1,2 +1,37 @@
 // Lemmas for the proofs in marks.stet.
 part of marks
+
+spec fn is_in_order(ids: [Id], graph: Graph) -> Bool {
+  every j in 0..ids.size {
+    every i in 0..j { graph.place(ids[i]) < graph.place(ids[j]) }
+  }
+}
+
+// Whether `fitting` has each issue among the first `count` events once, under its own mark.
+spec fn is_index(fitting: Map<Text, List<Id>>, graph: Graph, count: Int) -> Bool {
+  (every _, found in fitting { is_in_order(found, graph) }) and every text: Text, id: Id {
+    (fitting.get(text) is some(found) and found.has(id))
+      == (graph.place(id) < count and fits(graph, text, id))
+  }
+}
+
+// Whether one of these marks is on the issue, and names `original`.
+spec fn any_names(marks: Marks, ids: [Id], issue: Id, original: Id) -> Bool {
+  any id in ids {
+    marks.issues.get(id) == issue and marks.originals.get(id) == original
+  }
+}
+
+// Whether the marking is what these marks come to for the issue. It's none if none of them is on
+// it.
+spec fn sums_up(marking: Marking?, marks: Marks, ids: [Id], issue: Id) -> Bool {
+  match marking {
+    none => every other: Id { not any_names(marks, ids, issue, other) }
+    some(:unmarked) => every other: Id { any_names(marks, ids, issue, other) == (other == issue) }
+    some(:duplicate(original)) => original != issue
+      and every other: Id { any_names(marks, ids, issue, other) == (other == original) }
+    some(:disputed) => any one: Id, other: Id {
+      one != other and any_names(marks, ids, issue, one) and any_names(marks, ids, issue, other)
+    }
+  }
+}
