@@ -1234,3 +1234,55 @@ test "an issue whose mark is disputed keeps its state and its own duplicates" wi
     """
   expect_report(scenario, report)
 }
+
+test "a mark outlasts the arrival of an issue with the same short id" with scenarios {
+  scenario = """
+    maintainers ann bob
+    open ann a Crash 64627
+    open bob b Hang 28940
+    open ann c Segfault
+    duplicate ann c a
+    sync ann bob
+    """
+  report = """
+    == ann, bob: 2 issues, 4 events shown, 0 hidden
+    [open] Hang 28940
+      1fa97306  bob opened it
+    [open] Crash 64627
+      1fa97306  ann opened it
+      duplicate: [open] Segfault
+        ab173cf4  ann opened it  (after 1fa97306)
+        072d1117  ann: duplicate of 1fa97306  (after ab173cf4)
+
+    sync  caller  peer  result    round trips  retries  holes  events  redundant
+       1  ann     bob   complete            2        0      0       4          0
+
+    Syncs         1  (1 complete)
+    Round trips   2  (1 sync took 2)
+    Retries       0
+    Holes chased  0
+    Events moved  4  (0 redundant)
+    Filter bytes  6
+    Messages      5  (0 lost, 0 repeated)
+    All laptops agree.
+
+    """
+  expect_report(scenario, report)
+}
+
+test "marking with an id that fits several other issues is a mistake" with scenarios {
+  scenario = """
+    maintainers ann bob
+    open ann a Crash 64627
+    open bob b Hang 28940
+    open ann c Segfault
+    sync ann bob
+    duplicate ann c a
+    """
+  with_tool(() => {
+    expect run_command("play -", input: scenario) == CommandResult {
+      exit_code: 1,
+      stderr: "issue-sync: line 6: the ID of `a`, 1fa97306, fits several issues that ann can see\n",
+    }
+  })
+}
