@@ -2,8 +2,8 @@ import random
 import ./events { Action, Event }
 import ./history { History }
 import ./issues
-import ./marks { mark_for }
-import ./samples { graph_of, with_ancestors }
+import ./marks { Marking, mark_for }
+import ./samples { graph_of, lookalikes, with_ancestors }
 
 // The title of each marked issue, and that of its original.
 fn marks_among(arrivals: [Event]) -> List<(Text, Text)> {
@@ -91,6 +91,11 @@ fn plain_named(listed: [Issue], at: Size, event: Event) -> Size? {
     if other != at and issue.events[0].id.short() == id { fits.push(other) }
   }
 
+  if fits.size > 1 {
+    seen = with_ancestors(listed.flat_map(issue => issue.events), event.parents)
+    fits.retain(other => seen.has(listed[other].id))
+  }
+
   if fits is [only] { only } else { none }
 }
 
@@ -108,9 +113,16 @@ fn plain_original(listed: [Issue], at: Size) -> Size {
 }
 
 // Three maintainers who open, mark, unmark, close and reopen issues, and now and then catch up. A
-// mark may name an issue that its author hasn't seen.
+// mark may name an issue that its author hasn't seen. Each may start with an issue whose id starts
+// as the others' do.
 fn triage(edit rng: random.Rng) -> List<History> {
   var laptops = List.filled(3, History()), opened = List<Id>()
+  for who, opening in lookalikes() {
+    if rng.below(3) == 0 { continue }
+    laptops[who].add(opening)
+    opened.push(opening.id)
+  }
+
   for step in 0..40 {
     who = rng.below(3)
     if rng.below(3) == 0 {
@@ -176,4 +188,20 @@ test "an issue leaves its place only if all who wrote apart agree, whatever else
 
   is_agreed = last_words.size == 1 and not last_words.has("not a duplicate")
   expect groups_of(issues.list(graph_of(all))).size == if is_agreed { 2 } else { 3 }
+}
+
+test "no event that arrives later changes what a mark's author meant by it" (seed: u32) {
+  var rng = random.new(seed), author = History()
+  alike = lookalikes()
+  original = alike[rng.below(3)]
+  author.add(original)
+  for n in 0..rng.below(3) { author.write("cat", :comment(original.id, "remark {n}")) }
+  leak = author.write("cat", :open("Leak"))
+  author.write("cat", :comment(leak, mark_for(original.id)))
+
+  var arrivals = triage(edit rng).flat_map(laptop => laptop.shown.events.values()) + alike
+  rng.shuffle(edit arrivals)
+  author.add_all(arrivals)
+  expect issues.list(author.shown).first_where(issue => issue.id == leak)?.marking
+    == Marking.duplicate(original.id)
 }

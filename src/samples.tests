@@ -45,3 +45,8 @@ pub fn graph_of(arrivals: [Event]) -> Graph {
   for event in arrivals { history.add(event) }
   history.shown
 }
+
+// Three openings whose ids all start with 706ba8e1. They were found by a search.
+pub fn lookalikes() -> List<Event> {
+  [71644, 2753891, 8492692].map(n => Event([], "ann", :open("Crash {n}")))
+}

@@ -189,3 +189,38 @@ test "a remark after any step is refused, unless it's part of a title or a comme
     panic("the remark was taken for operands")
   }
 }
+
+test "`duplicate` marks its issue with just that original, or else is a mistake" {
+  // The ids of `a` and `b` start alike.
+  var lines: List<Str> = [
+    "maintainers ann bob",
+    "open ann a Crash 64627",
+    "open bob b Hang 28940",
+    "open ann c Leak",
+  ]
+  (has_synced, label, original) = each(
+    (false, "c", "a"),
+    (false, "a", "c"),
+    (true, "a", "b"),
+    (true, "b", "a"),
+    (true, "a", "c"),
+    (true, "c", "a"),
+    (true, "c", "b"),
+  )
+  if has_synced { lines.push("sync ann bob") }
+  step = "duplicate ann {label} {original}"
+  if has_synced and label == "c" {
+    expect played(lines + [step]) fails Mistake { line_number: 6, .. }
+    return
+  }
+
+  listed = issues.list(played(lines + [step, "sync ann bob"]).0.history(each(0, 1)).shown)
+  labels = Map.of_pairs([("Crash 64627", "a"), ("Hang 28940", "b"), ("Leak", "c")])
+  label_of = Map.of(listed, issue => (issue.id, labels[issue.title]))
+  marked = listed.filter_map(issue => {
+    :duplicate(id) = issue.marking else return none
+    "{label_of[issue.id]} of {label_of[id]}"
+  })
+
+  expect marked == ["{label} of {original}"]
+}
