@@ -42,8 +42,8 @@
 - An issue's events are listed by the length of their longest chain of ancestors, and then by id.
   Issues are listed in the same order, by the events that opened them.
 - A mark's ID is matched against the issues that the laptop shows now. So a plain comment becomes a
-  mark when its original arrives, and a mark becomes a plain comment when a second issue that fits
-  does. A plain comment leaves any earlier mark in force.
+  mark when its original arrives. Such a mark, whose author hadn't seen the original, becomes a plain
+  comment again when a second issue that fits does. A plain comment leaves any earlier mark in force.
 - An ID that fits the comment's own issue and just one other marks it as a duplicate of that other.
 - A sync has to bring what each side showed when it announced, and needn't bring what's written
   later. If a hello is answered more than once, the welcome that reaches the caller first counts.

@@ -44,7 +44,7 @@ later in a line is plain text, and doesn't start a remark.
 | `maintainers NAME...` | Names the laptops. It comes first. A name can't start with `#`. |
 | `open NAME LABEL TITLE` | Opens an issue on NAME's laptop. Later steps call it LABEL. |
 | `comment NAME LABEL TEXT`, `close NAME LABEL`, `reopen NAME LABEL` | Adds to an issue that NAME can see. |
-| `duplicate NAME LABEL ORIGINAL` | Comments `duplicate of ID` on LABEL, with the id of the issue labelled ORIGINAL. They have to be two issues that NAME can see. |
+| `duplicate NAME LABEL ORIGINAL` | Comments `duplicate of ID` on LABEL, with the id of the issue labelled ORIGINAL. They have to be two issues that NAME can see, and the ID mustn't fit several other than LABEL. |
 | `sync CALLER PEER` | Starts a sync, and waits until the network is quiet. |
 | `call CALLER PEER` | Starts a sync, and doesn't wait, so that syncs can overlap or be cut short. |
 | `wait`, `wait MILLISECONDS` | Waits until the network is quiet, or for that long. |
@@ -83,8 +83,14 @@ Then each sync has a row:
 ## Duplicates
 A comment whose whole text is `duplicate of ID` *marks* its issue as a duplicate. ID is the eight
 characters that are listed for another issue's opening, and that issue is the *original*. If ID fits
-no other issue that the laptop shows, or fits several, it's just a comment. The comment
-`not a duplicate` takes a mark off.
+no other issue that the laptop shows, it's just a comment. The comment `not a duplicate` takes a
+mark off.
+
+Two issues can have the same ID, as about one pair among 100,000 issues does. If ID fits several
+other issues, and just one of their openings is an ancestor of the comment, that one is the
+original. Otherwise it's just a comment. So earlier marks stay as they were, but once a laptop shows
+both issues, it can't mark a third as a duplicate of either. The step `duplicate` is then a mistake
+in the scenario.
 
 A mark or a `not a duplicate` *stands* unless it's an ancestor of another of either kind on the same
 issue. If those that stand all say the same, that counts. Otherwise the issue keeps its place and is

@@ -45,7 +45,7 @@ test "a title isn't a mark" {
   expect marks_among([crash, Event([crash.id], "ann", :open(mark_for(crash.id)))]).is_empty()
 }
 
-test "a mark counts only while its id fits just one other issue that's shown" {
+test "a mark that follows no issue that it fits counts only while it fits just one other" {
   // These two were found by a search for ids that start alike.
   (crash, hang) = (Event([], "ann", :open("Crash 64627")), Event([], "bob", :open("Hang 28940")))
   expect crash.id.short() == hang.id.short()

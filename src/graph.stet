@@ -237,3 +237,20 @@ pub proof fn ancestry_is_transitive(graph: Graph, id: Id, middle: Id, heads: [Id
     ancestry_is_transitive(graph, graph.events.key_at(later), middle, heads)
   }
 }
+
+// An event's ancestry is itself and that of its parents.
+pub proof fn is_reached_through_a_parent(graph: Graph, id: Id, head: Id) {
+  require graph.has(head)
+  claim graph.leads_to(id, [head])
+    == (id == head or any parent in graph.events[head].parents { graph.leads_to(id, [parent]) })
+  decreases graph.events.size - graph.place(id)
+
+  prove every later in graph.place(id) + 1..graph.events.size {
+    child = graph.events.key_at(later)
+    graph.leads_to(child, [head])
+      == (child == head
+        or any parent in graph.events[head].parents { graph.leads_to(child, [parent]) })
+  } by {
+    is_reached_through_a_parent(graph, graph.events.key_at(later), head)
+  }
+}

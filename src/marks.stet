@@ -2,6 +2,7 @@
 // Here `not a duplicate` counts as a mark too, which names the issue itself.
 part proofs/marks
 
+import ./descent { Descent }
 import ./events { Event, Id }
 import ./graph { Graph, ancestry_is_shared }
 import ./standing { Changes }
@@ -22,13 +23,16 @@ spec fn fits(graph: Graph, text: Str, issue: Id) -> Bool {
   graph.events.get(issue) is some(event) and event.action is :open(_) and text == mark_for(issue)
 }
 
-// Whether the event is a mark that names `original`.
+// Whether the event is a mark that names `original`. That's the only other issue that fits, or else
+// the only one of them whose opening is the mark's ancestor.
 spec fn names(graph: Graph, id: Id, original: Id) -> Bool {
   event = graph.events.get(id) else return false
   :comment(issue, text) = event.action else return false
   if text == "not a duplicate" { return original == issue }
   original != issue and fits(graph, text, original) and every other: Id {
-    if fits(graph, text, other) { other == issue or other == original }
+    if fits(graph, text, other) and other != issue and other != original {
+      graph.leads_to(original, [id]) and not graph.leads_to(other, [id])
+    }
   }
 }
 
@@ -106,6 +110,7 @@ fn marks_in(graph: Graph) -> Marks {
   if not graph.events.any((_, event) => may_be_mark(event)) { return marks }
 
   fitting = issues_by_mark(graph)
+  descent = Descent.of(graph, rivals(graph, fitting))
   for id, event in graph.events {
     invariant every other: Id, issue: Id {
       (marks.issues.get(other) == issue)
@@ -118,7 +123,7 @@ fn marks_in(graph: Graph) -> Marks {
     }
 
     :comment(issue, _) = event.action else continue
-    if named_by(graph, id, fitting) is some(original) {
+    if named_by(graph, id, fitting, descent) is some(original) {
       marks.issues[id] = issue
       marks.originals[id] = original
     }
@@ -146,26 +151,42 @@ fn issues_by_mark(graph: Graph) -> Map<Text, List<Id>> {
   fitting
 }
 
-fn named_by(graph: Graph, id: Id, fitting: Map<Text, List<Id>>) -> Id? {
+// The issues that some comment fits along with others.
+fn rivals(graph: Graph, fitting: Map<Text, List<Id>>) -> Set<Id> {
+  claim every _, event in graph.events { has_rivals(result, event, fitting) }
+
+  var found = Set<Id>()
+  for _, event in graph.events {
+    if event.action is :comment(_, text) and fitting.get(text) is some(ids) and ids.size > 1 {
+      found.extend(ids)
+    }
+  }
+
+  found
+}
+
+fn named_by(graph: Graph, id: Id, fitting: Map<Text, List<Id>>, descent: Descent) -> Id? {
   proved require graph.has(id) and is_index(fitting, graph, graph.events.size)
+  proved require descent.is_for(graph) and has_rivals(descent.chosen, graph.events[id], fitting)
   claim every original: Id { (result == original) == names(graph, id, original) }
 
   :comment(issue, text) = graph.events[id].action else return none
   if text == retraction { return issue }
   others = (try fitting.get(text)).filter(other => other != issue)
-  prove if others is [one, two, ..] {
-    one != two
-      and fits(graph, text, one)
-      and fits(graph, text, two)
-      and one != issue
-      and two != issue
-  }
-
   prove every other: Id {
     others.has(other) == (other != issue and fits(graph, text, other))
   }
 
-  if others is [only] { only } else { none }
+  if others is [only] { return only }
+
+  prove if others is [one, two, ..] { one != two and others.has(one) and others.has(two) }
+  seen = others.filter(other => descent.leads_to(other, id))
+  prove every other: Id {
+    seen.has(other) == (others.has(other) and graph.leads_to(other, [id]))
+  }
+
+  prove if seen is [one, two, ..] { one != two and seen.has(one) and seen.has(two) }
+  if seen is [only] { only } else { none }
 }
 
 // An issue's marking doesn't depend on the order in which the events came.
@@ -180,15 +201,25 @@ pub proof fn same_events_same_marking(
   require has_marking(mine, issue, ours) and has_marking(theirs, issue, others)
   claim ours == others
 
-  prove every id: Id, original: Id { names(mine, id, original) == names(theirs, id, original) }
-  prove every id: Id { is_mark_on(mine, id, issue) == is_mark_on(theirs, id, issue) }
   prove every id: Id, later: Id { mine.leads_to(id, [later]) == theirs.leads_to(id, [later]) } by {
     ancestry_is_shared(mine, theirs, [later], [later])
     ancestry_is_shared(theirs, mine, [later], [later])
   }
 
+  prove every id: Id, original: Id { names(mine, id, original) == names(theirs, id, original) }
+  prove every id: Id { is_mark_on(mine, id, issue) == is_mark_on(theirs, id, issue) }
   prove every id: Id { stands_on(mine, id, issue) == stands_on(theirs, id, issue) }
   prove every original: Id {
     any_stands(mine, issue, original) == any_stands(theirs, issue, original)
   }
+}
+
+// If a mark's author had seen its original, no event that arrives later changes what it names.
+pub proof fn marks_last(earlier: Graph, later: Graph, id: Id, original: Id) {
+  require every other, event in earlier.events { later.events.get(other) == event }
+  require names(earlier, id, original) and earlier.leads_to(original, [id])
+  claim every other: Id { names(later, id, other) == (other == original) }
+
+  ancestry_is_shared(earlier, later, [id], [id])
+  ancestry_is_shared(later, earlier, [id], [id])
 }

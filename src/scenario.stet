@@ -30,6 +30,8 @@ type Player {
   simulation: Simulation,
   // The issues, by the labels that the scenario gave them.
   issues: Map<Text, Id> = Map(),
+  // The same issues, by the mark that fits them.
+  fitting: Map<Text, List<Id>> = Map(),
 }
 
 // Adds what the steps print to `output`, and returns the simulation once it's quiet.
@@ -82,7 +84,9 @@ fn Player.step(edit self, word: Str, operands: [Str], edit output: Text) {
     (:maintainers, _) => fail Problem { text: "`maintainers` can only be the first step" }
     (:open, [name, label, _, ..]) => {
       if @issues.has(label) { fail Problem { text: "the label `{label}` is taken" } }
-      @issues[label] = @write(name, label, :open(operands[2..].join(" ")))
+      id = @write(name, label, :open(operands[2..].join(" ")))
+      @issues[label] = id
+      @fitting.get_or_insert(marks.mark_for(id), []).push(id)
     }
     (:comment, [name, label, _, ..]) =>
       @write(name, label, :comment(@issue(label), operands[2..].join(" ")))
@@ -119,11 +123,17 @@ fn Player.mark(edit self, name: Str, label: Str, original_label: Str) {
     fail Problem { text: "an issue can't be a duplicate of itself" }
   }
 
-  if not @simulation.history(@address(name)).shown.has(original) {
-    fail not_seen(name, original_label)
+  shown = @simulation.history(@address(name)).shown
+  if not shown.has(original) { fail not_seen(name, original_label) }
+
+  // The comment would follow all of them, and so mark nothing.
+  text = marks.mark_for(original)
+  if @fitting[text].count(other => other != issue and shown.has(other)) > 1 {
+    id = "the ID of `{original_label}`, {original.short()},"
+    fail Problem { text: "{id} fits several issues that {name} can see" }
   }
 
-  @write(name, label, :comment(issue, marks.mark_for(original)))
+  @write(name, label, :comment(issue, text))
 }
 
 fn not_seen(name: Str, label: Str) -> Problem { Problem { text: "{name} can't see `{label}` yet" } }

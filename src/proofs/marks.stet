@@ -15,6 +15,15 @@ spec fn is_index(fitting: Map<Text, List<Id>>, graph: Graph, count: Int) -> Bool
   }
 }
 
+// Whether `chosen` has all the issues that the event fits, if it's a comment that fits several.
+spec fn has_rivals(chosen: Set<Id>, event: Event, fitting: Map<Text, List<Id>>) -> Bool {
+  if event.action is :comment(_, text) and fitting.get(text) is some(ids) and ids.size > 1 {
+    every id in ids { chosen.has(id) }
+  } else {
+    true
+  }
+}
+
 // Whether one of these marks is on the issue, and names `original`.
 spec fn any_names(marks: Marks, ids: [Id], issue: Id, original: Id) -> Bool {
   any id in ids {
