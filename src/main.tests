@@ -1286,3 +1286,92 @@ test "marking with an id that fits several other issues is a mistake" with scena
     }
   })
 }
+
+test "turning a mark round swaps the two issues, until the circle is broken" with scenarios {
+  scenario = """
+    maintainers ann
+    open ann a Crash on exit
+    open ann b Segfault when quitting
+    duplicate ann b a
+    duplicate ann a b
+    show ann
+    comment ann a not a duplicate
+    """
+  report = """
+    == ann, so far: 1 issue, 4 events shown, 0 hidden
+    [open] Segfault when quitting
+      ec77fc2c  ann opened it  (after 99d73a8c)
+      9b1dcfab  ann: duplicate of 99d73a8c  (after ec77fc2c)
+      duplicate: [open] Crash on exit
+        99d73a8c  ann opened it
+        20d5eb67  ann: duplicate of ec77fc2c  (after 9b1dcfab)
+
+    == ann: 1 issue, 5 events shown, 0 hidden
+    [open] Crash on exit
+      99d73a8c  ann opened it
+      20d5eb67  ann: duplicate of ec77fc2c  (after 9b1dcfab)
+      063f0894  ann: not a duplicate  (after 20d5eb67)
+      duplicate: [open] Segfault when quitting
+        ec77fc2c  ann opened it  (after 99d73a8c)
+        9b1dcfab  ann: duplicate of 99d73a8c  (after ec77fc2c)
+
+    Syncs         0
+    Round trips   0
+    Retries       0
+    Holes chased  0
+    Events moved  0  (0 redundant)
+    Filter bytes  0
+    Messages      0  (0 lost, 0 repeated)
+    All laptops agree.
+
+    """
+  expect_report(scenario, report)
+}
+
+test "in a circle, the issue whose last mark is listed first keeps its place" with scenarios {
+  scenario = """
+    maintainers ann bob
+    open ann a Crash on exit
+    open ann b Segfault when quitting
+    open ann c Core dump at shutdown
+    open ann d Hang on exit
+    duplicate ann d a
+    sync bob ann
+    duplicate bob c a
+    comment ann a I have a fix.
+    duplicate ann a b
+    duplicate ann b c
+    sync ann bob
+    """
+  report = """
+    == ann, bob: 1 issue, 9 events shown, 0 hidden
+    [open] Core dump at shutdown
+      0604dd9f  ann opened it  (after ec77fc2c)
+      3a0c6979  bob: duplicate of 99d73a8c  (after 1fb1711d)
+      duplicate: [open] Crash on exit
+        99d73a8c  ann opened it
+        57203683  ann: I have a fix.  (after 1fb1711d)
+        d74b70ef  ann: duplicate of ec77fc2c  (after 57203683)
+      duplicate: [open] Segfault when quitting
+        ec77fc2c  ann opened it  (after 99d73a8c)
+        1e798589  ann: duplicate of 0604dd9f  (after d74b70ef)
+      duplicate: [open] Hang on exit
+        5975d0b0  ann opened it  (after 0604dd9f)
+        1fb1711d  ann: duplicate of 99d73a8c  (after 5975d0b0)
+
+    sync  caller  peer  result    round trips  retries  holes  events  redundant
+       1  bob     ann   complete            1        0      0       5          0
+       2  ann     bob   complete            2        0      0       4          0
+
+    Syncs          2  (2 complete)
+    Round trips    3  (1 sync took 1, 1 sync took 2)
+    Retries        0
+    Holes chased   0
+    Events moved   9  (0 redundant)
+    Filter bytes  14
+    Messages       8  (0 lost, 0 repeated)
+    All laptops agree.
+
+    """
+  expect_report(scenario, report)
+}
