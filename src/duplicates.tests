@@ -3,7 +3,7 @@ import ./events { Action, Event }
 import ./history { History }
 import ./issues
 import ./marks { Marking, mark_for }
-import ./samples { graph_of, lookalikes, with_ancestors }
+import ./samples { graph_of, in_layers, lookalikes, with_ancestors }
 
 // The title of each marked issue, and that of its original.
 fn marks_among(arrivals: [Event]) -> List<(Text, Text)> {
@@ -61,12 +61,12 @@ test "a mark that follows no issue that it fits counts only while it fits just o
 }
 
 // Follows each issue's originals for as long as any chain could be, and then once round its circle.
-fn plain_roots(originals: [Size]) -> List<Size> {
+fn plain_roots(originals: [Size], last_marks: [Size]) -> List<Size> {
   List.filled_by(originals.size, start => {
     var trail: List<Size> = [start]
     for step in 0..2 * originals.size { trail.push(originals[trail[step]]) }
 
-    trail[originals.size..].sorted()[0]
+    trail[originals.size..].sorted_by(at => last_marks[at])[0]
   })
 }
 
@@ -77,7 +77,7 @@ test "an older issue that leads into a circle doesn't take the place of the circ
 test "every way of marking five issues has the roots that a plain model gives" {
   for way in 0..5.pow(5) {
     originals: List<Size> = List.filled_by(5, at => way / 5.pow(at) % 5)
-    expect roots_of(originals) == plain_roots(originals)
+    expect roots_of(originals) == plain_roots(originals, [0, 1, 2, 3, 4])
   }
 }
 
@@ -110,6 +110,12 @@ fn plain_standing(listed: [Issue], at: Size) -> List<Size> {
 
 fn plain_original(listed: [Issue], at: Size) -> Size {
   if plain_standing(listed, at) is [only] { only } else { at }
+}
+
+fn plain_last_mark(listed: [Issue], at: Size, ordered: [Event]) -> Size {
+  ordered.find_last_where(
+    event => event.action.issue() == listed[at].id and plain_named(listed, at, event) is not none
+  ) else 0
 }
 
 // Three maintainers who open, mark, unmark, close and reopen issues, and now and then catch up. A
@@ -150,7 +156,11 @@ test "marks made apart group the issues as a plain model does, however they arri
   for laptop in triage(edit rng) {
     listed = issues.list(laptop.shown)
     all: List<Size> = List.filled_by(listed.size, at => at)
-    roots = plain_roots(all.map(at => plain_original(listed, at)))
+    ordered = in_layers(laptop.shown.events.values())
+    roots = plain_roots(
+      all.map(at => plain_original(listed, at)),
+      all.map(at => plain_last_mark(listed, at, ordered)),
+    )
 
     var arrivals = laptop.shown.events.values()
     rng.shuffle(edit arrivals)
@@ -204,4 +214,22 @@ test "no event that arrives later changes what a mark's author meant by it" (see
   author.add_all(arrivals)
   expect issues.list(author.shown).first_where(issue => issue.id == leak)?.marking
     == Marking.duplicate(original.id)
+}
+
+test "a mark by someone who has seen everything always takes its issue out of its place" (
+  seed: u32,
+) {
+  var rng = random.new(seed), history = History()
+  opened = List.filled_by(4, n => history.write("ann", :open("issue {n}")))
+  for _ in 0..12 {
+    at = rng.below(4)
+    (issue, original) = (opened[at], opened[(at + rng.between(1, 3)) % 4])
+    history.write("ann", :comment(issue, mark_for(original)))
+
+    listed = issues.list(history.shown)
+    expect groups_of(listed).any((root, under) => {
+      ids = under.map(other => listed[other].id)
+      ids.has(issue) and (listed[root].id == original or ids.has(original))
+    })
+  }
 }

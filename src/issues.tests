@@ -1,7 +1,7 @@
 import random
 import ./events { Action }
 import ./history { History }
-import ./samples { Shape, events_of, graph_of, with_ancestors }
+import ./samples { Shape, events_of, graph_of, in_layers, with_ancestors }
 
 test "an issue lists its own events, and on one branch the last close or reopen decides" {
   var history = History()
@@ -59,18 +59,6 @@ fn discussion(shape: Shape, edit rng: random.Rng) -> List<Event> {
   }
 
   made
-}
-
-// Peels off the events whose parents have all been listed, a layer at a time, each in order of id.
-fn in_layers(all: [Event]) -> List<Event> {
-  var listed = List<Event>(), ids = Set<Id>()
-  while listed.size < all.size {
-    layer = all.filter(event => not ids.has(event.id) and event.parents.all(id => ids.has(id)))
-    ids.extend(layer.map(event => event.id))
-    listed.append(layer.sorted_by(event => event.id))
-  }
-
-  listed
 }
 
 // An issue's state, from events that are in any order. It's quickest with the oldest first.

@@ -35,6 +35,18 @@ pub fn with_ancestors(all: [Event], ids: [Id]) -> Set<Id> {
   found
 }
 
+// Peels off the events whose parents have all been listed, a layer at a time, each in order of id.
+pub fn in_layers(all: [Event]) -> List<Event> {
+  var listed = List<Event>(), ids = Set<Id>()
+  while listed.size < all.size {
+    layer = all.filter(event => not ids.has(event.id) and event.parents.all(id => ids.has(id)))
+    ids.extend(layer.map(event => event.id))
+    listed.append(layer.sorted_by(event => event.id))
+  }
+
+  listed
+}
+
 // The events at these positions, counted round and round.
 pub fn pick(all: [Event], positions: [u8]) -> List<Id> {
   if all.is_empty() { [] } else { positions.map(at => all[Int(at) % all.size].id) }
