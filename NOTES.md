@@ -1,10 +1,7 @@
 # Notes
 
 ## Open questions
-- Which issue is the original when marks form a circle, as when two of us each mark our own issue as
-  a duplicate of the other's? If they all left their places, their events would be lost from the
-  list, against rule 2. So the circle's first issue, in the usual order, keeps its place and is
-  counted. The rest of the circle, and any duplicates of those, go under it.
+None.
 
 ## Rules that must always hold
 1. I never see an event before all of its ancestors, and I see it as soon as they're all here.

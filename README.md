@@ -107,8 +107,9 @@ issue. It keeps its own state and events, and can still be commented on, closed 
         dd12f90d  bob: duplicate of 99d73a8c  (after 99d73a8c, e13ac85f)
 
 A duplicate of a duplicate goes under the same original, and several under one are in the usual
-order. If marks form a circle, its first issue in that order keeps its place, and the others go
-under it.
+order. If marks form a circle, take each issue's last listed mark. The issue whose mark comes first
+in the usual order of events keeps its place, and the others go under it. So marking an original as
+a duplicate of its own duplicate swaps them. The older mark counts again if the circle is broken.
 
 ## What's proved
 These hold for every order in which messages arrive, are lost or are repeated, and whoever forgets:

@@ -7,8 +7,8 @@ import ./issues { Issue }
 
 // The issues that keep their places, each with the duplicates that are listed under it.
 pub fn groups_of(issues: [Issue]) -> Map<Size, List<Size>> {
-  claim has_roots(result, roots_of(originals_of(issues)), issues.size)
-  claim has_duplicates(result, roots_of(originals_of(issues)), issues.size)
+  claim has_roots(result, roots_of(originals_of(issues), last_marks_of(issues)), issues.size)
+  claim has_duplicates(result, roots_of(originals_of(issues), last_marks_of(issues)), issues.size)
 
   // Whatever the marks say, no issue is lost or listed twice.
   claim every at in 0..issues.size {
@@ -26,7 +26,7 @@ pub fn groups_of(issues: [Issue]) -> Map<Size, List<Size>> {
 
   claim terminates
 
-  roots = roots_of(originals_of(issues))
+  roots = roots_of(originals_of(issues), last_marks_of(issues))
   var groups = Map<Size, List<Size>>()
 
   // The roots go in first, so that an older duplicate doesn't move its original up the list.
@@ -88,6 +88,8 @@ fn originals_of(issues: [Issue]) -> List<Size> {
   })
 }
 
+fn last_marks_of(issues: [Issue]) -> List<Size> { issues.map(issue => issue.last_mark) }
+
 spec fn is_rising(positions: [Size]) -> Bool {
   every j in 0..positions.size {
     every i in 0..j { positions[i] < positions[j] }
@@ -107,20 +109,31 @@ spec fn leads_to(originals: [Size], from: Int, to: Int) -> Bool {
   any steps: Steps { follow(originals, from, steps.count) == to }
 }
 
+// No two issues share a mark, but breaking ties saves having to prove that.
+spec fn is_no_later(last_marks: [Size], one: Int, other: Int) -> Bool {
+  (last_marks.get(one) else 0, one) <= (last_marks.get(other) else 0, other)
+}
+
 // Following the originals always ends in a circle, since an issue with no mark is a circle of one.
-// An issue's root is the first issue of that circle.
-spec fn has_root(originals: [Size], at: Int, root: Int) -> Bool {
+// An issue's root is the issue of that circle whose last mark comes first.
+spec fn has_root(originals: [Size], last_marks: [Size], at: Int, root: Int) -> Bool {
   leads_to(originals, at, root) and every other: Int {
-    if leads_to(originals, root, other) { root <= other and leads_to(originals, other, root) }
+    if leads_to(originals, root, other) {
+      is_no_later(last_marks, root, other) and leads_to(originals, other, root)
+    }
   }
 }
 
 // For each issue, the one that it's listed under, or itself if it keeps its place. A walk stops at
 // any issue whose root is known, so long chains are quick.
-fn roots_of(originals: [Size]) -> List<Size> {
+fn roots_of(originals: [Size], last_marks: [Size]) -> List<Size> {
+  proved require last_marks.size == originals.size
   proved require every original in originals { original < originals.size }
   claim result.size == originals.size
-  claim every at, root in result { root < originals.size and has_root(originals, at, root) }
+  claim every at, root in result {
+    root < originals.size and has_root(originals, last_marks, at, root)
+  }
+
   claim every root in result { result[root] == root }
   claim every at, original in originals {
     if original == at { result[at] == at }
@@ -128,7 +141,9 @@ fn roots_of(originals: [Size]) -> List<Size> {
 
   var roots = Map<Size, Size>()
   for start in 0..originals.size {
-    invariant every at, root in roots { root < originals.size and has_root(originals, at, root) }
+    invariant every at, root in roots {
+      root < originals.size and has_root(originals, last_marks, at, root)
+    }
 
     // Most issues have no mark, and need no walk.
     if originals[start] == start {
@@ -151,8 +166,8 @@ fn roots_of(originals: [Size]) -> List<Size> {
     }
 
     // The walk has either joined an earlier one, or come round to an issue that it had passed.
-    root = roots.get(at) else first_in_circle(originals, at)
-    prove every passed in path { has_root(originals, passed, root) } by {
+    root = roots.get(at) else first_in_circle(originals, last_marks, at)
+    prove every passed in path { has_root(originals, last_marks, passed, root) } by {
       one_step(originals, passed)
       leading_is_transitive(originals, originals[passed], at, root)
     }
@@ -163,17 +178,19 @@ fn roots_of(originals: [Size]) -> List<Size> {
   List.filled_by(originals.size, at => roots[at])
 }
 
-fn first_in_circle(originals: [Size], start: Size) -> Size {
+fn first_in_circle(originals: [Size], last_marks: [Size], start: Size) -> Size {
+  proved require last_marks.size == originals.size
   proved require every original in originals { original < originals.size }
   proved require start < originals.size and leads_to(originals, originals[start], start)
-  claim result <= start and has_root(originals, start, result)
+  claim result < originals.size and has_root(originals, last_marks, start, result)
 
   var reached = Set<Size>(), at = start, first = start
   while reached.add(at) {
     invariant leads_to(originals, start, at) and leads_to(originals, start, first)
-    invariant at < originals.size and first <= start and (at == start or reached.has(start))
+    invariant at < originals.size and first < originals.size and (at == start or reached.has(start))
     invariant every passed in reached {
-      first <= passed < originals.size
+      passed < originals.size
+        and is_no_later(last_marks, first, passed)
         and (originals[passed] == at or reached.has(originals[passed]))
     }
 
@@ -181,17 +198,19 @@ fn first_in_circle(originals: [Size], start: Size) -> Size {
 
     proof no_more_than_all(reached, originals.size)
     proof one_step(originals, at)
-    first = min(first, at)
+    if (last_marks[at], at) < (last_marks[first], first) { first = at }
     at = originals[at]
   }
 
   prove every other: Int {
-    if leads_to(originals, first, other) { first <= other and leads_to(originals, other, first) }
+    if leads_to(originals, first, other) {
+      is_no_later(last_marks, first, other) and leads_to(originals, other, first)
+    }
   } by {
     leading_is_transitive(originals, start, first, other)
     prove every steps: Steps {
       if follow(originals, start, steps.count) == other {
-        first <= other and leads_to(originals, other, start)
+        is_no_later(last_marks, first, other) and leads_to(originals, other, start)
       }
     } by {
       stays_among(originals, reached, start, steps.count)

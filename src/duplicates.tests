@@ -71,13 +71,14 @@ fn plain_roots(originals: [Size], last_marks: [Size]) -> List<Size> {
 }
 
 test "an older issue that leads into a circle doesn't take the place of the circle's first" {
-  expect roots_of([3, 2, 3, 1, 4]) == [1, 1, 1, 1, 4]
+  expect roots_of([3, 2, 3, 1, 4], [5, 6, 7, 8, 0]) == [1, 1, 1, 1, 4]
 }
 
 test "every way of marking five issues has the roots that a plain model gives" {
+  last_marks: List<Size> = each([5, 6, 7, 8, 9], [9, 8, 7, 6, 5], [7, 9, 5, 8, 6])
   for way in 0..5.pow(5) {
     originals: List<Size> = List.filled_by(5, at => way / 5.pow(at) % 5)
-    expect roots_of(originals) == plain_roots(originals, [0, 1, 2, 3, 4])
+    expect roots_of(originals, last_marks) == plain_roots(originals, last_marks)
   }
 }
 

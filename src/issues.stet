@@ -3,7 +3,10 @@ part proofs/issues
 
 import ./events { Event, Id }
 import ./graph { Graph }
-import ./marks { Marking, has_marking, markings_of, same_events_same_marking }
+import ./marks {
+  Marking, has_last_mark, has_marking, last_marks_in, markings_of, marks_in,
+  same_events_same_marking, same_events_same_last_mark,
+}
 import ./states {
   State, is_closed_after_each_reopen, no_reopen_is_buried, same_events_same_state, state_of,
   states_of,
@@ -14,6 +17,8 @@ pub data Issue {
   title: Text,
   state: State,
   marking: Marking = :unmarked,
+  // Where its last listed mark comes in the usual order of all events, or 0 if it has none.
+  last_mark: Size = 0,
   // Starts with the event that opened the issue.
   events: List<Event>,
 }
@@ -74,13 +79,20 @@ pub fn list(graph: Graph) -> List<Issue> {
   }
 
   claim every issue in result { has_marking(graph, issue.id, issue.marking) }
+  claim every issue in result {
+    has_last_mark(graph, reading_order(graph), issue.id, issue.last_mark)
+  }
 
   states = states_of(graph)
-  markings = markings_of(graph)
+  marks = marks_in(graph)
+  markings = markings_of(graph, marks)
+  order = reading_order(graph)
+  last_marks = last_marks_in(graph, order, marks)
   var issues = Map<Id, Issue>()
-  for id in reading_order(graph) {
+  for id in order {
     invariant every _, issue in issues { issue.state == state_of(graph, issue.id) }
     invariant every _, issue in issues { has_marking(graph, issue.id, issue.marking) }
+    invariant every _, issue in issues { has_last_mark(graph, order, issue.id, issue.last_mark) }
 
     event = graph.events[id]
     match event.action {
@@ -89,6 +101,7 @@ pub fn list(graph: Graph) -> List<Issue> {
         title,
         state: states.get(id) else :open,
         marking: markings.get(id) else :unmarked,
+        last_mark: last_marks.get(id) else 0,
         events: [event],
       }
       :comment(issue, _) | :close(issue) | :reopen(issue) => {

@@ -68,10 +68,10 @@ pub spec fn has_marking(graph: Graph, issue: Id, marking: Marking) -> Bool {
 }
 
 // The marking of each issue that has a mark. The others are unmarked.
-pub fn markings_of(graph: Graph) -> Map<Id, Marking> {
+pub fn markings_of(graph: Graph, marks: Marks) -> Map<Id, Marking> {
+  proved require marks.are_of(graph)
   claim every issue: Id { has_marking(graph, issue, result.get(issue) else :unmarked) }
 
-  marks = marks_in(graph)
   var markings = Map<Id, Marking>()
   standing_marks = standing.among(graph, marks.issues)
   prove every id: Id, issue: Id {
@@ -92,17 +92,43 @@ pub fn markings_of(graph: Graph) -> Map<Id, Marking> {
   markings
 }
 
+// Whether `last` is the position of the last of these events to be a mark on the issue, or else 0.
+pub spec fn has_last_mark(graph: Graph, order: [Id], issue: Id, last: Size) -> Bool {
+  (last == 0 or (order.get(last) is some(id) and is_mark_on(graph, id, issue)))
+    and every at, id in order {
+      if is_mark_on(graph, id, issue) { at <= last }
+    }
+}
+
+// For each issue that has a mark, the position of its last among these events.
+pub fn last_marks_in(graph: Graph, order: [Id], marks: Marks) -> Map<Id, Size> {
+  proved require marks.are_of(graph)
+  claim every issue: Id { has_last_mark(graph, order, issue, result.get(issue) else 0) }
+
+  var last_marks = Map<Id, Size>()
+  for at, id in order {
+    invariant every issue: Id {
+      has_last_mark(graph, order[..at], issue, last_marks.get(issue) else 0)
+    }
+
+    if marks.issues.get(id) is some(issue) { last_marks[issue] = at }
+  }
+
+  last_marks
+}
+
 // For each comment that's a mark, the issue that it's on, and the one that it names.
-data Marks { issues: Changes = Map(), originals: Map<Id, Id> = Map() }
+pub data Marks { issues: Changes = Map(), originals: Map<Id, Id> = Map() }
 
-fn marks_in(graph: Graph) -> Marks {
-  claim every id: Id, issue: Id {
-    (result.issues.get(id) == issue) == is_mark_on(graph, id, issue)
-  }
+pub spec fn Marks.are_of(self, graph: Graph) -> Bool {
+  (every id: Id, issue: Id { (@issues.get(id) == issue) == is_mark_on(graph, id, issue) })
+    and every id: Id, original: Id {
+      (@originals.get(id) == original) == names(graph, id, original)
+    }
+}
 
-  claim every id: Id, original: Id {
-    (result.originals.get(id) == original) == names(graph, id, original)
-  }
+pub fn marks_in(graph: Graph) -> Marks {
+  claim result.are_of(graph)
 
   var marks = Marks {}
 
@@ -201,17 +227,26 @@ pub proof fn same_events_same_marking(
   require has_marking(mine, issue, ours) and has_marking(theirs, issue, others)
   claim ours == others
 
-  prove every id: Id, later: Id { mine.leads_to(id, [later]) == theirs.leads_to(id, [later]) } by {
-    ancestry_is_shared(mine, theirs, [later], [later])
-    ancestry_is_shared(theirs, mine, [later], [later])
-  }
-
-  prove every id: Id, original: Id { names(mine, id, original) == names(theirs, id, original) }
-  prove every id: Id { is_mark_on(mine, id, issue) == is_mark_on(theirs, id, issue) }
+  same_events_same_marks(mine, theirs)
   prove every id: Id { stands_on(mine, id, issue) == stands_on(theirs, id, issue) }
   prove every original: Id {
     any_stands(mine, issue, original) == any_stands(theirs, issue, original)
   }
+}
+
+pub proof fn same_events_same_last_mark(
+  mine: Graph,
+  theirs: Graph,
+  order: [Id],
+  issue: Id,
+  ours: Size,
+  others: Size,
+) {
+  require mine.events == theirs.events
+  require has_last_mark(mine, order, issue, ours) and has_last_mark(theirs, order, issue, others)
+  claim ours == others
+
+  same_events_same_marks(mine, theirs)
 }
 
 // If a mark's author had seen its original, no event that arrives later changes what it names.

@@ -84,7 +84,7 @@ test "an issue that's closed and reopened is listed as open, with both events" {
   ]
 }
 
-test "two issues that are marked as duplicates of each other are both listed, under the first" {
+test "two issues marked apart as duplicates of each other are both listed, the same everywhere" {
   var simulation = Simulation(["ann", "bob"], Setup {})
   crash = simulation.write(0, :open("Crash"))
   segfault = simulation.write(0, :open("Segfault"))

@@ -44,3 +44,18 @@ spec fn sums_up(marking: Marking?, marks: Marks, ids: [Id], issue: Id) -> Bool {
     }
   }
 }
+
+// What each comment marks doesn't depend on the order in which the events came.
+proof fn same_events_same_marks(mine: Graph, theirs: Graph) {
+  require mine.events == theirs.events
+  claim every id: Id, later: Id { mine.leads_to(id, [later]) == theirs.leads_to(id, [later]) }
+  claim every id: Id, original: Id { names(mine, id, original) == names(theirs, id, original) }
+  claim every id: Id, issue: Id { is_mark_on(mine, id, issue) == is_mark_on(theirs, id, issue) }
+
+  prove every id: Id, later: Id { mine.leads_to(id, [later]) == theirs.leads_to(id, [later]) } by {
+    ancestry_is_shared(mine, theirs, [later], [later])
+    ancestry_is_shared(theirs, mine, [later], [later])
+  }
+
+  prove every id: Id, original: Id { names(mine, id, original) == names(theirs, id, original) }
+}
