@@ -38,3 +38,46 @@ Filter bytes  140,010
 Messages      670,017  (0 lost, 0 repeated)
 The laptops differ.
 END
+
+# $1 maintainers write 30,000 comments apart. Then $2 others write 30,000 on top of all those, and
+# sync after each $3 of their own.
+layers() {
+  awk -v chains="$1" -v branches="$2" -v stretch="$3" 'BEGIN {
+    printf "maintainers bob"
+    for (c = 0; c < chains; c++) printf " c" c
+    for (m = 0; m < branches; m++) printf " m" m
+    print "\nopen bob own Mine"
+    for (c = 0; c < chains; c++) {
+      print "open c" c " " c " Crash"
+      for (n = 1; n < 30000 / chains; n++) print "comment c" c " " c " " n
+      if (c > 0) print "sync c" c " c" (c - 1)
+    }
+    for (m = 0; m < branches; m++) print "sync m" m " c" (chains - 1)
+    for (n = 1; n <= 30000 / branches; n++) {
+      for (m = 0; m < branches; m++) print "comment m" m " 0 " n
+      if (n % stretch) continue
+      for (m = 0; m < 2 * branches - 3; m++) print "sync m" (m % (branches - 1) + 1) " m0"
+    }
+  }'
+}
+
+failed=0
+
+# Plays those layers with each batch in $4, whoever calls, and with and without faults.
+check_layers() {
+  layers "$1" "$2" "$3" > history
+  for batch in $4; do
+    for ending in 'sync bob m0' 'loss 20; repeat 20; sync m0 bob'; do
+      { cat history; echo "$ending" | tr ';' '\n'; } > scenario
+      timeout 10 "$PROGRAM" play scenario --brief --filter-bits 0 --batch "$batch" > out \
+        && grep -q '^== bob, m0: .* 60,001 events shown, 0 hidden$' out \
+        || { echo "layers $1 $2 $3, batch $batch, $ending: failed, or took over 10 s"; failed=1; }
+    done
+  done
+}
+
+check_layers 1 5 1 '2 3 4'
+check_layers 1 6 5000 '2 5'
+check_layers 3 8 1 '4 6'
+check_layers 10 15 2 '12'
+exit $failed
