@@ -186,7 +186,8 @@ that a mark is listed after one that its author had seen, and so replaces it.
   laptops then end up with the same issues. And that on a poor connection, a sync in batches
   completes about as often as one without.
 - That filters are seldom mistaken, that remembering a meeting makes them smaller, and that a laptop
-  asks for all the holes behind its peer's newest events at once, and for each just once.
+  asks for all the holes behind its peer's newest events at once, and for each just once. And that
+  the shortcuts through hidden events change neither the holes nor their order.
 - That a sync with no mistaken match takes just the round trips given under Batches, that every hole
   behind a batch is asked for at once and goes ahead of what's waiting, and that a `--batch` which
   no message would exceed changes nothing.
@@ -227,5 +228,5 @@ then give up early, and each new one sends a filter of all that has come so far.
 for that backlog takes 6 seconds at `loss 75`. At `loss 80`, or at `loss 60` with `--tries 5`, it
 takes minutes and fetches only a seventh. More `--tries` or a larger batch makes it quick again.
 
-Another kind of run is slow too: `--filter-bits 0` with a batch of a few events, where a long chain
-lies under more branches than a batch holds. Each round then looks for holes down the whole chain.
+The search for holes doesn't go over the same hidden events in every round. So with `--filter-bits 0`
+and any batch, catching up on a chain of 50,000 events under five branches takes about a second.

@@ -1,10 +1,19 @@
 // Lemmas for the proofs in history.stet.
 part of history
 
-// Whether the event is hidden, and a search has come to each parent that it waits for.
+// Whether every laptop that shows the event showed all of these before it.
+spec fn History.are_behind(self, ids: [Id], id: Id) -> Bool {
+  every source: Graph {
+    if @agrees_with(source) and source.has(id) {
+      every other in ids { 0 <= source.place(other) < source.place(id) }
+    }
+  }
+}
+
+// Whether the event is hidden, and a search has come to each step back from it that isn't shown.
 spec fn History.waits_on(self, id: Id, visited: Set<Id>, to_visit: [Id]) -> Bool {
-  @hidden.get(id) is some(event) and every parent in event.parents {
-    @shown.has(parent) or visited.has(parent) or to_visit.has(parent)
+  @hidden.get(id) is some(event) and every next in @steps_back(event) {
+    @shown.has(next) or visited.has(next) or to_visit.has(next)
   }
 }
 
@@ -15,8 +24,10 @@ proof fn waits_for_a_hole(history: History, source: Graph, visited: Set<Id>, id:
   claim not visited.has(id)
   decreases source.place(id) + 1
 
-  prove every parent in source.events[id].parents { not visited.has(parent) } by {
-    waits_for_a_hole(history, source, visited, parent)
+  if history.hidden.get(id) is some(event) {
+    prove every next in history.steps_back(event) { not visited.has(next) } by {
+      waits_for_a_hole(history, source, visited, next)
+    }
   }
 }
 
