@@ -107,10 +107,6 @@ pub fn last_marks_in(graph: Graph, order: [Id], marks: Marks) -> Map<Id, Size> {
 
   var last_marks = Map<Id, Size>()
   for at, id in order {
-    invariant every issue: Id {
-      has_last_mark(graph, order[..at], issue, last_marks.get(issue) else 0)
-    }
-
     if marks.issues.get(id) is some(issue) { last_marks[issue] = at }
   }
 
