@@ -1,7 +1,9 @@
 # Notes
 
 ## Open questions
-None.
+- Should a circle that's made apart be disputed too? If Ann marks A as a duplicate of B while Bob
+  marks B as one of A, the usual order of their marks decides which keeps its place. So a comment on
+  another issue can still tip that, and neither is told. Both issues are listed either way.
 
 ## Rules that must always hold
 1. I never see an event before all of its ancestors, and I see it as soon as they're all here.
@@ -39,8 +41,9 @@ None.
 - An issue's events are listed by the length of their longest chain of ancestors, and then by id.
   Issues are listed in the same order, by the events that opened them.
 - A mark's ID is matched against the issues that the laptop shows now. So a plain comment becomes a
-  mark when its original arrives. Such a mark, whose author hadn't seen the original, becomes a plain
-  comment again when a second issue that fits does. A plain comment leaves any earlier mark in force.
+  mark when its original arrives. Since its author hadn't seen that original, it's a plain comment
+  again if a second issue that fits arrives. A plain comment leaves any earlier mark in force.
+- A `not a duplicate` on an issue with no mark still disputes a mark that's made apart from it.
 - An ID that fits the comment's own issue and just one other marks it as a duplicate of that other.
 - A sync has to bring what each side showed when it announced, and needn't bring what's written
   later. If a hello is answered more than once, the welcome that reaches the caller first counts.

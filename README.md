@@ -158,15 +158,18 @@ And about issues:
 - Sorting puts the shown events in the usual order, each just once, and none before a parent.
 - A comment, and so a mark, never itself changes any issue's state. Its arrival can still bring a
   hidden close or reopen to light.
-- An issue's original is the one that its last listed mark names, unless that was taken off. It's
-  grouped under the end of its chain of originals, or the first issue of the circle that they reach.
+- Each listed issue is a duplicate, disputed or neither just as Duplicates says. So it's listed as a
+  duplicate only if all that stands on it names the same original. Laptops that show the same events
+  agree on that, and on each issue's last mark.
+- If a mark's author had seen its original, no later event changes which issue it names.
+- A duplicate is grouped under the end of its chain of originals. If they reach a circle, it's under
+  the issue there whose last mark comes first.
 - Whatever the marks say, grouping the duplicates ends, and neither loses an issue nor repeats one.
-  An issue with no mark keeps its place. The groups keep the order that the issues had, and so do
-  the duplicates in each.
+  An issue with no mark, or a disputed one, keeps its place. The groups keep the order that the
+  issues had, and so do the duplicates in each.
 
 Between sorting and grouping, the events are gathered into issues, and that step is only tested. So
-it isn't proved that the list has every issue and event, that they're still in the usual order, or
-that a mark is listed after one that its author had seen, and so replaces it.
+it isn't proved that the list has every issue and event, or that they're still in the usual order.
 
 ### Where the proofs stop
 - Whatever compares two laptops' events, or follows an ancestry from one to another, assumes that no
@@ -179,7 +182,7 @@ that a mark is listed after one that its author had seen, and so replaces it.
   proved that another sync's messages leave them alone.
 - The proofs say nothing of code that panics or runs out of memory. Receiving a message is proved
   not to panic, short of overflowing the count of rounds. Other guards are checked at run time, such
-  as that an event's issue was opened before it's listed.
+  as that an event's issue was opened before it's listed, and that an original is in the list.
 
 ## What's only tested
 - That syncs complete while messages are being lost or repeated, or while they overlap, and that all
@@ -199,8 +202,10 @@ that a mark is listed after one that its author had seen, and so replaces it.
 - That an id depends on all that its event says, and that a new event follows all that's shown.
 - How the sorted events are gathered into issues.
 - That a mark reads `duplicate of ID`, with the ID that the list prints, and that the step
-  `duplicate` writes just that comment.
-- How duplicates are printed and counted, and that a run with no marks prints what it always did.
+  `duplicate` writes just that comment, or is a mistake if that would mark nothing.
+- That a mark by someone who has seen everything takes its issue out of its place, even in a circle.
+- How duplicates and disputes are printed and counted, and that a run with no marks lists what it
+  always did.
 - The simulated delays and faults, the scenarios, and all that the command counts and prints.
 
 ## The code
@@ -208,8 +213,9 @@ src/laptop.stet has the rules that each laptop follows, and src/messages.stet dr
 They rest on history, graph, summary and bloom. outbox holds the events that wait, and transfers
 keeps a peer's outboxes between requests. src/network.stet joins the laptops, and
 src/simulation.stet gives it a clock and faults. scenario and workload drive that. issues lists a
-laptop's issues, states decides which are closed or disputed, duplicates groups them under their
-originals, and report prints.
+laptop's issues, states decides which are closed or disputed, and marks which are duplicates. Those
+two use standing, and marks also uses descent. duplicates groups the issues under their originals,
+and report prints.
 
 src/duties.stet says, for the claims, what a laptop owes for each message. lone_sync proves from
 that what a whole sync achieves, with the lemmas in progress. announcements follows both sides of
@@ -226,7 +232,7 @@ of up to 70. Catching up is still slow once a request needs, on average, nearly 
 more, so that it has few to pass on. With the usual 20, that's from a loss of about 75. Most calls
 then give up early, and each new one sends a filter of all that has come so far. Calling 3,500 times
 for that backlog takes 6 seconds at `loss 75`. At `loss 80`, or at `loss 60` with `--tries 5`, it
-takes minutes and fetches only a seventh. More `--tries` or a larger batch makes it quick again.
+takes over a minute, and fetches a seventh. More `--tries` or a larger batch makes it quick again.
 
-The search for holes doesn't go over the same hidden events in every round. So with `--filter-bits 0`
-and any batch, catching up on a chain of 50,000 events under five branches takes about a second.
+With `--filter-bits 0` and any batch, catching up on a chain of 50,000 events, under as many on five
+branches, takes about a second.

@@ -230,6 +230,7 @@ pub proof fn same_events_same_marking(
   }
 }
 
+// Nor does its last mark.
 pub proof fn same_events_same_last_mark(
   mine: Graph,
   theirs: Graph,
