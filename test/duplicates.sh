@@ -30,8 +30,8 @@ expect_one_group 'all of one original' 50000 50000
 expect_one_group 'one circle' '(n + 1) % 100000' 0
 expect_one_group 'a chain into a circle' 'n < 99999 ? n + 1 : 50000' 50000
 
-# Ann marks them all with an ID that turns out to fit an issue of Bob's too, and she and Cat disagree
-# about every tenth. The limit catches a search of the ancestry for each mark.
+# Ann marks them all with an ID that turns out to fit an issue of Bob's too, and she and Cat
+# disagree about every tenth. The limit catches a search of the ancestry for each mark.
 awk 'BEGIN {
   print "maintainers ann bob cat\nopen ann a Crash 64627\nopen bob b Hang 28940"
   for (n = 0; n < 100000; n++) print "open ann " n " Leak " n
