@@ -54,7 +54,8 @@ later in a line is plain text, and doesn't start a remark.
 
 ## The report
 Laptops that hold the same events share one list of issues. The *usual order* of events is by their
-longest chain of ancestors, and then by id. Issues go in the order of the events that opened them.
+longest chain of ancestors, and then by id. Each issue's events are listed in that order, and the
+issues go in the order of the events that opened them.
 
 An issue's heading depends on the events that are shown, as it does for `show`. A close or a reopen
 *stands* unless it's an ancestor of another close or reopen of the same issue, through the events of
@@ -110,6 +111,9 @@ A duplicate of a duplicate goes under the same original, and several under one a
 order. If marks form a circle, take each issue's last listed mark. The issue whose mark comes first
 in the usual order of events keeps its place, and the others go under it. So marking an original as
 a duplicate of its own duplicate swaps them. The older mark counts again if the circle is broken.
+
+A circle that two maintainers make while they're apart isn't disputed. Both agree that the issues
+are the same, and the issues are listed together.
 
 ## What's proved
 These hold for every order in which messages arrive, are lost or are repeated, and whoever forgets:
