@@ -11,7 +11,7 @@ const two_branches = """
   sync ann bob
   """
 
-fn with_tool(scene: fn()) {
+pub fn with_tool(scene: fn()) {
   scenarios.run(main, autostart: false, files: [("in", two_branches)], scene)
 }
 
@@ -131,256 +131,6 @@ fn expect_report(scenario: Str, report: Str, command: Str = "play -") {
   with_tool(() => {
     expect run_command(command, input: scenario) == CommandResult { stdout: report }
   })
-}
-
-test "a close doesn't bury a reopen that its author hadn't seen" with scenarios {
-  scenario = """
-    maintainers ann bob
-    open ann crash Crash on start
-    open ann docs Docs are stale
-    sync ann bob
-    close ann crash
-    reopen ann crash
-    comment bob docs one
-    comment bob docs two
-    comment bob docs three
-    close bob crash
-    sync ann bob
-    """
-  report = """
-    == ann, bob: 2 issues, 8 events shown, 0 hidden
-    [open, disputed] Crash on start
-      a83bce66  ann opened it
-      1d182031  ann closed it  (after fdd6d784)
-      0f221e90  ann reopened it  (after 1d182031)
-      f92feb9a  bob closed it  (after 6ba341df)
-    [open] Docs are stale
-      fdd6d784  ann opened it  (after a83bce66)
-      d262f944  bob: one  (after fdd6d784)
-      a6112b62  bob: two  (after d262f944)
-      6ba341df  bob: three  (after a6112b62)
-
-    sync  caller  peer  result    round trips  retries  holes  events  redundant
-       1  ann     bob   complete            2        0      0       2          0
-       2  ann     bob   complete            2        0      0       6          0
-
-    Syncs          2  (2 complete)
-    Round trips    4  (2 syncs took 2)
-    Retries        0
-    Holes chased   0
-    Events moved   8  (0 redundant)
-    Filter bytes  12
-    Messages      10  (0 lost, 0 repeated)
-    All laptops agree.
-
-    """
-  expect_report(scenario, report)
-}
-
-test "a comment doesn't settle a dispute, but a close by someone who saw both sides does"
-    with scenarios {
-  scenario = """
-    maintainers ann bob
-    open ann crash Crash on start
-    close ann crash
-    sync ann bob
-    reopen ann crash
-    reopen bob crash
-    close bob crash
-    sync ann bob
-    comment ann crash Is it fixed or not?
-    show ann
-    close ann crash
-    show bob
-    sync ann bob
-    """
-  report = """
-    == ann, so far: 1 issue, 6 events shown, 0 hidden
-    [open, disputed] Crash on start
-      a83bce66  ann opened it
-      e97ec2a0  ann closed it  (after a83bce66)
-      3922a11f  bob reopened it  (after e97ec2a0)
-      d96564db  ann reopened it  (after e97ec2a0)
-      da2d5215  bob closed it  (after 3922a11f)
-      c8e4405b  ann: Is it fixed or not?  (after d96564db, da2d5215)
-
-    == bob, so far: 1 issue, 5 events shown, 0 hidden
-    [open, disputed] Crash on start
-      a83bce66  ann opened it
-      e97ec2a0  ann closed it  (after a83bce66)
-      3922a11f  bob reopened it  (after e97ec2a0)
-      d96564db  ann reopened it  (after e97ec2a0)
-      da2d5215  bob closed it  (after 3922a11f)
-
-    == ann, bob: 1 issue, 7 events shown, 0 hidden
-    [closed] Crash on start
-      a83bce66  ann opened it
-      e97ec2a0  ann closed it  (after a83bce66)
-      3922a11f  bob reopened it  (after e97ec2a0)
-      d96564db  ann reopened it  (after e97ec2a0)
-      da2d5215  bob closed it  (after 3922a11f)
-      c8e4405b  ann: Is it fixed or not?  (after d96564db, da2d5215)
-      9da7c366  ann closed it  (after c8e4405b)
-
-    sync  caller  peer  result    round trips  retries  holes  events  redundant
-       1  ann     bob   complete            2        0      0       2          0
-       2  ann     bob   complete            2        0      0       3          0
-       3  ann     bob   complete            2        0      0       2          0
-
-    Syncs          3  (3 complete)
-    Round trips    6  (3 syncs took 2)
-    Retries        0
-    Holes chased   0
-    Events moved   7  (0 redundant)
-    Filter bytes  13
-    Messages      15  (0 lost, 0 repeated)
-    All laptops agree.
-
-    """
-  expect_report(scenario, report)
-}
-
-test "two closes, or two reopens, on different branches aren't a dispute" with scenarios {
-  scenario = """
-    maintainers ann bob
-    open ann crash Crash on start
-    open ann docs Docs are stale
-    close ann docs
-    sync ann bob
-    close ann crash
-    close bob crash
-    reopen ann docs
-    reopen bob docs
-    sync bob ann
-    """
-  report = """
-    == ann, bob: 2 issues, 7 events shown, 0 hidden
-    [closed] Crash on start
-      a83bce66  ann opened it
-      65df77eb  ann closed it  (after 03e75af6)
-      f48e0e15  bob closed it  (after 03e75af6)
-    [open] Docs are stale
-      fdd6d784  ann opened it  (after a83bce66)
-      03e75af6  ann closed it  (after fdd6d784)
-      056eab80  bob reopened it  (after f48e0e15)
-      1ec598b1  ann reopened it  (after 65df77eb)
-
-    sync  caller  peer  result    round trips  retries  holes  events  redundant
-       1  ann     bob   complete            2        0      0       3          0
-       2  bob     ann   complete            2        0      0       4          0
-
-    Syncs          2  (2 complete)
-    Round trips    4  (2 syncs took 2)
-    Retries        0
-    Holes chased   0
-    Events moved   7  (0 redundant)
-    Filter bytes  11
-    Messages      10  (0 lost, 0 repeated)
-    All laptops agree.
-
-    """
-  expect_report(scenario, report)
-}
-
-test "a close that follows only one of two reopens is disputed" with scenarios {
-  scenario = """
-    maintainers ann bob cat
-    open ann crash Crash on start
-    close ann crash
-    sync ann bob
-    sync ann cat
-    reopen ann crash
-    reopen cat crash
-    sync ann bob
-    close bob crash
-    show bob
-    sync bob cat
-    """
-  report = """
-    == bob, so far: 1 issue, 4 events shown, 0 hidden
-    [closed] Crash on start
-      a83bce66  ann opened it
-      e97ec2a0  ann closed it  (after a83bce66)
-      d96564db  ann reopened it  (after e97ec2a0)
-      65b042da  bob closed it  (after d96564db)
-
-    == ann: 1 issue, 3 events shown, 0 hidden
-    [open] Crash on start
-      a83bce66  ann opened it
-      e97ec2a0  ann closed it  (after a83bce66)
-      d96564db  ann reopened it  (after e97ec2a0)
-
-    == bob, cat: 1 issue, 5 events shown, 0 hidden
-    [open, disputed] Crash on start
-      a83bce66  ann opened it
-      e97ec2a0  ann closed it  (after a83bce66)
-      6a9530b6  cat reopened it  (after e97ec2a0)
-      d96564db  ann reopened it  (after e97ec2a0)
-      65b042da  bob closed it  (after d96564db)
-
-    sync  caller  peer  result    round trips  retries  holes  events  redundant
-       1  ann     bob   complete            2        0      0       2          0
-       2  ann     cat   complete            2        0      0       2          0
-       3  ann     bob   complete            2        0      0       1          0
-       4  bob     cat   complete            2        0      0       3          0
-
-    Syncs          4  (4 complete)
-    Round trips    8  (4 syncs took 2)
-    Retries        0
-    Holes chased   0
-    Events moved   8  (0 redundant)
-    Filter bytes  20
-    Messages      20  (0 lost, 0 repeated)
-    The laptops differ.
-
-    """
-  expect_report(scenario, report)
-}
-
-test "a close overrules a reopen through another issue's events" with scenarios {
-  scenario = """
-    maintainers ann bob cat
-    open ann crash Crash on start
-    open ann docs Docs are stale
-    close ann crash
-    reopen ann crash
-    sync ann bob
-    comment bob docs See #1
-    sync bob cat
-    comment cat docs Done
-    close cat crash
-    sync cat ann
-    sync cat bob
-    """
-  report = """
-    == ann, bob, cat: 2 issues, 7 events shown, 0 hidden
-    [closed] Crash on start
-      a83bce66  ann opened it
-      1d182031  ann closed it  (after fdd6d784)
-      0f221e90  ann reopened it  (after 1d182031)
-      6fc8837a  cat closed it  (after a39143ca)
-    [open] Docs are stale
-      fdd6d784  ann opened it  (after a83bce66)
-      88ab2d33  bob: See #1  (after 0f221e90)
-      a39143ca  cat: Done  (after 88ab2d33)
-
-    sync  caller  peer  result    round trips  retries  holes  events  redundant
-       1  ann     bob   complete            2        0      0       4          0
-       2  bob     cat   complete            2        0      0       5          0
-       3  cat     ann   complete            2        0      0       3          0
-       4  cat     bob   complete            2        0      0       2          0
-
-    Syncs          4  (4 complete)
-    Round trips    8  (4 syncs took 2)
-    Retries        0
-    Holes chased   0
-    Events moved  14  (0 redundant)
-    Filter bytes  32
-    Messages      20  (0 lost, 0 repeated)
-    All laptops agree.
-
-    """
-  expect_report(scenario, report)
 }
 
 test "a remark after the maintainers is refused, and doesn't name laptops" with scenarios {
