@@ -29,6 +29,9 @@ fn is_heading(line: Str) -> Bool { line.starts_with("[") or line.starts_with("  
 // The heading of each issue and each duplicate.
 pub fn headings(report: Str) -> List<Str> { report.lines().filter(line => is_heading(line)) }
 
+// The line that counts each laptop's issues and events.
+pub fn counts(report: Str) -> List<Str> { report.lines().filter(line => line.starts_with("== ")) }
+
 // The headings, under the lines that say whose they are.
 pub fn outline(report: Str) -> List<Str> {
   report.lines().filter(line => line.starts_with("== ") or is_heading(line))

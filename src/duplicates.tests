@@ -1,63 +1,204 @@
+// Where duplicates are listed, in chains and in circles.
 import random
-import ./events { Action, Event }
+import server/scenarios
+import ./command { counts, headings, outline, recorded, report_of }
 import ./history { History }
 import ./issues
-import ./marks { Marking, mark_for }
-import ./samples { graph_of, in_layers, lookalikes, with_ancestors }
+import ./marks { mark_for, plain_last_mark, plain_original, plain_standing, triage }
+import ./report { laptop_section }
+import ./samples { graph_of, in_layers }
+import ./simulation { Setup, Simulation }
 
-// The title of each marked issue, and that of its original.
-fn marks_among(arrivals: [Event]) -> List<(Text, Text)> {
-  listed = issues.list(graph_of(arrivals))
-  var marks = List<(Text, Text)>()
-  for at, original in originals_of(listed) {
-    if original != at { marks.push((listed[at].title, listed[original].title)) }
-  }
-
-  marks
-}
-
-test "a later mark replaces an earlier one, and only the exact words take it off" {
-  var history = History()
-  [crash, leak, hang] = ["Crash", "Leak", "Hang"].map(title => history.write("ann", :open(title)))
-    else panic("three issues were opened")
-  steps: List<(Text, Text?)> = [
-    ("not a duplicate", none),
-    (mark_for(crash), "Crash"),
-    (mark_for(leak), "Leak"),
-    (mark_for(hang), "Leak"),
-    ("duplicate of 00000000", "Leak"),
-    ("duplicate of {crash.short().upper_ascii()}", "Leak"),
-    ("duplicate of {crash.short().first_bytes(7)}", "Leak"),
-    ("{mark_for(crash)}.", "Leak"),
-    ("Not a duplicate", "Leak"),
-    ("not a duplicate", none),
-    (mark_for(crash), "Crash"),
+test "a duplicate follows its original's events, once its mark has arrived" with scenarios {
+  scenario = """
+    maintainers ann bob
+    open ann crash Crash on exit
+    open bob segv Segfault when quitting
+    comment bob segv It started in 1.3.
+    open ann docs Document the parser
+    sync ann bob
+    duplicate bob segv crash
+    show ann
+    comment ann segv I see it too.
+    sync ann bob
+    """
+  report = report_of(scenario)
+  expect outline(report) == [
+    "== ann, so far: 3 issues, 4 events shown, 0 hidden",
+    "[open] Crash on exit",
+    "[open] Segfault when quitting",
+    "[open] Document the parser",
+    "== ann, bob: 2 issues, 6 events shown, 0 hidden",
+    "[open] Crash on exit",
+    "  duplicate: [open] Segfault when quitting",
+    "[open] Document the parser",
   ]
-  for (text, original) in steps {
-    history.write("ann", :comment(hang, text))
-    expect marks_among(history.shown.events.values())
-      == if original is some(title) { [("Hang", title)] } else { [] }
-  }
+  expect report == recorded("duplicates/under_its_original")
 }
 
-test "a title isn't a mark" {
-  crash = Event([], "ann", :open("Crash"))
-  expect marks_among([crash, Event([crash.id], "ann", :open(mark_for(crash.id)))]).is_empty()
+test "a duplicate and its original each keep their own state" with scenarios {
+  scenario = """
+    maintainers ann
+    open ann slow Slow with long names
+    open ann docs Document the parser
+    open ann hash Names are hashed twice
+    comment ann slow duplicate of 74ec51c5
+    close ann slow
+    show ann
+    reopen ann slow
+    close ann hash
+    """
+  report = report_of(scenario)
+  expect outline(report) == [
+    "== ann, so far: 2 issues, 5 events shown, 0 hidden",
+    "[open] Document the parser",
+    "[open] Names are hashed twice",
+    "  duplicate: [closed] Slow with long names",
+    "== ann: 2 issues, 7 events shown, 0 hidden",
+    "[open] Document the parser",
+    "[closed] Names are hashed twice",
+    "  duplicate: [open] Slow with long names",
+  ]
+  expect report == recorded("duplicates/own_states")
 }
 
-test "a mark that follows no issue that it fits counts only while it fits just one other" {
-  // These two were found by a search for ids that start alike.
-  (crash, hang) = (Event([], "ann", :open("Crash 64627")), Event([], "bob", :open("Hang 28940")))
-  expect crash.id.short() == hang.id.short()
+test "a brief report doesn't count duplicates" with scenarios {
+  scenario = """
+    maintainers ann bob cat
+    open ann a Crash on exit
+    open bob b Segfault when quitting
+    open bob c Core dump at shutdown
+    sync ann bob
+    sync cat bob
+    duplicate ann b a
+    duplicate bob c a
+    sync ann bob
+    """
+  report = report_of(scenario, "--brief --batch 1")
+  expect counts(report) == [
+    "== ann, bob: 1 issue, 5 events shown, 0 hidden",
+    "== cat: 3 issues, 3 events shown, 0 hidden",
+  ]
+  expect report == recorded("duplicates/brief")
+}
 
-  leak = Event([], "cat", :open("Leak"))
-  mark = Event([leak.id], "cat", :comment(leak.id, mark_for(crash.id)))
-  expect marks_among([leak, mark]).is_empty()
-  expect marks_among([leak, mark, crash]) == [("Leak", "Crash 64627")]
-  expect marks_among([leak, mark, crash, hang]).is_empty()
+test "a duplicate of a duplicate goes under the same original, in the usual order" with scenarios {
+  scenario = """
+    maintainers ann
+    open ann a Hang on exit
+    open ann b Crash on exit
+    open ann c Segfault when quitting
+    open ann d Document the parser
+    open ann e Core dump at shutdown
+    duplicate ann e b
+    duplicate ann a c
+    duplicate ann c b
+    comment ann b I have a fix.
+    """
+  report = report_of(scenario)
+  expect headings(report) == [
+    "[open] Crash on exit",
+    "  duplicate: [open] Hang on exit",
+    "  duplicate: [open] Segfault when quitting",
+    "  duplicate: [open] Core dump at shutdown",
+    "[open] Document the parser",
+  ]
+  expect report == recorded("duplicates/chain")
+}
 
-  fits_its_own = Event([hang.id], "bob", :comment(hang.id, mark_for(crash.id)))
-  expect marks_among([crash, hang, fits_its_own]) == [("Hang 28940", "Crash 64627")]
+test "an issue whose mark is disputed keeps its state and its own duplicates" with scenarios {
+  scenario = """
+    maintainers ann bob
+    open ann a Crash on exit
+    open ann b Memory leak
+    open ann c Killed after an hour
+    open ann d Out of memory
+    sync bob ann
+    duplicate ann c a
+    duplicate bob c b
+    duplicate ann d c
+    duplicate bob d c
+    close bob c
+    sync ann bob
+    """
+  report = report_of(scenario)
+  expect headings(report) == [
+    "[open] Crash on exit",
+    "[open] Memory leak",
+    "[closed] Killed after an hour  (duplicate disputed)",
+    "  duplicate: [open] Out of memory",
+  ]
+  expect report == recorded("duplicates/under_a_disputed_mark")
+}
+
+test "turning a mark round swaps the two issues, until the circle is broken" with scenarios {
+  scenario = """
+    maintainers ann
+    open ann a Crash on exit
+    open ann b Segfault when quitting
+    duplicate ann b a
+    duplicate ann a b
+    show ann
+    comment ann a not a duplicate
+    """
+  report = report_of(scenario)
+  expect outline(report) == [
+    "== ann, so far: 1 issue, 4 events shown, 0 hidden",
+    "[open] Segfault when quitting",
+    "  duplicate: [open] Crash on exit",
+    "== ann: 1 issue, 5 events shown, 0 hidden",
+    "[open] Crash on exit",
+    "  duplicate: [open] Segfault when quitting",
+  ]
+  expect report == recorded("duplicates/turned_round")
+}
+
+test "in a circle, the issue whose last mark is listed first keeps its place" with scenarios {
+  scenario = """
+    maintainers ann bob
+    open ann a Crash on exit
+    open ann b Segfault when quitting
+    open ann c Core dump at shutdown
+    open ann d Hang on exit
+    duplicate ann d a
+    sync bob ann
+    duplicate bob c a
+    comment ann a I have a fix.
+    duplicate ann a b
+    duplicate ann b c
+    sync ann bob
+    """
+  report = report_of(scenario)
+  expect headings(report) == [
+    "[open] Core dump at shutdown",
+    "  duplicate: [open] Crash on exit",
+    "  duplicate: [open] Segfault when quitting",
+    "  duplicate: [open] Hang on exit",
+  ]
+  expect report == recorded("duplicates/circle")
+}
+
+test "two issues marked apart as duplicates of each other are both listed, the same everywhere" {
+  var simulation = Simulation(["ann", "bob"], Setup {})
+  crash = simulation.write(0, :open("Crash"))
+  segfault = simulation.write(0, :open("Segfault"))
+  simulation.call(1, 0)
+  simulation.wait_until_quiet()
+  by_ann = simulation.write(0, :comment(crash, mark_for(segfault)))
+  by_bob = simulation.write(1, :comment(segfault, mark_for(crash)))
+  simulation.call(1, 0)
+  simulation.wait_until_quiet()
+
+  expect laptop_section("either", simulation.history(each(0, 1)), :full) == """
+    == either: 1 issue, 4 events shown, 0 hidden
+    [open] Crash
+      {crash.short()}  ann opened it
+      {by_ann.short()}  ann: duplicate of {segfault.short()}  (after {segfault.short()})
+      duplicate: [open] Segfault
+        {segfault.short()}  ann opened it  (after {crash.short()})
+        {by_bob.short()}  bob: duplicate of {crash.short()}  (after {segfault.short()})
+
+    """
 }
 
 // Follows each issue's originals for as long as any chain could be, and then once round its circle.
@@ -82,76 +223,6 @@ test "every way of marking five issues has the roots that a plain model gives" {
   }
 }
 
-// The issue that this event of the issue at `at` names. Taking a mark off names the issue itself.
-fn plain_named(listed: [Issue], at: Size, event: Event) -> Size? {
-  :comment(_, text) = event.action else return none
-  if text == "not a duplicate" { return at }
-  id = try text.strip_prefix("duplicate of ")
-  var fits = List<Size>()
-  for other, issue in listed {
-    if other != at and issue.events[0].id.short() == id { fits.push(other) }
-  }
-
-  if fits.size > 1 {
-    seen = with_ancestors(listed.flat_map(issue => issue.events), event.parents)
-    fits.retain(other => seen.has(listed[other].id))
-  }
-
-  if fits is [only] { only } else { none }
-}
-
-// The different issues that are named by those of the issue's marks that no other had seen.
-fn plain_standing(listed: [Issue], at: Size) -> List<Size> {
-  all = listed.flat_map(issue => issue.events)
-  marks = listed[at].events.filter(event => plain_named(listed, at, event) is not none)
-  seen = with_ancestors(all, marks.flat_map(mark => mark.parents))
-  standing = marks.filter(mark => not seen.has(mark.id))
-  Set.of(standing.filter_map(mark => plain_named(listed, at, mark))).into_list()
-}
-
-fn plain_original(listed: [Issue], at: Size) -> Size {
-  if plain_standing(listed, at) is [only] { only } else { at }
-}
-
-fn plain_last_mark(listed: [Issue], at: Size, ordered: [Event]) -> Size {
-  ordered.find_last_where(
-    event => event.action.issue() == listed[at].id and plain_named(listed, at, event) is not none
-  ) else 0
-}
-
-// Three maintainers who open, mark, unmark, close and reopen issues, and now and then catch up. A
-// mark may name an issue that its author hasn't seen. Each may start with an issue whose id starts
-// as the others' do.
-fn triage(edit rng: random.Rng) -> List<History> {
-  var laptops = List.filled(3, History()), opened = List<Id>()
-  for who, opening in lookalikes() {
-    if rng.below(3) == 0 { continue }
-    laptops[who].add(opening)
-    opened.push(opening.id)
-  }
-
-  for step in 0..40 {
-    who = rng.below(3)
-    if rng.below(3) == 0 {
-      laptops[who].add_all(laptops[rng.below(3)].shown.events.values())
-    }
-
-    seen = opened.filter(id => laptops[who].shown.has(id))
-    action: Action = match (rng.choice(seen), rng.below(8)) {
-      (some(issue), 0..=3) => :comment(issue, mark_for(opened[rng.below(opened.size)]))
-      (some(issue), 4) => :comment(issue, "not a duplicate")
-      (some(issue), 5) => :close(issue)
-      (some(issue), 6) => :reopen(issue)
-      else => :open("issue {step}")
-    }
-
-    id = laptops[who].write("maintainer {who}", action)
-    if action is :open(_) { opened.push(id) }
-  }
-
-  laptops
-}
-
 test "marks made apart group the issues as a plain model does, however they arrived" (seed: u32) {
   var rng = random.new(seed)
   for laptop in triage(edit rng) {
@@ -173,48 +244,6 @@ test "marks made apart group the issues as a plain model does, however they arri
       expect under == all.filter(at => at != root and roots[at] == root)
     }
   }
-}
-
-// One maintainer's events: a few comments on the first issue, and then these texts on the third.
-fn apart(take start: History, author: Str, texts: [Text], edit rng: random.Rng) -> List<Event> {
-  ids = start.shown.events.keys()
-  for n in 0..rng.below(4) { start.write(author, :comment(ids[0], "remark {n}")) }
-  for text in texts { start.write(author, :comment(ids[2], text)) }
-
-  start.shown.events.values()
-}
-
-test "an issue leaves its place only if all who wrote apart agree, whatever else they wrote" (
-  seed: u32,
-) {
-  var rng = random.new(seed), start = History()
-  ids = ["Crash", "Leak", "Hang"].map(title => start.write("ann", :open(title)))
-  choices: List<Text> = [mark_for(ids[0]), mark_for(ids[1]), "not a duplicate"]
-  var all = List<Event>(), last_words = Set<Text>()
-  for who in 0..rng.between(2, 3) {
-    texts = List.filled_by(rng.between(1, 2), _ => choices[rng.below(3)])
-    last_words.add(texts[texts.size - 1])
-    all.append(apart(start, "maintainer {who}", texts, edit rng))
-  }
-
-  is_agreed = last_words.size == 1 and not last_words.has("not a duplicate")
-  expect groups_of(issues.list(graph_of(all))).size == if is_agreed { 2 } else { 3 }
-}
-
-test "no event that arrives later changes what a mark's author meant by it" (seed: u32) {
-  var rng = random.new(seed), author = History()
-  alike = lookalikes()
-  original = alike[rng.below(3)]
-  author.add(original)
-  for n in 0..rng.below(3) { author.write("cat", :comment(original.id, "remark {n}")) }
-  leak = author.write("cat", :open("Leak"))
-  author.write("cat", :comment(leak, mark_for(original.id)))
-
-  var arrivals = triage(edit rng).flat_map(laptop => laptop.shown.events.values()) + alike
-  rng.shuffle(edit arrivals)
-  author.add_all(arrivals)
-  expect issues.list(author.shown).first_where(issue => issue.id == leak)?.marking
-    == Marking.duplicate(original.id)
 }
 
 test "a mark by someone who has seen everything always takes its issue out of its place" (

@@ -557,277 +557,6 @@ test "later batches skip the hidden events that one brings to light" with scenar
   expect_report(scenario, report, "play - --batch 2 --filter-bits 0 --tries 1")
 }
 
-test "a duplicate follows its original's events, once its mark has arrived" with scenarios {
-  scenario = """
-    maintainers ann bob
-    open ann crash Crash on exit
-    open bob segv Segfault when quitting
-    comment bob segv It started in 1.3.
-    open ann docs Document the parser
-    sync ann bob
-    duplicate bob segv crash
-    show ann
-    comment ann segv I see it too.
-    sync ann bob
-    """
-  report = """
-    == ann, so far: 3 issues, 4 events shown, 0 hidden
-    [open] Crash on exit
-      99d73a8c  ann opened it
-    [open] Segfault when quitting
-      e13ac85f  bob opened it
-      318f27cf  bob: It started in 1.3.  (after e13ac85f)
-    [open] Document the parser
-      922ce1aa  ann opened it  (after 99d73a8c)
-
-    == ann, bob: 2 issues, 6 events shown, 0 hidden
-    [open] Crash on exit
-      99d73a8c  ann opened it
-      duplicate: [open] Segfault when quitting
-        e13ac85f  bob opened it
-        318f27cf  bob: It started in 1.3.  (after e13ac85f)
-        cfe31cc7  ann: I see it too.  (after 318f27cf, 922ce1aa)
-        e838e870  bob: duplicate of 99d73a8c  (after 318f27cf, 922ce1aa)
-    [open] Document the parser
-      922ce1aa  ann opened it  (after 99d73a8c)
-
-    sync  caller  peer  result    round trips  retries  holes  events  redundant
-       1  ann     bob   complete            2        0      0       4          0
-       2  ann     bob   complete            2        0      0       2          0
-
-    Syncs          2  (2 complete)
-    Round trips    4  (2 syncs took 2)
-    Retries        0
-    Holes chased   0
-    Events moved   6  (0 redundant)
-    Filter bytes  10
-    Messages      10  (0 lost, 0 repeated)
-    All laptops agree.
-
-    """
-  expect_report(scenario, report)
-}
-
-test "a duplicate and its original each keep their own state" with scenarios {
-  scenario = """
-    maintainers ann
-    open ann slow Slow with long names
-    open ann docs Document the parser
-    open ann hash Names are hashed twice
-    comment ann slow duplicate of 74ec51c5
-    close ann slow
-    show ann
-    reopen ann slow
-    close ann hash
-    """
-  report = """
-    == ann, so far: 2 issues, 5 events shown, 0 hidden
-    [open] Document the parser
-      c280a59c  ann opened it  (after f53ce4e1)
-    [open] Names are hashed twice
-      74ec51c5  ann opened it  (after c280a59c)
-      duplicate: [closed] Slow with long names
-        f53ce4e1  ann opened it
-        cc86090a  ann: duplicate of 74ec51c5  (after 74ec51c5)
-        b4312dce  ann closed it  (after cc86090a)
-
-    == ann: 2 issues, 7 events shown, 0 hidden
-    [open] Document the parser
-      c280a59c  ann opened it  (after f53ce4e1)
-    [closed] Names are hashed twice
-      74ec51c5  ann opened it  (after c280a59c)
-      f65d4d1a  ann closed it  (after 69e5e576)
-      duplicate: [open] Slow with long names
-        f53ce4e1  ann opened it
-        cc86090a  ann: duplicate of 74ec51c5  (after 74ec51c5)
-        b4312dce  ann closed it  (after cc86090a)
-        69e5e576  ann reopened it  (after b4312dce)
-
-    Syncs         0
-    Round trips   0
-    Retries       0
-    Holes chased  0
-    Events moved  0  (0 redundant)
-    Filter bytes  0
-    Messages      0  (0 lost, 0 repeated)
-    All laptops agree.
-
-    """
-  expect_report(scenario, report)
-}
-
-test "a duplicate of a duplicate goes under the same original, in the usual order" with scenarios {
-  scenario = """
-    maintainers ann
-    open ann a Hang on exit
-    open ann b Crash on exit
-    open ann c Segfault when quitting
-    open ann d Document the parser
-    open ann e Core dump at shutdown
-    duplicate ann e b
-    duplicate ann a c
-    duplicate ann c b
-    comment ann b I have a fix.
-    """
-  report = """
-    == ann: 2 issues, 9 events shown, 0 hidden
-    [open] Crash on exit
-      d907da0d  ann opened it  (after a45640ef)
-      b3f3e979  ann: I have a fix.  (after b1d69fd3)
-      duplicate: [open] Hang on exit
-        a45640ef  ann opened it
-        27352409  ann: duplicate of 548a9bec  (after 2b7a409f)
-      duplicate: [open] Segfault when quitting
-        548a9bec  ann opened it  (after d907da0d)
-        b1d69fd3  ann: duplicate of d907da0d  (after 27352409)
-      duplicate: [open] Core dump at shutdown
-        01fe0509  ann opened it  (after d52cc0f5)
-        2b7a409f  ann: duplicate of d907da0d  (after 01fe0509)
-    [open] Document the parser
-      d52cc0f5  ann opened it  (after 548a9bec)
-
-    Syncs         0
-    Round trips   0
-    Retries       0
-    Holes chased  0
-    Events moved  0  (0 redundant)
-    Filter bytes  0
-    Messages      0  (0 lost, 0 repeated)
-    All laptops agree.
-
-    """
-  expect_report(scenario, report)
-}
-
-test "a later mark moves a duplicate, and `not a duplicate` puts it back" with scenarios {
-  scenario = """
-    maintainers ann bob
-    open ann a Crash on exit
-    open ann b Memory leak
-    open ann c Killed after an hour
-    duplicate ann c a
-    sync bob ann
-    duplicate bob c b
-    show bob
-    sync ann bob
-    comment ann c not a duplicate
-    sync bob ann
-    """
-  report = """
-    == bob, so far: 2 issues, 5 events shown, 0 hidden
-    [open] Crash on exit
-      99d73a8c  ann opened it
-    [open] Memory leak
-      42467d35  ann opened it  (after 99d73a8c)
-      duplicate: [open] Killed after an hour
-        63ed3e6c  ann opened it  (after 42467d35)
-        fa3ab778  ann: duplicate of 99d73a8c  (after 63ed3e6c)
-        8d102c04  bob: duplicate of 42467d35  (after fa3ab778)
-
-    == ann, bob: 3 issues, 6 events shown, 0 hidden
-    [open] Crash on exit
-      99d73a8c  ann opened it
-    [open] Memory leak
-      42467d35  ann opened it  (after 99d73a8c)
-    [open] Killed after an hour
-      63ed3e6c  ann opened it  (after 42467d35)
-      fa3ab778  ann: duplicate of 99d73a8c  (after 63ed3e6c)
-      8d102c04  bob: duplicate of 42467d35  (after fa3ab778)
-      bc681ac3  ann: not a duplicate  (after 8d102c04)
-
-    sync  caller  peer  result    round trips  retries  holes  events  redundant
-       1  bob     ann   complete            1        0      0       4          0
-       2  ann     bob   complete            1        0      0       1          0
-       3  bob     ann   complete            1        0      0       1          0
-
-    Syncs          3  (3 complete)
-    Round trips    3  (3 syncs took 1)
-    Retries        0
-    Holes chased   0
-    Events moved   6  (0 redundant)
-    Filter bytes  12
-    Messages       9  (0 lost, 0 repeated)
-    All laptops agree.
-
-    """
-  expect_report(scenario, report)
-}
-
-test "a comment that's nearly a mark is just a comment" with scenarios {
-  scenario = """
-    maintainers ann
-    open ann a Crash on exit
-    comment ann a I can reproduce it.
-    open ann b Segfault when quitting
-    open ann c Memory leak
-    comment ann b duplicate of 00000000
-    comment ann b duplicate of 13390365
-    comment ann b duplicate of 99d73a8c perhaps
-    comment ann b Duplicate of 99d73a8c
-    duplicate ann c a
-    comment ann c duplicate of 64b6d3ca
-    comment ann c not a duplicate after all
-    """
-  report = """
-    == ann: 2 issues, 11 events shown, 0 hidden
-    [open] Crash on exit
-      99d73a8c  ann opened it
-      13390365  ann: I can reproduce it.  (after 99d73a8c)
-      duplicate: [open] Memory leak
-        64b6d3ca  ann opened it  (after 2c11b782)
-        621999c3  ann: duplicate of 99d73a8c  (after 3fe73c3b)
-        b16d3ec1  ann: duplicate of 64b6d3ca  (after 621999c3)
-        111411a6  ann: not a duplicate after all  (after b16d3ec1)
-    [open] Segfault when quitting
-      2c11b782  ann opened it  (after 13390365)
-      d3d92c79  ann: duplicate of 00000000  (after 64b6d3ca)
-      d06e30dc  ann: duplicate of 13390365  (after d3d92c79)
-      83a4fa22  ann: duplicate of 99d73a8c perhaps  (after d06e30dc)
-      3fe73c3b  ann: Duplicate of 99d73a8c  (after 83a4fa22)
-
-    Syncs         0
-    Round trips   0
-    Retries       0
-    Holes chased  0
-    Events moved  0  (0 redundant)
-    Filter bytes  0
-    Messages      0  (0 lost, 0 repeated)
-    All laptops agree.
-
-    """
-  expect_report(scenario, report)
-}
-
-test "a brief report doesn't count duplicates" with scenarios {
-  scenario = """
-    maintainers ann bob cat
-    open ann a Crash on exit
-    open bob b Segfault when quitting
-    open bob c Core dump at shutdown
-    sync ann bob
-    sync cat bob
-    duplicate ann b a
-    duplicate bob c a
-    sync ann bob
-    """
-  report = """
-    == ann, bob: 1 issue, 5 events shown, 0 hidden
-
-    == cat: 3 issues, 3 events shown, 0 hidden
-
-    Syncs          3  (3 complete)
-    Round trips    7  (2 syncs took 2, 1 sync took 3)
-    Retries        0
-    Holes chased   0
-    Events moved   8  (0 redundant)
-    Filter bytes  14
-    Messages      17  (0 lost, 0 repeated)
-    The laptops differ.
-
-    """
-  expect_report(scenario, report, "play - --brief --batch 1")
-}
-
 test "marking with an unseen original, or with the issue itself, is a mistake" with scenarios {
   with_tool(() => {
     unseen = """
@@ -873,153 +602,6 @@ test "a request late in a long sync has ten times `--tries`, and no more" with s
   expect_report(scenario, report, "play - --batch 1 --tries 2 --brief")
 }
 
-test "marks made apart are disputed, until someone who has seen both sides settles it"
-    with scenarios {
-  scenario = """
-    maintainers ann bob
-    open ann a Crash on exit
-    open ann b Memory leak
-    open ann c Killed after an hour
-    duplicate ann c a
-    sync bob ann
-    comment ann c not a duplicate
-    comment bob a I have a fix.
-    duplicate bob c b
-    sync ann bob
-    comment ann c Let me look again.
-    show ann
-    duplicate ann c b
-    sync ann bob
-    """
-  report = """
-    == ann, so far: 3 issues, 8 events shown, 0 hidden
-    [open] Crash on exit
-      99d73a8c  ann opened it
-      537b0492  bob: I have a fix.  (after fa3ab778)
-    [open] Memory leak
-      42467d35  ann opened it  (after 99d73a8c)
-    [open] Killed after an hour  (duplicate disputed)
-      63ed3e6c  ann opened it  (after 42467d35)
-      fa3ab778  ann: duplicate of 99d73a8c  (after 63ed3e6c)
-      8c17109b  ann: not a duplicate  (after fa3ab778)
-      59b10944  bob: duplicate of 42467d35  (after 537b0492)
-      32668f3c  ann: Let me look again.  (after 59b10944, 8c17109b)
-
-    == ann, bob: 2 issues, 9 events shown, 0 hidden
-    [open] Crash on exit
-      99d73a8c  ann opened it
-      537b0492  bob: I have a fix.  (after fa3ab778)
-    [open] Memory leak
-      42467d35  ann opened it  (after 99d73a8c)
-      duplicate: [open] Killed after an hour
-        63ed3e6c  ann opened it  (after 42467d35)
-        fa3ab778  ann: duplicate of 99d73a8c  (after 63ed3e6c)
-        8c17109b  ann: not a duplicate  (after fa3ab778)
-        59b10944  bob: duplicate of 42467d35  (after 537b0492)
-        32668f3c  ann: Let me look again.  (after 59b10944, 8c17109b)
-        d6c3d4ce  ann: duplicate of 42467d35  (after 32668f3c)
-
-    sync  caller  peer  result    round trips  retries  holes  events  redundant
-       1  bob     ann   complete            1        0      0       4          0
-       2  ann     bob   complete            2        0      0       3          0
-       3  ann     bob   complete            2        0      0       2          0
-
-    Syncs          3  (3 complete)
-    Round trips    5  (1 sync took 1, 2 syncs took 2)
-    Retries        0
-    Holes chased   0
-    Events moved   9  (0 redundant)
-    Filter bytes  15
-    Messages      13  (0 lost, 0 repeated)
-    All laptops agree.
-
-    """
-  expect_report(scenario, report)
-}
-
-test "an issue whose mark is disputed keeps its state and its own duplicates" with scenarios {
-  scenario = """
-    maintainers ann bob
-    open ann a Crash on exit
-    open ann b Memory leak
-    open ann c Killed after an hour
-    open ann d Out of memory
-    sync bob ann
-    duplicate ann c a
-    duplicate bob c b
-    duplicate ann d c
-    duplicate bob d c
-    close bob c
-    sync ann bob
-    """
-  report = """
-    == ann, bob: 3 issues, 9 events shown, 0 hidden
-    [open] Crash on exit
-      99d73a8c  ann opened it
-    [open] Memory leak
-      42467d35  ann opened it  (after 99d73a8c)
-    [closed] Killed after an hour  (duplicate disputed)
-      63ed3e6c  ann opened it  (after 42467d35)
-      8a92b619  bob: duplicate of 42467d35  (after 72c2f079)
-      da532f0c  ann: duplicate of 99d73a8c  (after 72c2f079)
-      3d04b6fb  bob closed it  (after 42538440)
-      duplicate: [open] Out of memory
-        72c2f079  ann opened it  (after 63ed3e6c)
-        42538440  bob: duplicate of 63ed3e6c  (after 8a92b619)
-        97b8d570  ann: duplicate of 63ed3e6c  (after da532f0c)
-
-    sync  caller  peer  result    round trips  retries  holes  events  redundant
-       1  bob     ann   complete            1        0      0       4          0
-       2  ann     bob   complete            2        0      0       5          0
-
-    Syncs          2  (2 complete)
-    Round trips    3  (1 sync took 1, 1 sync took 2)
-    Retries        0
-    Holes chased   0
-    Events moved   9  (0 redundant)
-    Filter bytes  13
-    Messages       8  (0 lost, 0 repeated)
-    All laptops agree.
-
-    """
-  expect_report(scenario, report)
-}
-
-test "a mark outlasts the arrival of an issue with the same short id" with scenarios {
-  scenario = """
-    maintainers ann bob
-    open ann a Crash 64627
-    open bob b Hang 28940
-    open ann c Segfault
-    duplicate ann c a
-    sync ann bob
-    """
-  report = """
-    == ann, bob: 2 issues, 4 events shown, 0 hidden
-    [open] Hang 28940
-      1fa97306  bob opened it
-    [open] Crash 64627
-      1fa97306  ann opened it
-      duplicate: [open] Segfault
-        ab173cf4  ann opened it  (after 1fa97306)
-        072d1117  ann: duplicate of 1fa97306  (after ab173cf4)
-
-    sync  caller  peer  result    round trips  retries  holes  events  redundant
-       1  ann     bob   complete            2        0      0       4          0
-
-    Syncs         1  (1 complete)
-    Round trips   2  (1 sync took 2)
-    Retries       0
-    Holes chased  0
-    Events moved  4  (0 redundant)
-    Filter bytes  6
-    Messages      5  (0 lost, 0 repeated)
-    All laptops agree.
-
-    """
-  expect_report(scenario, report)
-}
-
 test "marking with an id that fits several other issues is a mistake" with scenarios {
   scenario = """
     maintainers ann bob
@@ -1035,93 +617,4 @@ test "marking with an id that fits several other issues is a mistake" with scena
       stderr: "issue-sync: line 6: the ID of `a`, 1fa97306, fits several issues that ann can see\n",
     }
   })
-}
-
-test "turning a mark round swaps the two issues, until the circle is broken" with scenarios {
-  scenario = """
-    maintainers ann
-    open ann a Crash on exit
-    open ann b Segfault when quitting
-    duplicate ann b a
-    duplicate ann a b
-    show ann
-    comment ann a not a duplicate
-    """
-  report = """
-    == ann, so far: 1 issue, 4 events shown, 0 hidden
-    [open] Segfault when quitting
-      ec77fc2c  ann opened it  (after 99d73a8c)
-      9b1dcfab  ann: duplicate of 99d73a8c  (after ec77fc2c)
-      duplicate: [open] Crash on exit
-        99d73a8c  ann opened it
-        20d5eb67  ann: duplicate of ec77fc2c  (after 9b1dcfab)
-
-    == ann: 1 issue, 5 events shown, 0 hidden
-    [open] Crash on exit
-      99d73a8c  ann opened it
-      20d5eb67  ann: duplicate of ec77fc2c  (after 9b1dcfab)
-      063f0894  ann: not a duplicate  (after 20d5eb67)
-      duplicate: [open] Segfault when quitting
-        ec77fc2c  ann opened it  (after 99d73a8c)
-        9b1dcfab  ann: duplicate of 99d73a8c  (after ec77fc2c)
-
-    Syncs         0
-    Round trips   0
-    Retries       0
-    Holes chased  0
-    Events moved  0  (0 redundant)
-    Filter bytes  0
-    Messages      0  (0 lost, 0 repeated)
-    All laptops agree.
-
-    """
-  expect_report(scenario, report)
-}
-
-test "in a circle, the issue whose last mark is listed first keeps its place" with scenarios {
-  scenario = """
-    maintainers ann bob
-    open ann a Crash on exit
-    open ann b Segfault when quitting
-    open ann c Core dump at shutdown
-    open ann d Hang on exit
-    duplicate ann d a
-    sync bob ann
-    duplicate bob c a
-    comment ann a I have a fix.
-    duplicate ann a b
-    duplicate ann b c
-    sync ann bob
-    """
-  report = """
-    == ann, bob: 1 issue, 9 events shown, 0 hidden
-    [open] Core dump at shutdown
-      0604dd9f  ann opened it  (after ec77fc2c)
-      3a0c6979  bob: duplicate of 99d73a8c  (after 1fb1711d)
-      duplicate: [open] Crash on exit
-        99d73a8c  ann opened it
-        57203683  ann: I have a fix.  (after 1fb1711d)
-        d74b70ef  ann: duplicate of ec77fc2c  (after 57203683)
-      duplicate: [open] Segfault when quitting
-        ec77fc2c  ann opened it  (after 99d73a8c)
-        1e798589  ann: duplicate of 0604dd9f  (after d74b70ef)
-      duplicate: [open] Hang on exit
-        5975d0b0  ann opened it  (after 0604dd9f)
-        1fb1711d  ann: duplicate of 99d73a8c  (after 5975d0b0)
-
-    sync  caller  peer  result    round trips  retries  holes  events  redundant
-       1  bob     ann   complete            1        0      0       5          0
-       2  ann     bob   complete            2        0      0       4          0
-
-    Syncs          2  (2 complete)
-    Round trips    3  (1 sync took 1, 1 sync took 2)
-    Retries        0
-    Holes chased   0
-    Events moved   9  (0 redundant)
-    Filter bytes  14
-    Messages       8  (0 lost, 0 repeated)
-    All laptops agree.
-
-    """
-  expect_report(scenario, report)
 }

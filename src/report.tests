@@ -1,5 +1,4 @@
 import ./laptop { Settings }
-import ./marks { mark_for }
 import ./simulation { Faults, Setup }
 import ./workload { Workload }
 
@@ -82,29 +81,6 @@ test "an issue that's closed and reopened is listed as open, with both events" {
     "  {close.short()}  bob closed it  (after {crash.short()})",
     "  {reopen.short()}  cat reopened it  (after {close.short()})",
   ]
-}
-
-test "two issues marked apart as duplicates of each other are both listed, the same everywhere" {
-  var simulation = Simulation(["ann", "bob"], Setup {})
-  crash = simulation.write(0, :open("Crash"))
-  segfault = simulation.write(0, :open("Segfault"))
-  simulation.call(1, 0)
-  simulation.wait_until_quiet()
-  by_ann = simulation.write(0, :comment(crash, mark_for(segfault)))
-  by_bob = simulation.write(1, :comment(segfault, mark_for(crash)))
-  simulation.call(1, 0)
-  simulation.wait_until_quiet()
-
-  expect laptop_section("either", simulation.history(each(0, 1)), :full) == """
-    == either: 1 issue, 4 events shown, 0 hidden
-    [open] Crash
-      {crash.short()}  ann opened it
-      {by_ann.short()}  ann: duplicate of {segfault.short()}  (after {segfault.short()})
-      duplicate: [open] Segfault
-        {segfault.short()}  ann opened it  (after {crash.short()})
-        {by_bob.short()}  bob: duplicate of {crash.short()}  (after {segfault.short()})
-
-    """
 }
 
 test "laptops that show the same events still differ if one has another hidden" {
