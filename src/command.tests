@@ -36,3 +36,16 @@ pub fn counts(report: Str) -> List<Str> { report.lines().filter(line => line.sta
 pub fn outline(report: Str) -> List<Str> {
   report.lines().filter(line => line.starts_with("== ") or is_heading(line))
 }
+
+// One column of the table of syncs.
+pub fn column(report: Str, title: Str) -> List<Str> {
+  table_text = report.split_text("\n\n").first_where(part => part.starts_with("sync  caller"))
+    else panic("the report has no table of syncs")
+  rows = table_text.lines().map(row => cells(row))
+  at = rows[0].find(title) else panic("no column has that title")
+  rows[1..].map(row => row[at])
+}
+
+fn cells(row: Str) -> List<Str> {
+  row.split_text("  ").map(cell => cell.trim()).filter(cell => not cell.is_empty())
+}

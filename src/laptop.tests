@@ -1,4 +1,6 @@
 import random
+import server/scenarios
+import ./command { column, counts, recorded, report_of }
 
 // A laptop that has opened this many issues.
 fn laptop(address: Address, issue_count: Size, settings: Settings = Settings {}) -> Laptop {
@@ -97,6 +99,24 @@ test "a hello that's repeated after its sync brings what the peer has written si
   late = bob.write("bob", :open("late"))
   expect ann.receive(sent_by(bob.receive(hello))) is :nothing
   expect ann.history.shown.has(late)
+}
+
+test "a repeated hello brings a newer announcement in the middle of a chase" with scenarios {
+  scenario = """
+    maintainers ann bob
+    open bob docs Docs are stale
+    open ann crash Crash on start
+    comment ann crash one
+    comment ann crash two
+    call bob ann
+    wait 60
+    comment ann crash three
+    wait
+    """
+  report = report_of(scenario, "--filter-bits 0 --repeat 100")
+  expect counts(report) == ["== ann, bob: 2 issues, 5 events shown, 0 hidden"]
+  expect column(report, "redundant") == ["17"]
+  expect report == recorded("syncs/repeated_hello")
 }
 
 test "a sync survives its peer forgetting, and leaves out what's written after the hello" {

@@ -1,4 +1,7 @@
+import server/scenarios { CommandResult, run_command }
+import ./command { outline, recorded, report_of }
 import ./issues
+import ./main { with_tool }
 
 fn played(lines: [Str]) -> (Simulation, Text) {
   var output = ""
@@ -89,6 +92,81 @@ test "`duplicate` needs two different issues that its author can see" {
     line_number: 4,
     problem: "bob can't see `a` yet",
   }
+}
+
+test "marking with an unseen original, or with the issue itself, is a mistake" with scenarios {
+  with_tool(() => {
+    unseen = """
+      maintainers ann bob
+      open ann crash Crash on exit
+      open bob segv Segfault when quitting
+      duplicate bob segv crash
+      """
+    expect run_command("play -", input: unseen)
+      == CommandResult { exit_code: 1, stderr: "issue-sync: line 4: bob can't see `crash` yet\n" }
+
+    itself = """
+      maintainers ann
+      open ann crash Crash on exit
+      duplicate ann crash crash
+      """
+    expect run_command("play -", input: itself) == CommandResult {
+      exit_code: 1,
+      stderr: "issue-sync: line 3: an issue can't be a duplicate of itself\n",
+    }
+  })
+}
+
+test "marking with an id that fits several other issues is a mistake" with scenarios {
+  scenario = """
+    maintainers ann bob
+    open ann a Crash 64627
+    open bob b Hang 28940
+    open ann c Segfault
+    sync ann bob
+    duplicate ann c a
+    """
+  with_tool(() => {
+    expect run_command("play -", input: scenario) == CommandResult {
+      exit_code: 1,
+      stderr: "issue-sync: line 6: the ID of `a`, 1fa97306, fits several issues that ann can see\n",
+    }
+  })
+}
+
+test "`duplicate` marks its issue with just that original, or else is a mistake" {
+  // The ids of `a` and `b` start alike.
+  var lines: List<Str> = [
+    "maintainers ann bob",
+    "open ann a Crash 64627",
+    "open bob b Hang 28940",
+    "open ann c Leak",
+  ]
+  (has_synced, label, original) = each(
+    (false, "c", "a"),
+    (false, "a", "c"),
+    (true, "a", "b"),
+    (true, "b", "a"),
+    (true, "a", "c"),
+    (true, "c", "a"),
+    (true, "c", "b"),
+  )
+  if has_synced { lines.push("sync ann bob") }
+  step = "duplicate ann {label} {original}"
+  if has_synced and label == "c" {
+    expect played(lines + [step]) fails Mistake { line_number: 6, .. }
+    return
+  }
+
+  listed = issues.list(played(lines + [step, "sync ann bob"]).0.history(each(0, 1)).shown)
+  labels = Map.of_pairs([("Crash 64627", "a"), ("Hang 28940", "b"), ("Leak", "c")])
+  label_of = Map.of(listed, issue => (issue.id, labels[issue.title]))
+  marked = listed.filter_map(issue => {
+    :duplicate(id) = issue.marking else return none
+    "{label_of[issue.id]} of {label_of[id]}"
+  })
+
+  expect marked == ["{label} of {original}"]
 }
 
 const readme: [u8] = embed "../README.md"
@@ -190,37 +268,31 @@ test "a remark after any step is refused, unless it's part of a title or a comme
   }
 }
 
-test "`duplicate` marks its issue with just that original, or else is a mistake" {
-  // The ids of `a` and `b` start alike.
-  var lines: List<Str> = [
-    "maintainers ann bob",
-    "open ann a Crash 64627",
-    "open bob b Hang 28940",
-    "open ann c Leak",
-  ]
-  (has_synced, label, original) = each(
-    (false, "c", "a"),
-    (false, "a", "c"),
-    (true, "a", "b"),
-    (true, "b", "a"),
-    (true, "a", "c"),
-    (true, "c", "a"),
-    (true, "c", "b"),
-  )
-  if has_synced { lines.push("sync ann bob") }
-  step = "duplicate ann {label} {original}"
-  if has_synced and label == "c" {
-    expect played(lines + [step]) fails Mistake { line_number: 6, .. }
-    return
-  }
+test "a remark after the maintainers is refused, and doesn't name laptops" with scenarios {
+  with_tool(() => {
+    expect run_command("play -", input: "maintainers ann bob # team") == CommandResult {
+      exit_code: 1,
+      stderr: "issue-sync: line 1: `#` can't be a name, since it starts with `#`\n",
+    }
 
-  listed = issues.list(played(lines + [step, "sync ann bob"]).0.history(each(0, 1)).shown)
-  labels = Map.of_pairs([("Crash 64627", "a"), ("Hang 28940", "b"), ("Leak", "c")])
-  label_of = Map.of(listed, issue => (issue.id, labels[issue.title]))
-  marked = listed.filter_map(issue => {
-    :duplicate(id) = issue.marking else return none
-    "{label_of[issue.id]} of {label_of[id]}"
+    scenario = "# Our team\nmaintainers ann bob #team\nopen ann crash Crash on start\n"
+    expect run_command("play -", input: scenario) == CommandResult {
+      exit_code: 1,
+      stderr: "issue-sync: line 2: `#team` can't be a name, since it starts with `#`\n",
+    }
   })
+}
 
-  expect marked == ["{label} of {original}"]
+test "a `#` inside a name, or in a label, a title or a comment, is plain text" with scenarios {
+  scenario = """
+    maintainers ann c#dev
+    open c#dev #2 Same as #1
+    comment c#dev #2 # not a remark
+    sync ann c#dev
+    """
+  report = report_of(scenario)
+  expect outline(report)
+    == ["== ann, c#dev: 1 issue, 2 events shown, 0 hidden", "[open] Same as #1"]
+  expect report.contains("c#dev: # not a remark")
+  expect report == recorded("scenarios/hash_signs")
 }
