@@ -150,6 +150,46 @@ test "a sync that's cut short hides nothing, and the next carries on" with scena
   expect report == recorded("batches/cut_short")
 }
 
+test "a caller that forgets midway keeps what it got" with scenarios {
+  scenario = """
+    maintainers ann bob
+    open ann a Crash on exit
+    comment ann a Note 1
+    comment ann a Note 2
+    comment ann a Note 3
+    comment ann a Note 4
+    call bob ann
+    wait 60
+    forget bob
+    wait
+    show bob
+    sync bob ann
+    """
+  report = report_of(scenario, "--batch 2")
+  expect column(report, "result") == ["forgotten", "complete"]
+  expect column(report, "events") == ["2", "3"]
+  expect report == recorded("batches/caller_forgets")
+}
+
+test "a peer that forgets midway is reminded, and carries on" with scenarios {
+  scenario = """
+    maintainers ann bob
+    open ann a Crash on exit
+    comment ann a Note 1
+    comment ann a Note 2
+    comment ann a Note 3
+    comment ann a Note 4
+    comment ann a Note 5
+    comment ann a Note 6
+    call bob ann
+    wait 60
+    forget ann
+    """
+  report = report_of(scenario, "--batch 2 --trace --brief")
+  expect report.count("bob -> ann  hello") == 2 and report.contains("(1 sync took 5)")
+  expect report == recorded("batches/peer_forgets")
+}
+
 test "a request late in a long sync has ten times `--tries`, and no more" with scenarios {
   notes = List.filled_by(39, n => "comment ann a Note {n + 1}\n").join("")
   scenario =

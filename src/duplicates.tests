@@ -178,6 +178,27 @@ test "in a circle, the issue whose last mark is listed first keeps its place" wi
   expect report == recorded("duplicates/circle")
 }
 
+test "a circle that's made apart isn't disputed" with scenarios {
+  scenario = """
+    maintainers ann bob
+    open ann a Crash on exit
+    open ann b Segfault when quitting
+    open ann c Document the parser
+    sync bob ann
+    comment ann c I have a draft.
+    duplicate ann a b
+    duplicate bob b a
+    sync ann bob
+    """
+  report = report_of(scenario)
+  expect headings(report) == [
+    "[open] Segfault when quitting",
+    "  duplicate: [open] Crash on exit",
+    "[open] Document the parser",
+  ]
+  expect report == recorded("duplicates/circle_made_apart")
+}
+
 test "two issues marked apart as duplicates of each other are both listed, the same everywhere" {
   var simulation = Simulation(["ann", "bob"], Setup {})
   crash = simulation.write(0, :open("Crash"))

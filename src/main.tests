@@ -1,6 +1,7 @@
 // The command line, the trace and the exit codes. These tests run the real main on a simulated
 // machine.
 import server/scenarios { CommandResult, run_command, start_command }
+import ./command { column, counts, recorded }
 
 const two_branches = """
   maintainers ann bob
@@ -71,6 +72,25 @@ test "a trace shows an event concealed, its descendants hidden, and the hole cha
   })
 }
 
+test "a trace shows a concealed chain chased, one event in each round trip" with scenarios {
+  scenario = """
+    maintainers ann bob
+    open ann a Crash on exit
+    sync bob ann
+    comment ann a I can reproduce it.
+    comment ann a I have a fix.
+    comment bob a It began with 2.1.
+    sync bob ann
+    """
+  with_tool(() => {
+    scenarios.write_file("team/week.txt", scenario)
+    result = run_command("play team/week.txt --filter-bits 0 --trace")
+    expect column(result.stdout, "round trips") == ["1", "3"]
+    expect column(result.stdout, "holes") == ["0", "2"]
+    expect result == CommandResult { stdout: recorded("syncs/concealed_chain") }
+  })
+}
+
 test "a trace says which messages leave events waiting" with scenarios {
   with_tool(() => {
     printed = run_command("play in --batch 1 --trace").stdout
@@ -109,6 +129,15 @@ test "makes up a run of the size that's asked for" with scenarios {
   })
 }
 
+test "a seed gives the same made-up run as ever, with every fault at once" with scenarios {
+  faults = "--loss 20 --repeat 20 --forget 30 --filter-bits 1"
+  with_tool(() => {
+    result = run_command("random --seed 3 --events 8 --syncs 4 {faults} --batch 2")
+    expect counts(result.stdout) == ["== ann, bob, cat: 2 issues, 8 events shown, 0 hidden"]
+    expect result == CommandResult { stdout: recorded("syncs/rough_random_run") }
+  })
+}
+
 test "a mistake in the scenario exits with 1, after what was printed before it" with scenarios {
   with_tool(() => {
     expect run_command("play -", input: "maintainers ann\nshow ann\nshow bob") == CommandResult {
@@ -121,8 +150,10 @@ test "a mistake in the scenario exits with 1, after what was printed before it" 
 
 test "a wrong option or an unreadable scenario exits with 2" with scenarios {
   with_tool(() => {
-    expect run_command("play x")
-      == CommandResult { exit_code: 2, stderr: "issue-sync: \"x\": no such file or folder\n" }
+    expect run_command("play missing.txt") == CommandResult {
+      exit_code: 2,
+      stderr: "issue-sync: \"missing.txt\": no such file or folder\n",
+    }
 
     scenarios.write_file("binary", [u8(0xff)])
     expect run_command("play binary")

@@ -92,6 +92,28 @@ test "a comment that's nearly a mark is just a comment" with scenarios {
   expect report == recorded("marks/nearly_marks")
 }
 
+test "a comment becomes a mark when its original arrives" with scenarios {
+  scenario = """
+    maintainers ann bob
+    open ann a Crash on exit
+    open bob b Segfault   when  quitting
+    comment bob b duplicate of 99d73a8c
+    show bob
+    sync bob ann
+    show bob
+    """
+  report = report_of(scenario, "--brief")
+  expect outline(report) == [
+    "== bob, so far: 1 issue, 2 events shown, 0 hidden",
+    "[open] Segfault when quitting",
+    "== bob, so far: 1 issue, 3 events shown, 0 hidden",
+    "[open] Crash on exit",
+    "  duplicate: [open] Segfault when quitting",
+    "== ann, bob: 1 issue, 3 events shown, 0 hidden",
+  ]
+  expect report == recorded("marks/original_arrives")
+}
+
 test "a title isn't a mark" {
   crash = Event([], "ann", :open("Crash"))
   expect marks_among([crash, Event([crash.id], "ann", :open(mark_for(crash.id)))]).is_empty()
@@ -168,6 +190,27 @@ test "a mark outlasts the arrival of an issue with the same short id" with scena
   expect headings(report)
     == ["[open] Hang 28940", "[open] Crash 64627", "  duplicate: [open] Segfault"]
   expect report == recorded("marks/same_short_id")
+}
+
+test "an ID that fits its own issue and one other names that other" with scenarios {
+  scenario = """
+    maintainers ann bob
+    open ann a Crash 64627
+    open bob b Hang 28940
+    open ann c Memory leak
+    sync ann bob
+    duplicate bob b a
+    duplicate ann a c
+    comment bob a not a duplicate
+    sync ann bob
+    """
+  report = report_of(scenario)
+  expect headings(report) == [
+    "[open] Crash 64627  (duplicate disputed)",
+    "  duplicate: [open] Hang 28940",
+    "[open] Memory leak",
+  ]
+  expect report == recorded("marks/own_short_id")
 }
 
 test "a mark that follows no issue that it fits counts only while it fits just one other" {
