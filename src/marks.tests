@@ -178,25 +178,27 @@ test "an issue leaves its place only if all who wrote apart agree, whatever else
 }
 
 test "a mark outlasts the arrival of an issue with the same short id" with scenarios {
+  [crash, hang, _] = lookalikes()
   scenario = """
     maintainers ann bob
-    open ann a Crash 64627
-    open bob b Hang 28940
+    {crash.step}
+    {hang.step}
     open ann c Segfault
     duplicate ann c a
     sync ann bob
     """
   report = report_of(scenario)
   expect headings(report)
-    == ["[open] Hang 28940", "[open] Crash 64627", "  duplicate: [open] Segfault"]
+    == ["[open] {hang.title}", "[open] {crash.title}", "  duplicate: [open] Segfault"]
   expect report == recorded("marks/same_short_id")
 }
 
 test "an ID that fits its own issue and one other names that other" with scenarios {
+  [crash, hang, _] = lookalikes()
   scenario = """
     maintainers ann bob
-    open ann a Crash 64627
-    open bob b Hang 28940
+    {crash.step}
+    {hang.step}
     open ann c Memory leak
     sync ann bob
     duplicate bob b a
@@ -206,26 +208,24 @@ test "an ID that fits its own issue and one other names that other" with scenari
     """
   report = report_of(scenario)
   expect headings(report) == [
-    "[open] Crash 64627  (duplicate disputed)",
-    "  duplicate: [open] Hang 28940",
+    "[open] {crash.title}  (duplicate disputed)",
+    "  duplicate: [open] {hang.title}",
     "[open] Memory leak",
   ]
   expect report == recorded("marks/own_short_id")
 }
 
 test "a mark that follows no issue that it fits counts only while it fits just one other" {
-  // These two were found by a search for ids that start alike.
-  (crash, hang) = (Event([], "ann", :open("Crash 64627")), Event([], "bob", :open("Hang 28940")))
-  expect crash.id.short() == hang.id.short()
-
+  [crash, hang, _] = lookalikes()
+  (first, second) = (crash.opening, hang.opening)
   leak = Event([], "cat", :open("Leak"))
-  mark = Event([leak.id], "cat", :comment(leak.id, mark_for(crash.id)))
+  mark = Event([leak.id], "cat", :comment(leak.id, mark_for(first.id)))
   expect marks_among([leak, mark]).is_empty()
-  expect marks_among([leak, mark, crash]) == [("Leak", "Crash 64627")]
-  expect marks_among([leak, mark, crash, hang]).is_empty()
+  expect marks_among([leak, mark, first]) == [("Leak", crash.title)]
+  expect marks_among([leak, mark, first, second]).is_empty()
 
-  fits_its_own = Event([hang.id], "bob", :comment(hang.id, mark_for(crash.id)))
-  expect marks_among([crash, hang, fits_its_own]) == [("Hang 28940", "Crash 64627")]
+  fits_its_own = Event([second.id], "bob", :comment(second.id, mark_for(first.id)))
+  expect marks_among([first, second, fits_its_own]) == [(hang.title, crash.title)]
 }
 
 // Three maintainers who open, mark, unmark, close and reopen issues, and now and then catch up. A
@@ -233,10 +233,10 @@ test "a mark that follows no issue that it fits counts only while it fits just o
 // as the others' do.
 pub fn triage(edit rng: random.Rng) -> List<History> {
   var laptops = List.filled(3, History()), opened = List<Id>()
-  for who, opening in lookalikes() {
+  for who, alike in lookalikes() {
     if rng.below(3) == 0 { continue }
-    laptops[who].add(opening)
-    opened.push(opening.id)
+    laptops[who].add(alike.opening)
+    opened.push(alike.opening.id)
   }
 
   for step in 0..40 {
@@ -263,7 +263,7 @@ pub fn triage(edit rng: random.Rng) -> List<History> {
 
 test "no event that arrives later changes what a mark's author meant by it" (seed: u32) {
   var rng = random.new(seed), author = History()
-  alike = lookalikes()
+  alike = lookalikes().map(issue => issue.opening)
   original = alike[rng.below(3)]
   author.add(original)
   for n in 0..rng.below(3) { author.write("cat", :comment(original.id, "remark {n}")) }

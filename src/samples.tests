@@ -58,7 +58,24 @@ pub fn graph_of(arrivals: [Event]) -> Graph {
   history.shown
 }
 
-// Three openings whose ids all start with 706ba8e1. They were found by a search.
-pub fn lookalikes() -> List<Event> {
-  [71644, 2753891, 8492692].map(n => Event([], "ann", :open("Crash {n}")))
+// Three `open` steps, whose ids all start with 1fa97306 if each is its author's first event. They
+// were found by a search. The scripts use them too.
+const lookalike_steps: [u8] = embed "../test/lookalikes.txt"
+
+pub data Lookalike { step: Text, title: Text, opening: Event }
+
+// Ann's issue `a`, Bob's `b` and Cat's `c`.
+pub fn lookalikes() -> [Lookalike; 3] {
+  steps = lookalike_steps.utf8_lossy()
+  [a, b, c] = steps.lines().map(step => {
+    words = step.words().list()
+    title = words[3..].join(" ")
+    Lookalike { step, title, opening: Event([], words[1], :open(title)) }
+  }) else panic("there are three steps")
+
+  [a, b, c]
+}
+
+test "the lookalikes have the same short id" {
+  expect lookalikes().all(alike => alike.opening.id.short() == "1fa97306")
 }

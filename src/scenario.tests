@@ -2,6 +2,7 @@ import server/scenarios { CommandResult, run_command }
 import ./command { outline, recorded, report_of }
 import ./issues
 import ./main { with_tool }
+import ./samples { lookalikes }
 
 fn played(lines: [Str]) -> (Simulation, Text) {
   var output = ""
@@ -118,10 +119,11 @@ test "marking with an unseen original, or with the issue itself, is a mistake" w
 }
 
 test "marking with an id that fits several other issues is a mistake" with scenarios {
+  [crash, hang, _] = lookalikes()
   scenario = """
     maintainers ann bob
-    open ann a Crash 64627
-    open bob b Hang 28940
+    {crash.step}
+    {hang.step}
     open ann c Segfault
     sync ann bob
     duplicate ann c a
@@ -135,13 +137,8 @@ test "marking with an id that fits several other issues is a mistake" with scena
 }
 
 test "`duplicate` marks its issue with just that original, or else is a mistake" {
-  // The ids of `a` and `b` start alike.
-  var lines: List<Str> = [
-    "maintainers ann bob",
-    "open ann a Crash 64627",
-    "open bob b Hang 28940",
-    "open ann c Leak",
-  ]
+  [crash, hang, _] = lookalikes()
+  var lines: List<Str> = ["maintainers ann bob", crash.step, hang.step, "open ann c Leak"]
   (has_synced, label, original) = each(
     (false, "c", "a"),
     (false, "a", "c"),
@@ -159,7 +156,7 @@ test "`duplicate` marks its issue with just that original, or else is a mistake"
   }
 
   listed = issues.list(played(lines + [step, "sync ann bob"]).0.history(each(0, 1)).shown)
-  labels = Map.of_pairs([("Crash 64627", "a"), ("Hang 28940", "b"), ("Leak", "c")])
+  labels = Map.of_pairs([(crash.title, "a"), (hang.title, "b"), ("Leak", "c")])
   label_of = Map.of(listed, issue => (issue.id, labels[issue.title]))
   marked = listed.filter_map(issue => {
     :duplicate(id) = issue.marking else return none

@@ -32,14 +32,14 @@ expect_one_group 'a chain into a circle' 'n < 99999 ? n + 1 : 50000' 50000
 
 # Ann marks them all with an ID that turns out to fit an issue of Bob's too, and she and Cat
 # disagree about every tenth. The limit catches a search of the ancestry for each mark.
+{ echo 'maintainers ann bob cat'; head -n 2 "$(dirname "$0")/lookalikes.txt"; } > scenario
 awk 'BEGIN {
-  print "maintainers ann bob cat\nopen ann a Crash 64627\nopen bob b Hang 28940"
   for (n = 0; n < 100000; n++) print "open ann " n " Leak " n
   print "sync cat ann"
   for (n = 0; n < 100000; n++) print "duplicate ann " n " a"
   for (n = 0; n < 100000; n += 10) print "comment cat " n " not a duplicate"
   print "sync cat ann\nsync bob ann\nsync cat ann"
-}' > scenario
+}' >> scenario
 timeout 15 "$PROGRAM" play scenario > out || { echo "rivals: failed, or took over 15 s"; exit 1; }
 grep -q '^== ann, bob, cat: 10,002 issues, ' out \
   && [ "$(grep -c '^\[open\] Leak [0-9]*0  (duplicate disputed)$' out)" = 10000 ] \
