@@ -1,17 +1,8 @@
 import ./laptop { Settings }
-
-// Two laptops that have opened this many issues each, and never met.
-fn diverged(issue_counts: [Size; 2], settings: Settings) -> Network {
-  var network = Network(2, settings)
-  for at, count in issue_counts {
-    for n in 0..count { network.write(at, "maintainer {at}", :open("issue {n}")) }
-  }
-
-  network
-}
+import ./simulation { diverged_network }
 
 fn round_trips(issue_counts: [Size; 2], settings: Settings) -> Int? {
-  var network = diverged(issue_counts, settings)
+  var network = diverged_network(issue_counts, settings)
   run(edit network, 0, 1)?.round_trips
 }
 
