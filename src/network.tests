@@ -216,32 +216,53 @@ fn World.usual_round_trips(self, caller: Who, peer: Who) -> Int {
   )
 }
 
-// Runs one sync alone. It may take the usual round trips, and one more for each mistaken match on
-// the side that has more of them. No event is sent to a laptop that shows it. Returns how many were
-// sent to one that had them hidden.
-fn World.check_cost_of_sync(edit self, caller: Who, peer: Who) -> Int {
-  var round_trips = 0, most_mistakes = 0, sent_again = 0
-  usual = @usual_round_trips(caller, peer)
+// What an onlooker saw of a sync that ran alone.
+data LoneSync {
+  round_trips: Int = 0,
+  // The mistaken matches of whichever filter made more.
+  most_mistakes: Int = 0,
+  // How many events were sent to a laptop that had them hidden.
+  sent_again: Int = 0,
+  // What it brought the caller, batch by batch.
+  brought: List<Id> = [],
+}
+
+// Runs one sync alone, in which the peer may forget after some round trips. It has to complete,
+// send no event to a laptop that shows it, and ask for none that has arrived.
+fn World.sync_alone(edit self, caller: Who, peer: Who, forgets_after: Int? = none) -> LoneSync {
+  var seen = LoneSync {}
   @step(:call(caller, peer))
   while @network.in_flight.keys() is [packet] {
     message = @network.in_flight[packet]
-    shown = Set.of(@shown(message.to))
-    expect message.events.all(event => not shown.has(event.id))
+    ids = message.events.map(event => event.id)
+    expect not Set.of(@shown(message.to)).has_any(Set.of(ids)) and Set.of(ids).size == ids.size
     expect message.wanted.all(id => not @arrived[message.from].has(id))
-    sent_again += message.events.count(event => @arrived[message.to].has(event.id))
-    expect Set.of(message.events.map(event => event.id)).size == message.events.size
+    seen.sent_again += ids.count(id => @arrived[message.to].has(id))
     if message.kind is :hello(summary) | :welcome(summary) {
       lacking = @shown(message.to).filter(id => not @arrived[message.from].has(id))
-      most_mistakes = max(most_mistakes, lacking.count(id => summary.gained.matches(id)))
+      seen.most_mistakes = max(seen.most_mistakes, lacking.count(id => summary.gained.matches(id)))
     }
 
-    if message.kind is :welcome(_) | :answer { round_trips += 1 }
+    if message.kind is :welcome(_) | :answer {
+      seen.round_trips += 1
+      seen.brought.extend(ids.sorted())
+      if seen.round_trips == forgets_after { @step(:forget(peer)) }
+    }
+
     @deliver(packet)
   }
 
   expect @completed.has(@owed_to_peer.size - 1)
-  expect round_trips <= usual + most_mistakes
-  sent_again
+  seen
+}
+
+// A lone sync may take the usual round trips, and one more for each mistaken match on the side that
+// has more of them. Returns how many events were sent to a laptop that had them hidden.
+fn World.check_cost_of_sync(edit self, caller: Who, peer: Who) -> Int {
+  usual = @usual_round_trips(caller, peer)
+  seen = @sync_alone(caller, peer)
+  expect seen.round_trips <= usual + seen.most_mistakes
+  seen.sent_again
 }
 
 test "on a working network, a mistaken match costs a round trip at most, and nothing comes twice" (
@@ -345,33 +366,6 @@ test "a lone sync costs no more after overlapping syncs, repeats and late goodby
   }
 }
 
-// Runs one sync alone, in which the peer forgets after this many round trips. Returns how many it
-// took, and what it brought the caller, batch by batch. No event is sent to a laptop that shows it.
-fn World.sync_with_forgetful_peer(
-  edit self,
-  caller: Who,
-  peer: Who,
-  forgets_after: Int?,
-) -> (Int, List<Id>) {
-  var round_trips = 0, brought = List<Id>()
-  @step(:call(caller, peer))
-  while @network.in_flight.keys() is [packet] {
-    message = @network.in_flight[packet]
-    shown = Set.of(@shown(message.to))
-    expect message.events.all(event => not shown.has(event.id))
-    if message.kind is :welcome(_) | :answer {
-      round_trips += 1
-      brought.extend(message.events.map(event => event.id).sorted())
-      if round_trips == forgets_after { @step(:forget(peer)) }
-    }
-
-    @deliver(packet)
-  }
-
-  expect @completed.has(@owed_to_peer.size - 1)
-  (round_trips, brought)
-}
-
 test "whenever the peer forgets, it sends the same events, in one more round trip at most" {
   batch = each(1, 2, 3)
   for seed in 0..200 {
@@ -382,12 +376,12 @@ test "whenever the peer forgets, it sends the same events, in one more round tri
       _ = world.cut_sync_short(who, (who + rng.between(1, 2)) % 3, rng.between(1, 14))
     }
 
-    var usual = copy world
-    (round_trips, brought) = usual.sync_with_forgetful_peer(0, 1, none)
-    for forgets_after in 1..round_trips {
+    var mindful = copy world
+    usual = mindful.sync_alone(0, 1)
+    for forgets_after in 1..usual.round_trips {
       var forgetful = copy world
-      (longer, same) = forgetful.sync_with_forgetful_peer(0, 1, forgets_after)
-      expect longer <= round_trips + 1 and same == brought
+      seen = forgetful.sync_alone(0, 1, forgets_after)
+      expect seen.round_trips <= usual.round_trips + 1 and seen.brought == usual.brought
     }
   }
 }
