@@ -1,5 +1,5 @@
 #!/bin/sh
-# Runs long histories through both commands of the built program, $PROGRAM.
+# Long runs of `random` through the built program, $PROGRAM, end with every laptop in agreement.
 set -eu
 
 expect_agreement() {
@@ -13,16 +13,6 @@ expect_agreement 100,000
 "$PROGRAM" random --brief --maintainers 50 --events 3000 --syncs 1000 \
   --loss 20 --repeat 20 --forget 30 --filter-bits 1 > out
 expect_agreement 3,000
-
-# Two long branches meet in one sync.
-awk 'BEGIN {
-  print "maintainers ann bob\nopen ann crash Crash\nsync ann bob"
-  for (n = 0; n < 100000; n++) print "comment ann crash " n "\ncomment bob crash " n
-  print "forget bob\nsync ann bob"
-}' > scenario
-"$PROGRAM" play scenario --brief > out
-expect_agreement 200,001
-grep -qF '(0 redundant)' out
 
 # The filters conceal everything, so each branch stays hidden until its first event comes last.
 timeout 30 "$PROGRAM" random --brief --maintainers 2 --events 100000 --syncs 0 --filter-bits 0 > out \

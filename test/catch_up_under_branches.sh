@@ -2,6 +2,7 @@
 # Catching up on a long chain that lies under more branches than a batch holds is quick. Each case
 # takes about a second, and only reaches its limit if every round looks for holes down the chain.
 set -eu
+. "$(dirname "$0")/helpers.sh"
 
 # One maintainer writes $1 comments, five write $2 each while syncing often, and Bob catches up.
 scenario() {
@@ -61,17 +62,13 @@ layers() {
   }'
 }
 
-failed=0
-
 # Plays those layers with each batch in $4, whoever calls, and with and without faults.
 check_layers() {
-  layers "$1" "$2" "$3" > history
+  use_history "layers $1 $2 $3" layers "$1" "$2" "$3"
   for batch in $4; do
     for ending in 'sync bob m0' 'loss 20; repeat 20; sync m0 bob'; do
-      { cat history; echo "$ending" | tr ';' '\n'; } > scenario
-      timeout 10 "$PROGRAM" play scenario --brief --filter-bits 0 --batch "$batch" > out \
-        && grep -q '^== bob, m0: .* 60,001 events shown, 0 hidden$' out \
-        || { echo "layers $1 $2 $3, batch $batch, $ending: failed, or took over 10 s"; failed=1; }
+      expect_quick 10 "$ending" "--filter-bits 0 --batch $batch" \
+        '^== bob, m0: .* 60,001 events shown, 0 hidden$'
     done
   done
 }
@@ -80,4 +77,3 @@ check_layers 1 5 1 '2 3 4'
 check_layers 1 6 5000 '2 5'
 check_layers 3 8 1 '4 6'
 check_layers 10 15 2 '12'
-exit $failed

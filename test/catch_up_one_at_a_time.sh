@@ -2,6 +2,7 @@
 # Moves a backlog of 100,000 events one at a time through the built program, $PROGRAM. Each case
 # takes about a second, and only reaches its limit if every round trip goes over the backlog again.
 set -eu
+. "$(dirname "$0")/helpers.sh"
 
 timeout 20 "$PROGRAM" random --maintainers 2 --events 100000 --syncs 0 --filter-bits 40 --brief \
   --batch 1 > out
@@ -33,24 +34,18 @@ Messages        439,120  (263,310 lost, 0 repeated)
 All laptops agree.
 END
 
-awk 'BEGIN {
+use_history 'a backlog' awk 'BEGIN {
   print "maintainers ann bob\nopen ann crash Crash"
   for (n = 1; n < 100000; n++) print "comment ann crash " n
-}' > backlog
+}'
 
-# Ends the backlog with the steps in $1, plays it with the options in $2, and looks for the text $3.
-expect_quick() {
-  { cat backlog; echo "$1" | tr ';' '\n'; } > scenario
-  timeout 20 "$PROGRAM" play scenario --brief --batch 1 $2 > out \
-    && grep -qx '== ann, bob: 1 issue, 100,000 events shown, 0 hidden' out && grep -qF "$3" out \
-    || { printf '%.50s, %s: failed, or took over 20 s\n' "$1" "$2"; cat out; exit 1; }
-}
+level='^== ann, bob: 1 issue, 100,000 events shown, 0 hidden$'
+for options in '--batch 1' '--batch 1 --loss 20 --repeat 20'; do
+  expect_quick 20 'sync bob ann' "$options" "$level" '(1 sync took 100000)'
+  expect_quick 20 'sync ann bob' "$options" "$level" '(1 sync took 100001)'
+done
 
-expect_quick 'sync bob ann' '' '(1 sync took 100000)'
-expect_quick 'sync ann bob' '' '(1 sync took 100001)'
-expect_quick 'sync bob ann' '--loss 20 --repeat 20' '(1 sync took 100000)'
-expect_quick 'sync ann bob' '--loss 20 --repeat 20' '(1 sync took 100001)'
-expect_quick 'call bob ann; wait 3000000; forget ann' '' '(1 sync took 100001)'
+expect_quick 20 'call bob ann; wait 3000000; forget ann' '--batch 1' "$level" '(1 sync took 100001)'
 
 # On a poor connection, Bob calls again and again until he has everything.
-expect_quick "loss 60; $(yes 'sync bob ann' | head -n 3500)" '' '100,000 events shown'
+expect_quick 20 "loss 60; $(yes 'sync bob ann' | head -n 3500)" '--batch 1' "$level"
