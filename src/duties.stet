@@ -247,13 +247,13 @@ pub spec fn responds(
     and (every event in sent.events { shown.events.get(event.id) == event })
     and (every id in sent.uncovered { shown.has(id) })
     and if message.is_midway() {
-      history.is_good_request(sent.wanted, message.ids(), []) and every id: Id {
+      is_good_request(history, sent.wanted, message.ids(), []) and every id: Id {
         if shown.has(id) and shown.place(id) >= old_count {
           sent.uncovered.has(id) or message.ids().has(id)
         }
       }
     } else {
-      history.is_good_request(sent.wanted, peer_heads, fetched)
+      is_good_request(history, sent.wanted, peer_heads, fetched)
     }
 }
 

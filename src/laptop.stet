@@ -6,6 +6,7 @@ import ./bloom { BitsPerEvent }
 import ./events { Action, Event, Id }
 import ./graph { Graph }
 import ./history { History }
+import ./holes { HoleFinder, is_good_request, shortcuts_last }
 import ./messages { Address, Bookmark, Kind, Message, Reminder, Step, SyncId }
 import ./outbox { BatchSize, Outbox, is_batch, is_right_size, outbox_lasts }
 import ./summary { Summary }
@@ -59,6 +60,7 @@ pub fn Reaction.message(self) -> read Message? {
 pub type Laptop {
   pub readonly address: Address,
   pub readonly history: History = History(),
+  finder: HoleFinder = HoleFinder(),
   pub readonly calls: Map<SyncId, Call> = Map(),
   // For each peer, heads that both held when they last met. These only make filters smaller.
   pub readonly last_meetings: Map<Address, List<Id>> = Map(),
@@ -70,6 +72,7 @@ pub type Laptop {
   }
   claim every _, call in @calls { call.request.kind is :hello(_) | :chase(_, _) }
   claim every _, call in @calls { @history.shown.has_all(call.own_heads) }
+  claim @finder.is_for(@history)
   claim @transfers.limit == @settings.batch and @transfers.is_for(@history.shown)
   claim every _, call in @calls { call.outbox.is_for(@history.shown) }
   claim every _, call in @calls {
@@ -113,6 +116,7 @@ pub fn Laptop.write(edit self, author: Str, take action: Action) -> ignorable Id
 
   id = @history.write(author, action)
   proof backlogs_last(old self, @history.shown)
+  proof shortcuts_last(@finder, old @history, @history)
   id
 }
 
@@ -207,6 +211,7 @@ pub fn Laptop.receive(edit self, message: Message) -> Reaction {
   // Events are worth keeping even if the message is too late for its sync.
   @history.add_all(message.events)
   proof backlogs_last(old self, @history.shown)
+  proof shortcuts_last(@finder, old @history, @history)
 
   match message.kind {
     :hello(summary) => :reply(@welcome(message, summary))
@@ -225,7 +230,7 @@ fn Laptop.welcome(edit self, hello: Message, summary: Summary) -> Message {
   claim @has_welcomed(old self, hello, result)
   claim @keeps_only_what_is_due(old self, hello)
   claim @stands_by(result) or hello.to != @address
-  claim @only_changes_transfers(old self)
+  claim @only_answers(old self)
 
   shown = @history.shown
   @transfers.end_abandoned(hello)
@@ -235,7 +240,7 @@ fn Laptop.welcome(edit self, hello: Message, summary: Summary) -> Message {
     events: events_to_send(@history, batch.ids),
     has_more: batch.has_more,
     sent_up_to: batch.sent_up_to(shown),
-    wanted: @history.holes(summary.heads),
+    wanted: @finder.search(@history, summary.heads),
     confirmed: summary.heads.filter(head => shown.has(head)),
     shown_count: shown.events.size,
   }
@@ -248,7 +253,7 @@ fn Laptop.answer(edit self, chase: Message, announced: [Id], bookmark: Bookmark)
   claim @has_answered(old self, chase, result)
   claim @keeps_only_what_is_due(old self, chase)
   claim @stands_by(result) or chase.to != @address
-  claim @only_changes_transfers(old self)
+  claim @only_answers(old self)
 
   known = @transfers.carry_on(chase, bookmark, @history.shown)
   batch = known else Batch { ids: [], has_more: false }
@@ -259,9 +264,9 @@ fn Laptop.answer(edit self, chase: Message, announced: [Id], bookmark: Bookmark)
     sent_up_to: batch.sent_up_to(@history.shown),
     has_lost_track: known is none,
     wanted: if chase.has_more {
-      @history.holes_behind(chase.events)
+      @finder.search_behind(@history, chase.events)
     } else {
-      @history.next_holes(announced, chase.events)
+      @finder.search_on(@history, announced, chase.events)
     },
     confirmed: announced.filter(head => @history.shown.has(head)),
     shown_count: @history.shown.events.size,
@@ -291,7 +296,7 @@ fn Laptop.continue_call(edit self, reply: Message) -> Reaction {
   }
 
   call.pass_on_tries(reply, @settings.tries)
-  call.move_on(@history, reply, peer_heads, @settings.batch)
+  call.move_on(@history, edit @finder, reply, peer_heads, @settings.batch)
   :request(call.request)
 }
 
@@ -305,9 +310,17 @@ fn Call.pass_on_tries(edit self, reply: Message, own_tries: Tries) {
 }
 
 // Replaces the request that `reply` is for with the next chase.
-fn Call.move_on(edit self, history: History, reply: Message, peer_heads: [Id], limit: BatchSize?) {
+fn Call.move_on(
+  edit self,
+  history: History,
+  edit finder: HoleFinder,
+  reply: Message,
+  peer_heads: [Id],
+  limit: BatchSize?,
+) {
   proved require history.shown.has_all(@own_heads) and @outbox.is_for(history.shown)
-  proved require reply.kind is :welcome(_) | :answer
+  proved require finder.is_for(history) and reply.kind is :welcome(_) | :answer
+  claim finder.is_for(history)
   claim @outbox.is_for(history.shown) and @request.confirmed == []
   claim @own_heads == old @own_heads and @peer_heads == old @peer_heads
   claim @tries == old @tries and @has_waited == old @has_waited
@@ -325,7 +338,7 @@ fn Call.move_on(edit self, history: History, reply: Message, peer_heads: [Id], l
   var wanted = List<Id>(), news = List<Id>(), step = Step.afresh
   if reply.has_more or reply.has_lost_track {
     // A head that's missing may only be waiting its turn.
-    wanted = history.holes_behind(reply.events)
+    wanted = finder.search_behind(history, reply.events)
     news = uncovered(history.shown, @request.shown_count, reply)
     @reminder.sent_up_to = max(@reminder.sent_up_to, reply.sent_up_to)
     @reminder.uncovered.extend(news)
@@ -335,9 +348,9 @@ fn Call.move_on(edit self, history: History, reply: Message, peer_heads: [Id], l
   } else {
     // The first time that nothing waits, the search starts from the heads.
     wanted = if reply.kind is :answer and @reminder.summary is none {
-      history.next_holes(peer_heads, reply.events)
+      finder.search_on(history, peer_heads, reply.events)
     } else {
-      history.holes(peer_heads)
+      finder.search(history, peer_heads)
     }
 
     @reminder = Reminder {}

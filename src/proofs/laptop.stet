@@ -13,7 +13,8 @@ proof fn backlogs_last(earlier: Laptop, shown: Graph) {
   }
 }
 
-spec fn Laptop.only_changes_transfers(self, earlier: Laptop) -> Bool {
+// Whether it has changed nothing but its transfers and its shortcuts.
+spec fn Laptop.only_answers(self, earlier: Laptop) -> Bool {
   @address == earlier.address
     and identical(@history, earlier.history)
     and identical(@calls, earlier.calls)
