@@ -34,6 +34,8 @@ pub data Call {
   tries: i128,
   // Whether an earlier request of this sync, or its reply, left events waiting.
   has_waited: Bool = false,
+  // Whether an earlier reply left nothing waiting, so that all the holes were looked for.
+  has_searched_from_heads: Bool = false,
   outbox: Outbox = Outbox(),
   // Kept up to date in case the peer forgets.
   reminder: Reminder,
@@ -257,24 +259,20 @@ fn Laptop.answer(edit self, chase: Message, announced: [Id], bookmark: Bookmark)
 
   known = @transfers.carry_on(chase, bookmark, @history.shown)
   batch = known else Batch { ids: [], has_more: false }
+
+  // The welcome has already searched from the caller's heads.
+  stage: Stage = if chase.has_more { :midway } else { :filling_holes }
+  needs = needs_after(@history, edit @finder, chase, stage, announced, bookmark.shown_count)
   Message {
     ..chase.response(:answer),
     events: events_to_send(@history, batch.ids),
     has_more: batch.has_more,
     sent_up_to: batch.sent_up_to(@history.shown),
     has_lost_track: known is none,
-    wanted: if chase.has_more {
-      @finder.search_behind(@history, chase.events)
-    } else {
-      @finder.search_on(@history, announced, chase.events)
-    },
+    wanted: needs.wanted,
     confirmed: announced.filter(head => @history.shown.has(head)),
     shown_count: @history.shown.events.size,
-    uncovered: if chase.has_more {
-      uncovered(@history.shown, bookmark.shown_count, chase)
-    } else {
-      []
-    },
+    uncovered: needs.uncovered,
   }
 }
 
@@ -326,35 +324,11 @@ fn Call.move_on(
   claim @tries == old @tries and @has_waited == old @has_waited
   claim @has_moved_on(old self, history, reply, peer_heads, limit)
 
-  var likely_missing = List<Id>()
-  if reply.kind is :welcome(summary) {
-    likely_missing = summary.likely_missing(history.shown, @own_heads)
-    @reminder.ignores_filter = @own_heads.all(head => reply.confirmed.has(head))
-  }
-
-  @outbox.skip(reply.uncovered)
-  batch = @outbox.next_batch(history.shown, likely_missing + reply.wanted, limit)
-
-  var wanted = List<Id>(), news = List<Id>(), step = Step.afresh
-  if reply.has_more or reply.has_lost_track {
-    // A head that's missing may only be waiting its turn.
-    wanted = finder.search_behind(history, reply.events)
-    news = uncovered(history.shown, @request.shown_count, reply)
-    @reminder.sent_up_to = max(@reminder.sent_up_to, reply.sent_up_to)
-    @reminder.uncovered.extend(news)
-    @reminder.holes.extend(@request.wanted)
-    if reply.has_lost_track { @reminder.holes.retain(id => not history.has(id)) }
-    step = if reply.has_lost_track { :remind(@reminder) } else { :onward }
-  } else {
-    // The first time that nothing waits, the search starts from the heads.
-    wanted = if reply.kind is :answer and @reminder.summary is none {
-      finder.search_on(history, peer_heads, reply.events)
-    } else {
-      finder.search(history, peer_heads)
-    }
-
-    @reminder = Reminder {}
-  }
+  batch = @take_batch(history.shown, reply, limit)
+  stage = @stage_at(reply)
+  needs = needs_after(history, edit finder, reply, stage, peer_heads, @request.shown_count)
+  if stage is :likely_events_came { @has_searched_from_heads = true }
+  step = @keep_reminder(history, reply, stage, needs)
 
   bookmark = Bookmark { peer_heads, shown_count: reply.shown_count, step }
   @times_sent = 1
@@ -363,9 +337,101 @@ fn Call.move_on(
     round: reply.round.checked_add(1) else too_many_rounds(),
     events: events_to_send(history, batch),
     has_more: not @outbox.waiting.is_empty(),
-    wanted,
+    wanted: needs.wanted,
     shown_count: history.shown.events.size,
-    uncovered: news,
+    uncovered: needs.uncovered,
+  }
+}
+
+// The events for the next chase, from those that were waiting and those that the reply makes due.
+fn Call.take_batch(edit self, shown: Graph, reply: Message, limit: BatchSize?) -> List<Id> {
+  proved require shown.has_all(@own_heads) and @outbox.is_for(shown)
+  proved require reply.kind is :welcome(_) | :answer
+  claim every id: Id {
+    if result.has(id) or @outbox.waiting.has(id) {
+      is_owed(id, reply, shown, @own_heads, old @outbox.waiting)
+    } else {
+      not is_owed(id, reply, shown, @own_heads, old @outbox.waiting) or not shown.has(id)
+    }
+  }
+
+  likely_missing: List<Id> = if reply.kind is :welcome(summary) {
+    summary.likely_missing(shown, @own_heads)
+  } else {
+    []
+  }
+
+  @outbox.skip(reply.uncovered)
+  @outbox.next_batch(shown, likely_missing + reply.wanted, limit)
+}
+
+fn Call.stage_at(self, reply: Message) -> Stage {
+  if reply.has_more or reply.has_lost_track { return :midway }
+  if reply.kind is :answer and @has_searched_from_heads {
+    :filling_holes
+  } else {
+    :likely_events_came
+  }
+}
+
+// Brings the reminder up to date with the reply, and returns where the peer should pick up.
+fn Call.keep_reminder(
+  edit self,
+  history: History,
+  reply: Message,
+  stage: Stage,
+  needs: Needs,
+) -> Step {
+  if stage is not :midway {
+    @reminder = Reminder {}
+    return :afresh
+  }
+
+  if reply.kind is :welcome(_) {
+    @reminder.ignores_filter = @own_heads.all(head => reply.confirmed.has(head))
+  }
+
+  @reminder.sent_up_to = max(@reminder.sent_up_to, reply.sent_up_to)
+  @reminder.uncovered.extend(needs.uncovered)
+  @reminder.holes.extend(@request.wanted)
+  if not reply.has_lost_track { return :onward }
+
+  @reminder.holes.retain(id => not history.has(id))
+  :remind(@reminder)
+}
+
+// How far the other side has got with sending its events, as of its latest message.
+type Stage =
+  // More is to come, so a head that's missing may only be waiting its turn.
+  | midway
+  // For the first time nothing waits, so a hole may lie anywhere behind its heads.
+  | likely_events_came
+  // It has sent all that was asked for, so any holes that are left lie behind its last events.
+  | filling_holes
+
+// What a chase or an answer asks the other side to send, and to skip.
+data Needs { wanted: List<Id>, uncovered: List<Id> = [] }
+
+// `heads` are those that the other side announced, and `old_count` is how many events this laptop
+// showed when it last told that side.
+fn needs_after(
+  history: History,
+  edit finder: HoleFinder,
+  message: Message,
+  stage: Stage,
+  heads: [Id],
+  old_count: Size,
+) -> Needs {
+  proved require finder.is_for(history)
+  claim finder.is_for(history)
+
+  match stage {
+    :midway => Needs {
+      wanted: finder.search_behind(history, message.events),
+      uncovered: uncovered(history.shown, old_count, message),
+    }
+    :likely_events_came => Needs { wanted: finder.search(history, heads) }
+    :filling_holes => Needs { wanted: finder.search_on(history, heads, message.events) }
   }
 }
 

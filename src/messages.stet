@@ -7,7 +7,15 @@
 //     …                        more of those two, until neither side has a hole
 //     goodbye  ->              the heads that both now hold, to remember. It gets no reply.
 //
-// If a message has a limit, the events that don't fit wait, and go in later chases and answers.
+// If a message has a limit, the events that don't fit wait, and go in later chases and answers. The
+// peer has to remember which of its events are waiting. If it forgets, the caller reminds it:
+//
+//     chase    ->              asks for the next batch
+//              <-  answer      no events, since the peer has lost track
+//     chase    ->              a reminder, from which the peer works out what was waiting
+//              <-  answer      the next batch
+//
+// A trace calls that second chase a hello if its reminder has the caller's summary.
 import ./events { Event, Id }
 import ./graph { Graph }
 import ./summary { Summary }
@@ -20,7 +28,8 @@ pub type SyncId = Size
 pub type Kind =
   | hello(Summary)
   | welcome(Summary)
-  // It repeats the heads that the hello announced, so that the peer needn't remember the sync.
+  // It repeats the heads that both sides announced, so all that the peer has to remember of a sync
+  // is which events are waiting.
   | chase(announced: List<Id>, Bookmark)
   | answer
   | goodbye
