@@ -131,8 +131,8 @@ pub fn marks_in(graph: Graph) -> Marks {
   // A history with no marks needn't pay for the index.
   if not graph.events.any((_, event) => may_be_mark(event)) { return marks }
 
-  fitting = issues_by_mark(graph)
-  descent = Descent.of(graph, rivals(graph, fitting))
+  index = IssueIndex.of(graph)
+  descent = Descent.of(graph, rivals(graph, index))
   for id, event in graph.events {
     invariant every other: Id, issue: Id {
       (marks.issues.get(other) == issue)
@@ -145,7 +145,7 @@ pub fn marks_in(graph: Graph) -> Marks {
     }
 
     :comment(issue, _) = event.action else continue
-    if named_by(graph, id, fitting, descent) is some(original) {
+    if named_by(graph, id, index, descent) is some(original) {
       marks.issues[id] = issue
       marks.originals[id] = original
     }
@@ -158,28 +158,49 @@ fn may_be_mark(event: Event) -> Bool {
   event.action is :comment(_, text) and (text.starts_with(mark_start) or text == retraction)
 }
 
-// The issues that each mark fits. There can be several, since it has only the start of an id.
-fn issues_by_mark(graph: Graph) -> Map<Text, List<Id>> {
-  claim is_index(result, graph, graph.events.size)
+// Finds the issues that a mark fits. There can be several, since it has only the start of an id.
+pub type IssueIndex { by_mark: Map<Text, List<Id>> = Map() }
 
-  var fitting = Map<Text, List<Id>>()
+pub fn IssueIndex.new() -> IssueIndex { IssueIndex {} }
+
+fn IssueIndex.of(graph: Graph) -> IssueIndex {
+  claim result.is_of(graph, graph.events.size)
+
+  var index = IssueIndex()
   for at in 0..graph.events.size {
-    invariant is_index(fitting, graph, at)
+    invariant index.is_of(graph, at)
 
     event = graph.events.value_at(at)
-    if event.action is :open(_) { fitting.get_or_insert(mark_for(event.id), []).push(event.id) }
+    if event.action is :open(_) { index.add(event.id) }
   }
 
-  fitting
+  index
+}
+
+pub fn IssueIndex.add(edit self, issue: Id) {
+  @by_mark.get_or_insert(mark_for(issue), []).push(issue)
+}
+
+// The originals that this text could mean on `issue`: the other issues that it fits, of those
+// shown.
+fn IssueIndex.candidates(self, shown: Graph, issue: Id, text: Str) -> List<Id> {
+  fitting = @by_mark.get(text) else return []
+  fitting.filter(other => other != issue and shown.has(other))
+}
+
+// Whether a comment with this text, written on `issue` now, would fit several originals. It would
+// follow them all, and so mark nothing.
+pub fn IssueIndex.is_ambiguous(self, shown: Graph, issue: Id, text: Str) -> Bool {
+  @candidates(shown, issue, text).size > 1
 }
 
 // The issues that some comment fits along with others.
-fn rivals(graph: Graph, fitting: Map<Text, List<Id>>) -> Set<Id> {
-  claim every _, event in graph.events { has_rivals(result, event, fitting) }
+fn rivals(graph: Graph, index: IssueIndex) -> Set<Id> {
+  claim every _, event in graph.events { has_rivals(result, event, index) }
 
   var found = Set<Id>()
   for _, event in graph.events {
-    if event.action is :comment(_, text) and fitting.get(text) is some(ids) and ids.size > 1 {
+    if event.action is :comment(_, text) and index.by_mark.get(text) is some(ids) and ids.size > 1 {
       found.extend(ids)
     }
   }
@@ -187,14 +208,14 @@ fn rivals(graph: Graph, fitting: Map<Text, List<Id>>) -> Set<Id> {
   found
 }
 
-fn named_by(graph: Graph, id: Id, fitting: Map<Text, List<Id>>, descent: Descent) -> Id? {
-  proved require graph.has(id) and is_index(fitting, graph, graph.events.size)
-  proved require descent.is_for(graph) and has_rivals(descent.chosen, graph.events[id], fitting)
+fn named_by(graph: Graph, id: Id, index: IssueIndex, descent: Descent) -> Id? {
+  proved require graph.has(id) and index.is_of(graph, graph.events.size)
+  proved require descent.is_for(graph) and has_rivals(descent.chosen, graph.events[id], index)
   claim every original: Id { (result == original) == names(graph, id, original) }
 
   :comment(issue, text) = graph.events[id].action else return none
   if text == retraction { return issue }
-  others = (try fitting.get(text)).filter(other => other != issue)
+  others = index.candidates(graph, issue, text)
   prove every other: Id {
     others.has(other) == (other != issue and fits(graph, text, other))
   }

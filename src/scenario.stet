@@ -1,7 +1,7 @@
 // Plays a scenario: a text with one step on each line. README.md lists the steps.
 import printf
 import ./events { Action, Id }
-import ./marks
+import ./marks { IssueIndex, mark_for }
 import ./messages { Address }
 import ./report
 import ./simulation { Percent, Setup, Simulation }
@@ -30,8 +30,8 @@ type Player {
   simulation: Simulation,
   // The issues, by the labels that the scenario gave them.
   issues: Map<Text, Id> = Map(),
-  // The same issues, by the mark that fits them.
-  fitting: Map<Text, List<Id>> = Map(),
+  // The same issues, whichever laptops show them.
+  index: IssueIndex = IssueIndex(),
 }
 
 // Adds what the steps print to `output`, and returns the simulation once it's quiet.
@@ -86,7 +86,7 @@ fn Player.step(edit self, word: Str, operands: [Str], edit output: Text) {
       if @issues.has(label) { fail Problem { text: "the label `{label}` is taken" } }
       id = @write(name, label, :open(operands[2..].join(" ")))
       @issues[label] = id
-      @fitting.get_or_insert(marks.mark_for(id), []).push(id)
+      @index.add(id)
     }
     (:comment, [name, label, _, ..]) =>
       @write(name, label, :comment(@issue(label), operands[2..].join(" ")))
@@ -126,9 +126,8 @@ fn Player.mark(edit self, name: Str, label: Str, original_label: Str) {
   shown = @simulation.history(@address(name)).shown
   if not shown.has(original) { fail not_seen(name, original_label) }
 
-  // The comment would follow all of them, and so mark nothing.
-  text = marks.mark_for(original)
-  if @fitting[text].count(other => other != issue and shown.has(other)) > 1 {
+  text = mark_for(original)
+  if @index.is_ambiguous(shown, issue, text) {
     id = "the ID of `{original_label}`, {original.short()},"
     fail Problem { text: "{id} fits several issues that {name} can see" }
   }

@@ -7,17 +7,17 @@ spec fn is_in_order(ids: [Id], graph: Graph) -> Bool {
   }
 }
 
-// Whether `fitting` has each issue among the first `count` events once, under its own mark.
-spec fn is_index(fitting: Map<Text, List<Id>>, graph: Graph, count: Int) -> Bool {
-  (every _, found in fitting { is_in_order(found, graph) }) and every text: Text, id: Id {
-    (fitting.get(text) is some(found) and found.has(id))
+// Whether it has each issue among the first `count` events once, under its own mark.
+spec fn IssueIndex.is_of(self, graph: Graph, count: Int) -> Bool {
+  (every _, found in @by_mark { is_in_order(found, graph) }) and every text: Text, id: Id {
+    (@by_mark.get(text) is some(found) and found.has(id))
       == (graph.place(id) < count and fits(graph, text, id))
   }
 }
 
 // Whether `chosen` has all the issues that the event fits, if it's a comment that fits several.
-spec fn has_rivals(chosen: Set<Id>, event: Event, fitting: Map<Text, List<Id>>) -> Bool {
-  if event.action is :comment(_, text) and fitting.get(text) is some(ids) and ids.size > 1 {
+spec fn has_rivals(chosen: Set<Id>, event: Event, index: IssueIndex) -> Bool {
+  if event.action is :comment(_, text) and index.by_mark.get(text) is some(ids) and ids.size > 1 {
     every id in ids { chosen.has(id) }
   } else {
     true
