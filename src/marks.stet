@@ -1,5 +1,5 @@
 // Reads the comments that mark an issue as a duplicate of another, and decides what they come to.
-// Here `not a duplicate` counts as a mark too, which names the issue itself.
+// Here `not a duplicate` counts as a mark too, which names no original.
 part proofs/marks
 
 import ./descent { Descent }
@@ -9,6 +9,9 @@ import ./standing { Changes }
 
 const mark_start = "duplicate of "
 const retraction = "not a duplicate"
+
+// A mark on `issue`. Its original is none if it says `not a duplicate`.
+pub data Mark { issue: Id, original: Id? }
 
 pub type Marking = unmarked | duplicate(original: Id) | disputed
 
@@ -24,11 +27,12 @@ spec fn fits(graph: Graph, text: Str, issue: Id) -> Bool {
 }
 
 // Whether the event is a mark that names `original`. That's the only other issue that fits, or else
-// the only one of them whose opening is the mark's ancestor.
-spec fn names(graph: Graph, id: Id, original: Id) -> Bool {
+// the only one of them whose opening is the mark's ancestor. `not a duplicate` names none.
+spec fn names(graph: Graph, id: Id, named: Id?) -> Bool {
   event = graph.events.get(id) else return false
   :comment(issue, text) = event.action else return false
-  if text == "not a duplicate" { return original == issue }
+  if text == "not a duplicate" { return named is none }
+  original = named else return false
   original != issue and fits(graph, text, original) and every other: Id {
     if fits(graph, text, other) and other != issue and other != original {
       graph.leads_to(original, [id]) and not graph.leads_to(other, [id])
@@ -39,7 +43,7 @@ spec fn names(graph: Graph, id: Id, original: Id) -> Bool {
 spec fn is_mark_on(graph: Graph, id: Id, issue: Id) -> Bool {
   graph.events.get(id) is some(event)
     and event.action.issue() == issue
-    and any original: Id { names(graph, id, original) }
+    and any original: Id? { names(graph, id, original) }
 }
 
 // Whether the event is a mark on the issue, and isn't an ancestor of another.
@@ -49,47 +53,78 @@ spec fn stands_on(graph: Graph, id: Id, issue: Id) -> Bool {
   }
 }
 
-spec fn any_stands(graph: Graph, issue: Id, original: Id) -> Bool {
+spec fn any_stands(graph: Graph, issue: Id, original: Id?) -> Bool {
   any id: Id { stands_on(graph, id, issue) and names(graph, id, original) }
 }
 
 // If the marks that stand on the issue all say the same, that counts. Otherwise it's disputed.
 pub spec fn has_marking(graph: Graph, issue: Id, marking: Marking) -> Bool {
   match marking {
-    :unmarked => every other: Id {
-      if any_stands(graph, issue, other) { other == issue }
+    :unmarked => every other: Id? {
+      if any_stands(graph, issue, other) { other is none }
     }
     :duplicate(original) => original != issue
-      and every other: Id { any_stands(graph, issue, other) == (other == original) }
-    :disputed => any one: Id, other: Id {
+      and every other: Id? { any_stands(graph, issue, other) == (other == original) }
+    :disputed => any one: Id?, other: Id? {
       one != other and any_stands(graph, issue, one) and any_stands(graph, issue, other)
     }
   }
 }
 
 // The marking of each issue that has a mark. The others are unmarked.
-pub fn markings_of(graph: Graph, marks: Marks) -> Map<Id, Marking> {
-  proved require marks.are_of(graph)
+pub fn markings_of(graph: Graph, marks: Map<Id, Mark>) -> Map<Id, Marking> {
+  proved require are_marks_of(marks, graph)
   claim every issue: Id { has_marking(graph, issue, result.get(issue) else :unmarked) }
 
   var markings = Map<Id, Marking>()
-  standing_marks = standing.among(graph, marks.issues)
-  prove every id: Id, issue: Id {
-    stands_on(graph, id, issue) == (standing_marks.has(id) and marks.issues.get(id) == issue)
-  }
-
+  standing_marks = standing_among(graph, marks)
   for done, id in standing_marks {
     invariant every issue: Id {
       sums_up(markings.get(issue), marks, standing_marks[..done], issue)
     }
 
-    (issue, original) = (marks.issues[id], marks.originals[id])
-    said: Marking = if original == issue { :unmarked } else { :duplicate(original) }
-    edit marking = markings.get_or_insert(issue, said)
+    mark = marks[id]
+    prove every issue: Id, original: Id? {
+      any_names(marks, standing_marks[..=done], issue, original)
+        == (any_names(marks, standing_marks[..done], issue, original)
+          or (issue == mark.issue and original == mark.original))
+    }
+
+    prove any_names(marks, standing_marks[..=done], mark.issue, mark.original)
+    prove if markings.get(mark.issue) is some(:duplicate(original)) {
+      any_names(marks, standing_marks[..done], mark.issue, original)
+    }
+
+    prove if markings.get(mark.issue) is some(:unmarked) {
+      any_names(marks, standing_marks[..done], mark.issue, none)
+    }
+
+    said: Marking = if mark.original is some(original) { :duplicate(original) } else { :unmarked }
+    edit marking = markings.get_or_insert(mark.issue, said)
     if marking != said { marking = :disputed }
   }
 
   markings
+}
+
+fn standing_among(graph: Graph, marks: Map<Id, Mark>) -> List<Id> {
+  proved require are_marks_of(marks, graph)
+  claim every id: Id, issue: Id {
+    stands_on(graph, id, issue) == (result.has(id) and marks.get(id)?.issue == issue)
+  }
+
+  claim every id in result { marks.has(id) }
+
+  var changes: Changes = Map()
+  for id, mark in marks {
+    invariant every other: Id, issue: Id {
+      (changes.get(other) == issue) == (not _rest.has(other) and is_mark_on(graph, other, issue))
+    }
+
+    changes[id] = mark.issue
+  }
+
+  standing.among(graph, changes)
 }
 
 // Whether `last` is the position of the last of these events to be a mark on the issue, or else 0.
@@ -101,32 +136,32 @@ pub spec fn has_last_mark(graph: Graph, order: [Id], issue: Id, last: Size) -> B
 }
 
 // For each issue that has a mark, the position of its last among these events.
-pub fn last_marks_in(graph: Graph, order: [Id], marks: Marks) -> Map<Id, Size> {
-  proved require marks.are_of(graph)
+pub fn last_marks_in(graph: Graph, order: [Id], marks: Map<Id, Mark>) -> Map<Id, Size> {
+  proved require are_marks_of(marks, graph)
   claim every issue: Id { has_last_mark(graph, order, issue, result.get(issue) else 0) }
 
   var last_marks = Map<Id, Size>()
   for at, id in order {
-    if marks.issues.get(id) is some(issue) { last_marks[issue] = at }
+    if marks.get(id) is some(mark) { last_marks[mark.issue] = at }
   }
 
   last_marks
 }
 
-// For each comment that's a mark, the issue that it's on, and the one that it names.
-pub data Marks { issues: Changes = Map(), originals: Map<Id, Id> = Map() }
-
-pub spec fn Marks.are_of(self, graph: Graph) -> Bool {
-  (every id: Id, issue: Id { (@issues.get(id) == issue) == is_mark_on(graph, id, issue) })
-    and every id: Id, original: Id {
-      (@originals.get(id) == original) == names(graph, id, original)
+spec fn are_marks_of(marks: Map<Id, Mark>, graph: Graph) -> Bool {
+  (every id: Id, issue: Id {
+    (marks.get(id)?.issue == issue) == is_mark_on(graph, id, issue)
+  })
+    and every id: Id, original: Id? {
+      (marks.get(id) is some(mark) and mark.original == original) == names(graph, id, original)
     }
 }
 
-pub fn marks_in(graph: Graph) -> Marks {
-  claim result.are_of(graph)
+// The comments that are marks, by their ids.
+pub fn marks_in(graph: Graph) -> Map<Id, Mark> {
+  claim are_marks_of(result, graph)
 
-  var marks = Marks {}
+  var marks = Map<Id, Mark>()
 
   // A history with no marks needn't pay for the index.
   if not graph.events.any((_, event) => may_be_mark(event)) { return marks }
@@ -135,19 +170,20 @@ pub fn marks_in(graph: Graph) -> Marks {
   descent = Descent.of(graph, rivals(graph, index))
   for id, event in graph.events {
     invariant every other: Id, issue: Id {
-      (marks.issues.get(other) == issue)
+      (marks.get(other)?.issue == issue)
         == (not _rest.has(other) and is_mark_on(graph, other, issue))
     }
 
-    invariant every other: Id, original: Id {
-      (marks.originals.get(other) == original)
+    invariant every other: Id, original: Id? {
+      (marks.get(other) is some(mark) and mark.original == original)
         == (not _rest.has(other) and names(graph, other, original))
     }
 
-    :comment(issue, _) = event.action else continue
-    if named_by(graph, id, index, descent) is some(original) {
-      marks.issues[id] = issue
-      marks.originals[id] = original
+    :comment(issue, text) = event.action else continue
+    if text == retraction {
+      marks[id] = Mark { issue, original: none }
+    } else if original_named_by(graph, id, index, descent) is some(original) {
+      marks[id] = Mark { issue, original }
     }
   }
 
@@ -208,13 +244,12 @@ fn rivals(graph: Graph, index: IssueIndex) -> Set<Id> {
   found
 }
 
-fn named_by(graph: Graph, id: Id, index: IssueIndex, descent: Descent) -> Id? {
+fn original_named_by(graph: Graph, id: Id, index: IssueIndex, descent: Descent) -> Id? {
   proved require graph.has(id) and index.is_of(graph, graph.events.size)
   proved require descent.is_for(graph) and has_rivals(descent.chosen, graph.events[id], index)
   claim every original: Id { (result == original) == names(graph, id, original) }
 
   :comment(issue, text) = graph.events[id].action else return none
-  if text == retraction { return issue }
   others = index.candidates(graph, issue, text)
   prove every other: Id {
     others.has(other) == (other != issue and fits(graph, text, other))
@@ -246,9 +281,12 @@ pub proof fn same_events_same_marking(
 
   same_events_same_marks(mine, theirs)
   prove every id: Id { stands_on(mine, id, issue) == stands_on(theirs, id, issue) }
-  prove every original: Id {
+  prove every original: Id? {
     any_stands(mine, issue, original) == any_stands(theirs, issue, original)
   }
+
+  prove if ours is :duplicate(original) { any_stands(mine, issue, original) }
+  prove if others is :duplicate(original) { any_stands(theirs, issue, original) }
 }
 
 // Nor does its last mark.
@@ -268,10 +306,11 @@ pub proof fn same_events_same_last_mark(
 }
 
 // If a mark's author had seen its original, no event that arrives later changes what it names.
-pub proof fn marks_last(earlier: Graph, later: Graph, id: Id, original: Id) {
+pub proof fn later_events_change_no_mark(earlier: Graph, later: Graph, id: Id, original: Id?) {
   require every other, event in earlier.events { later.events.get(other) == event }
-  require names(earlier, id, original) and earlier.leads_to(original, [id])
-  claim every other: Id { names(later, id, other) == (other == original) }
+  require names(earlier, id, original)
+  require if original is some(seen) { earlier.leads_to(seen, [id]) }
+  claim every other: Id? { names(later, id, other) == (other == original) }
 
   ancestry_is_shared(earlier, later, [id], [id])
   ancestry_is_shared(later, earlier, [id], [id])

@@ -25,21 +25,21 @@ spec fn has_rivals(chosen: Set<Id>, event: Event, index: IssueIndex) -> Bool {
 }
 
 // Whether one of these marks is on the issue, and names `original`.
-spec fn any_names(marks: Marks, ids: [Id], issue: Id, original: Id) -> Bool {
+spec fn any_names(marks: Map<Id, Mark>, ids: [Id], issue: Id, original: Id?) -> Bool {
   any id in ids {
-    marks.issues.get(id) == issue and marks.originals.get(id) == original
+    marks.get(id) is some(mark) and mark.issue == issue and mark.original == original
   }
 }
 
 // Whether the marking is what these marks come to for the issue. It's none if none of them is on
 // it.
-spec fn sums_up(marking: Marking?, marks: Marks, ids: [Id], issue: Id) -> Bool {
+spec fn sums_up(marking: Marking?, marks: Map<Id, Mark>, ids: [Id], issue: Id) -> Bool {
   match marking {
-    none => every other: Id { not any_names(marks, ids, issue, other) }
-    some(:unmarked) => every other: Id { any_names(marks, ids, issue, other) == (other == issue) }
+    none => every other: Id? { not any_names(marks, ids, issue, other) }
+    some(:unmarked) => every other: Id? { any_names(marks, ids, issue, other) == (other is none) }
     some(:duplicate(original)) => original != issue
-      and every other: Id { any_names(marks, ids, issue, other) == (other == original) }
-    some(:disputed) => any one: Id, other: Id {
+      and every other: Id? { any_names(marks, ids, issue, other) == (other == original) }
+    some(:disputed) => any one: Id?, other: Id? {
       one != other and any_names(marks, ids, issue, one) and any_names(marks, ids, issue, other)
     }
   }
@@ -49,7 +49,7 @@ spec fn sums_up(marking: Marking?, marks: Marks, ids: [Id], issue: Id) -> Bool {
 proof fn same_events_same_marks(mine: Graph, theirs: Graph) {
   require mine.events == theirs.events
   claim every id: Id, later: Id { mine.leads_to(id, [later]) == theirs.leads_to(id, [later]) }
-  claim every id: Id, original: Id { names(mine, id, original) == names(theirs, id, original) }
+  claim every id: Id, original: Id? { names(mine, id, original) == names(theirs, id, original) }
   claim every id: Id, issue: Id { is_mark_on(mine, id, issue) == is_mark_on(theirs, id, issue) }
 
   prove every id: Id, later: Id { mine.leads_to(id, [later]) == theirs.leads_to(id, [later]) } by {
@@ -57,5 +57,5 @@ proof fn same_events_same_marks(mine: Graph, theirs: Graph) {
     ancestry_is_shared(theirs, mine, [later], [later])
   }
 
-  prove every id: Id, original: Id { names(mine, id, original) == names(theirs, id, original) }
+  prove every id: Id, original: Id? { names(mine, id, original) == names(theirs, id, original) }
 }
