@@ -88,7 +88,7 @@ fn originals_of(issues: [Issue]) -> List<Size> {
   })
 }
 
-fn last_marks_of(issues: [Issue]) -> List<Size> { issues.map(issue => issue.last_mark) }
+fn last_marks_of(issues: [Issue]) -> List<Size?> { issues.map(issue => issue.last_mark) }
 
 spec fn is_rising(positions: [Size]) -> Bool {
   every j in 0..positions.size {
@@ -109,14 +109,20 @@ spec fn leads_to(originals: [Size], from: Int, to: Int) -> Bool {
   any steps: Steps { follow(originals, from, steps.count) == to }
 }
 
-// No two issues share a mark, but breaking ties saves having to prove that.
-spec fn is_no_later(last_marks: [Size], one: Int, other: Int) -> Bool {
-  (last_marks.get(one) else 0, one) <= (last_marks.get(other) else 0, other)
+// The issues of a circle of several each have a mark, and no two share one. Ordering the other
+// cases too saves having to prove that.
+spec fn is_no_later(last_marks: [Size?], one: Int, other: Int) -> Bool {
+  match (last_marks.get(one), last_marks.get(other)) {
+    (some(some(ours)), some(some(theirs))) => (ours, one) <= (theirs, other)
+    (some(some(_)), _) => false
+    (_, some(some(_))) => true
+    else => one <= other
+  }
 }
 
 // Following the originals always ends in a circle, since an issue with no mark is a circle of one.
 // An issue's root is the issue of that circle whose last mark comes first.
-spec fn has_root(originals: [Size], last_marks: [Size], at: Int, root: Int) -> Bool {
+spec fn has_root(originals: [Size], last_marks: [Size?], at: Int, root: Int) -> Bool {
   leads_to(originals, at, root) and every other: Int {
     if leads_to(originals, root, other) {
       is_no_later(last_marks, root, other) and leads_to(originals, other, root)
@@ -126,7 +132,7 @@ spec fn has_root(originals: [Size], last_marks: [Size], at: Int, root: Int) -> B
 
 // For each issue, the one that it's listed under, or itself if it keeps its place. A walk stops at
 // any issue whose root is known, so long chains are quick.
-fn roots_of(originals: [Size], last_marks: [Size]) -> List<Size> {
+fn roots_of(originals: [Size], last_marks: [Size?]) -> List<Size> {
   proved require last_marks.size == originals.size
   proved require every original in originals { original < originals.size }
   claim result.size == originals.size
@@ -178,7 +184,7 @@ fn roots_of(originals: [Size], last_marks: [Size]) -> List<Size> {
   List.filled_by(originals.size, at => roots[at])
 }
 
-fn first_in_circle(originals: [Size], last_marks: [Size], start: Size) -> Size {
+fn first_in_circle(originals: [Size], last_marks: [Size?], start: Size) -> Size {
   proved require last_marks.size == originals.size
   proved require every original in originals { original < originals.size }
   proved require start < originals.size and leads_to(originals, originals[start], start)
@@ -198,7 +204,7 @@ fn first_in_circle(originals: [Size], last_marks: [Size], start: Size) -> Size {
 
     proof no_more_than_all(reached, originals.size)
     proof one_step(originals, at)
-    if (last_marks[at], at) < (last_marks[first], first) { first = at }
+    if is_marked_earlier(last_marks, at, first) { first = at }
     at = originals[at]
   }
 
@@ -222,4 +228,12 @@ fn first_in_circle(originals: [Size], last_marks: [Size], start: Size) -> Size {
   }
 
   first
+}
+
+fn is_marked_earlier(last_marks: [Size?], one: Size, other: Size) -> Bool {
+  match (last_marks[one], last_marks[other]) {
+    (some(ours), some(theirs)) => (ours, one) < (theirs, other)
+    (none, none) => one < other
+    (ours, _) => ours is none
+  }
 }

@@ -223,21 +223,21 @@ test "two issues marked apart as duplicates of each other are both listed, the s
 }
 
 // Follows each issue's originals for as long as any chain could be, and then once round its circle.
-fn plain_roots(originals: [Size], last_marks: [Size]) -> List<Size> {
+fn plain_roots(originals: [Size], last_marks: [Size?]) -> List<Size> {
   List.filled_by(originals.size, start => {
     var trail: List<Size> = [start]
     for step in 0..2 * originals.size { trail.push(originals[trail[step]]) }
 
-    trail[originals.size..].sorted_by(at => last_marks[at])[0]
+    trail[originals.size..].sorted_by(at => last_marks[at] else -1)[0]
   })
 }
 
 test "an older issue that leads into a circle doesn't take the place of the circle's first" {
-  expect roots_of([3, 2, 3, 1, 4], [5, 6, 7, 8, 0]) == [1, 1, 1, 1, 4]
+  expect roots_of([3, 2, 3, 1, 4], [5, 6, 7, 8, none]) == [1, 1, 1, 1, 4]
 }
 
 test "every way of marking five issues has the roots that a plain model gives" {
-  last_marks: List<Size> = each([5, 6, 7, 8, 9], [9, 8, 7, 6, 5], [7, 9, 5, 8, 6])
+  last_marks: List<Size?> = each([5, 6, 7, 8, 9], [9, 8, 7, 6, 5], [7, 9, 5, 8, 6])
   for way in 0..5.pow(5) {
     originals: List<Size> = List.filled_by(5, at => way / 5.pow(at) % 5)
     expect roots_of(originals, last_marks) == plain_roots(originals, last_marks)

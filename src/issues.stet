@@ -4,8 +4,8 @@ part proofs/issues
 import ./events { Event, Id }
 import ./graph { Graph }
 import ./marks {
-  Marking, has_last_mark, has_marking, last_marks_in, markings_of, marks_in,
-  same_events_same_marking, same_events_same_last_mark,
+  Marking, Verdict, has_last_mark, has_marking, verdicts_of, same_events_same_marking,
+  same_events_same_last_mark,
 }
 import ./states {
   State, is_closed_after_each_reopen, no_reopen_is_buried, same_events_same_state, state_of,
@@ -17,8 +17,8 @@ pub data Issue {
   title: Text,
   state: State,
   marking: Marking = :unmarked,
-  // Where its last listed mark comes in the usual order of all events, or 0 if it has none.
-  last_mark: Size = 0,
+  // Where its last listed mark comes in the usual order of all events.
+  last_mark: Size? = none,
   // Starts with the event that opened the issue.
   events: List<Event>,
 }
@@ -84,10 +84,8 @@ pub fn list(graph: Graph) -> List<Issue> {
   }
 
   states = states_of(graph)
-  marks = marks_in(graph)
-  markings = markings_of(graph, marks)
   order = reading_order(graph)
-  last_marks = last_marks_in(graph, order, marks)
+  verdicts = verdicts_of(graph, order)
   var issues = Map<Id, Issue>()
   for id in order {
     invariant every _, issue in issues { issue.state == state_of(graph, issue.id) }
@@ -96,13 +94,10 @@ pub fn list(graph: Graph) -> List<Issue> {
 
     event = graph.events[id]
     match event.action {
-      :open(title) => issues[id] = Issue {
-        id,
-        title,
-        state: states.get(id) else :open,
-        marking: markings.get(id) else :unmarked,
-        last_mark: last_marks.get(id) else 0,
-        events: [event],
+      :open(title) => {
+        state = states.get(id) else :open
+        Verdict { marking, last_mark } = (verdicts.get(id) else Verdict {})
+        issues[id] = Issue { id, title, state, marking, last_mark, events: [event] }
       }
       :comment(issue, _) | :close(issue) | :reopen(issue) => {
         edit found = issues.get(issue) else panic("an event descends from its issue's opening")

@@ -11,9 +11,16 @@ const mark_start = "duplicate of "
 const retraction = "not a duplicate"
 
 // A mark on `issue`. Its original is none if it says `not a duplicate`.
-pub data Mark { issue: Id, original: Id? }
+data Mark { issue: Id, original: Id? }
 
 pub type Marking = unmarked | duplicate(original: Id) | disputed
+
+// What all the marks on one issue come to.
+pub data Verdict {
+  marking: Marking = :unmarked,
+  // Where its last listed mark comes in the usual order of all events.
+  last_mark: Size? = none,
+}
 
 // The whole text of a comment that marks its issue as a duplicate of `original`.
 pub fn mark_for(original: Id) -> Text {
@@ -71,17 +78,60 @@ pub spec fn has_marking(graph: Graph, issue: Id, marking: Marking) -> Bool {
   }
 }
 
-// The marking of each issue that has a mark. The others are unmarked.
-pub fn markings_of(graph: Graph, marks: Map<Id, Mark>) -> Map<Id, Marking> {
-  proved require are_marks_of(marks, graph)
-  claim every issue: Id { has_marking(graph, issue, result.get(issue) else :unmarked) }
+// Whether `last` is the position of the last of these events to be a mark on the issue, if any is.
+pub spec fn has_last_mark(graph: Graph, order: [Id], issue: Id, last: Size?) -> Bool {
+  (if last is some(at) { order.get(at) is some(id) and is_mark_on(graph, id, issue) })
+    and every at, id in order {
+      if is_mark_on(graph, id, issue) { last is some(latest) and at <= latest }
+    }
+}
 
-  var markings = Map<Id, Marking>()
+// The verdict on each issue that has a mark. `order` is the usual order of the graph's events.
+pub fn verdicts_of(graph: Graph, order: [Id]) -> Map<Id, Verdict> {
+  claim every issue: Id {
+    has_marking(graph, issue, result.get(issue)?.marking else :unmarked)
+  }
+
+  claim every issue: Id {
+    has_last_mark(graph, order, issue, result.get(issue)?.last_mark)
+  }
+
+  marks = marks_in(graph)
+  var verdicts = weigh_standing_marks(graph, marks)
+  for at, id in order {
+    invariant every issue: Id {
+      has_marking(graph, issue, verdicts.get(issue)?.marking else :unmarked)
+    }
+
+    invariant every issue: Id {
+      has_last_mark(graph, order[..at], issue, verdicts.get(issue)?.last_mark)
+    }
+
+    if marks.get(id) is some(mark) {
+      verdicts.get_or_insert(mark.issue, Verdict {}).last_mark = at
+    }
+  }
+
+  verdicts
+}
+
+// Fills in each verdict's marking, and not yet its last mark.
+fn weigh_standing_marks(graph: Graph, marks: Map<Id, Mark>) -> Map<Id, Verdict> {
+  proved require are_marks_of(marks, graph)
+  claim every issue: Id {
+    has_marking(graph, issue, result.get(issue)?.marking else :unmarked)
+  }
+
+  claim every _, verdict in result { verdict.last_mark is none }
+
+  var verdicts = Map<Id, Verdict>()
   standing_marks = standing_among(graph, marks)
   for done, id in standing_marks {
     invariant every issue: Id {
-      sums_up(markings.get(issue), marks, standing_marks[..done], issue)
+      sums_up(verdicts.get(issue)?.marking, marks, standing_marks[..done], issue)
     }
+
+    invariant every _, verdict in verdicts { verdict.last_mark is none }
 
     mark = marks[id]
     prove every issue: Id, original: Id? {
@@ -91,20 +141,20 @@ pub fn markings_of(graph: Graph, marks: Map<Id, Mark>) -> Map<Id, Marking> {
     }
 
     prove any_names(marks, standing_marks[..=done], mark.issue, mark.original)
-    prove if markings.get(mark.issue) is some(:duplicate(original)) {
+    prove if verdicts.get(mark.issue)?.marking is some(:duplicate(original)) {
       any_names(marks, standing_marks[..done], mark.issue, original)
     }
 
-    prove if markings.get(mark.issue) is some(:unmarked) {
+    prove if verdicts.get(mark.issue)?.marking is some(:unmarked) {
       any_names(marks, standing_marks[..done], mark.issue, none)
     }
 
     said: Marking = if mark.original is some(original) { :duplicate(original) } else { :unmarked }
-    edit marking = markings.get_or_insert(mark.issue, said)
-    if marking != said { marking = :disputed }
+    edit verdict = verdicts.get_or_insert(mark.issue, Verdict { marking: said })
+    if verdict.marking != said { verdict.marking = :disputed }
   }
 
-  markings
+  verdicts
 }
 
 fn standing_among(graph: Graph, marks: Map<Id, Mark>) -> List<Id> {
@@ -127,27 +177,6 @@ fn standing_among(graph: Graph, marks: Map<Id, Mark>) -> List<Id> {
   standing.among(graph, changes)
 }
 
-// Whether `last` is the position of the last of these events to be a mark on the issue, or else 0.
-pub spec fn has_last_mark(graph: Graph, order: [Id], issue: Id, last: Size) -> Bool {
-  (last == 0 or (order.get(last) is some(id) and is_mark_on(graph, id, issue)))
-    and every at, id in order {
-      if is_mark_on(graph, id, issue) { at <= last }
-    }
-}
-
-// For each issue that has a mark, the position of its last among these events.
-pub fn last_marks_in(graph: Graph, order: [Id], marks: Map<Id, Mark>) -> Map<Id, Size> {
-  proved require are_marks_of(marks, graph)
-  claim every issue: Id { has_last_mark(graph, order, issue, result.get(issue) else 0) }
-
-  var last_marks = Map<Id, Size>()
-  for at, id in order {
-    if marks.get(id) is some(mark) { last_marks[mark.issue] = at }
-  }
-
-  last_marks
-}
-
 spec fn are_marks_of(marks: Map<Id, Mark>, graph: Graph) -> Bool {
   (every id: Id, issue: Id {
     (marks.get(id)?.issue == issue) == is_mark_on(graph, id, issue)
@@ -158,7 +187,7 @@ spec fn are_marks_of(marks: Map<Id, Mark>, graph: Graph) -> Bool {
 }
 
 // The comments that are marks, by their ids.
-pub fn marks_in(graph: Graph) -> Map<Id, Mark> {
+fn marks_in(graph: Graph) -> Map<Id, Mark> {
   claim are_marks_of(result, graph)
 
   var marks = Map<Id, Mark>()
@@ -295,8 +324,8 @@ pub proof fn same_events_same_last_mark(
   theirs: Graph,
   order: [Id],
   issue: Id,
-  ours: Size,
-  others: Size,
+  ours: Size?,
+  others: Size?,
 ) {
   require mine.events == theirs.events
   require has_last_mark(mine, order, issue, ours) and has_last_mark(theirs, order, issue, others)

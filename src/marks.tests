@@ -308,8 +308,8 @@ pub fn plain_original(listed: [Issue], at: Size) -> Size {
   if plain_standing(listed, at) is [only] { only } else { at }
 }
 
-pub fn plain_last_mark(listed: [Issue], at: Size, ordered: [Event]) -> Size {
+pub fn plain_last_mark(listed: [Issue], at: Size, ordered: [Event]) -> Size? {
   ordered.find_last_where(
     event => event.action.issue() == listed[at].id and plain_named(listed, at, event) is not none
-  ) else 0
+  )
 }

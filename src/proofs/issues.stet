@@ -39,21 +39,16 @@ proof fn same_issues_so_far(mine: Graph, theirs: Graph, count: Int) {
     same_issues_so_far(mine, theirs, count - 1)
     spec id = reading_order(mine)[count - 1]
     same_events_same_state(mine, theirs, id)
-    spec (ours, others) = (marks_in(mine), marks_in(theirs))
-    same_events_same_marking(
-      mine,
-      theirs,
-      id,
-      markings_of(mine, ours).get(id) else :unmarked,
-      markings_of(theirs, others).get(id) else :unmarked,
-    )
+    spec ours = verdicts_of(mine, reading_order(mine)).get(id) else Verdict {}
+    spec others = verdicts_of(theirs, reading_order(theirs)).get(id) else Verdict {}
+    same_events_same_marking(mine, theirs, id, ours.marking, others.marking)
     same_events_same_last_mark(
       mine,
       theirs,
       reading_order(mine),
       id,
-      last_marks_in(mine, reading_order(mine), ours).get(id) else 0,
-      last_marks_in(theirs, reading_order(theirs), others).get(id) else 0,
+      ours.last_mark,
+      others.last_mark,
     )
   }
 }
