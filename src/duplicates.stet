@@ -105,7 +105,8 @@ spec fn follow(originals: [Size], from: Int, steps: Int) -> Int {
 
 spec data Steps { count: Int }
 
-spec fn leads_to(originals: [Size], from: Int, to: Int) -> Bool {
+// Whether following the originals from one issue ever comes to the other.
+spec fn comes_to(originals: [Size], from: Int, to: Int) -> Bool {
   any steps: Steps { follow(originals, from, steps.count) == to }
 }
 
@@ -123,9 +124,9 @@ spec fn is_no_later(last_marks: [Size?], one: Int, other: Int) -> Bool {
 // Following the originals always ends in a circle, since an issue with no mark is a circle of one.
 // An issue's root is the issue of that circle whose last mark comes first.
 spec fn has_root(originals: [Size], last_marks: [Size?], at: Int, root: Int) -> Bool {
-  leads_to(originals, at, root) and every other: Int {
-    if leads_to(originals, root, other) {
-      is_no_later(last_marks, root, other) and leads_to(originals, other, root)
+  comes_to(originals, at, root) and every other: Int {
+    if comes_to(originals, root, other) {
+      is_no_later(last_marks, root, other) and comes_to(originals, other, root)
     }
   }
 }
@@ -153,7 +154,7 @@ fn roots_of(originals: [Size], last_marks: [Size?]) -> List<Size> {
 
     // Most issues have no mark, and need no walk.
     if originals[start] == start {
-      proof unmarked_leads_nowhere(originals, start)
+      proof unmarked_comes_to_no_other(originals, start)
       roots[start] = start
       continue
     }
@@ -161,7 +162,7 @@ fn roots_of(originals: [Size], last_marks: [Size?]) -> List<Size> {
     var path = Set<Size>(), at: Size = start
     while not roots.has(at) and path.add(at) {
       invariant every passed in path {
-        passed < originals.size and leads_to(originals, originals[passed], at)
+        passed < originals.size and comes_to(originals, originals[passed], at)
       }
 
       decreases originals.size - path.size
@@ -175,7 +176,7 @@ fn roots_of(originals: [Size], last_marks: [Size?]) -> List<Size> {
     root = roots.get(at) else first_in_circle(originals, last_marks, at)
     prove every passed in path { has_root(originals, last_marks, passed, root) } by {
       one_step(originals, passed)
-      leading_is_transitive(originals, originals[passed], at, root)
+      coming_to_is_transitive(originals, originals[passed], at, root)
     }
 
     for passed in path { roots[passed] = root }
@@ -187,12 +188,12 @@ fn roots_of(originals: [Size], last_marks: [Size?]) -> List<Size> {
 fn first_in_circle(originals: [Size], last_marks: [Size?], start: Size) -> Size {
   proved require last_marks.size == originals.size
   proved require every original in originals { original < originals.size }
-  proved require start < originals.size and leads_to(originals, originals[start], start)
+  proved require start < originals.size and comes_to(originals, originals[start], start)
   claim result < originals.size and has_root(originals, last_marks, start, result)
 
   var reached = Set<Size>(), at = start, first = start
   while reached.add(at) {
-    invariant leads_to(originals, start, at) and leads_to(originals, start, first)
+    invariant comes_to(originals, start, at) and comes_to(originals, start, first)
     invariant at < originals.size and first < originals.size and (at == start or reached.has(start))
     invariant every passed in reached {
       passed < originals.size
@@ -209,22 +210,22 @@ fn first_in_circle(originals: [Size], last_marks: [Size?], start: Size) -> Size 
   }
 
   prove every other: Int {
-    if leads_to(originals, first, other) {
-      is_no_later(last_marks, first, other) and leads_to(originals, other, first)
+    if comes_to(originals, first, other) {
+      is_no_later(last_marks, first, other) and comes_to(originals, other, first)
     }
   } by {
-    leading_is_transitive(originals, start, first, other)
+    coming_to_is_transitive(originals, start, first, other)
     prove every steps: Steps {
       if follow(originals, start, steps.count) == other {
-        is_no_later(last_marks, first, other) and leads_to(originals, other, start)
+        is_no_later(last_marks, first, other) and comes_to(originals, other, start)
       }
     } by {
       stays_among(originals, reached, start, steps.count)
-      circle_leads_back(originals, start, steps.count)
+      circle_comes_back(originals, start, steps.count)
     }
 
     // The way back to `first` goes round the circle, through `start`.
-    leading_is_transitive(originals, other, start, first)
+    coming_to_is_transitive(originals, other, start, first)
   }
 
   first

@@ -11,14 +11,14 @@ proof fn steps_add_up(originals: [Size], from: Int, first: Int, second: Int) {
   }
 }
 
-proof fn leading_is_transitive(originals: [Size], from: Int, middle: Int, to: Int) {
-  require leads_to(originals, from, middle) and leads_to(originals, middle, to)
-  claim leads_to(originals, from, to)
+proof fn coming_to_is_transitive(originals: [Size], from: Int, middle: Int, to: Int) {
+  require comes_to(originals, from, middle) and comes_to(originals, middle, to)
+  claim comes_to(originals, from, to)
 
   prove every first: Steps, second: Steps {
     if follow(originals, from, first.count) == middle
         and follow(originals, middle, second.count) == to {
-      leads_to(originals, from, to)
+      comes_to(originals, from, to)
     }
   } by {
     steps_add_up(originals, from, first.count, second.count)
@@ -28,20 +28,20 @@ proof fn leading_is_transitive(originals: [Size], from: Int, middle: Int, to: In
 // What's learned by going from an issue to its original.
 proof fn one_step(originals: [Size], at: Int) {
   spec next = originals.get(at) else at
-  claim leads_to(originals, next, next)
+  claim comes_to(originals, next, next)
   claim every to: Int {
-    leads_to(originals, at, to) == (to == at or leads_to(originals, next, to))
+    comes_to(originals, at, to) == (to == at or comes_to(originals, next, to))
   }
 
   claim every from: Int {
-    if leads_to(originals, from, at) { leads_to(originals, from, next) }
+    if comes_to(originals, from, at) { comes_to(originals, from, next) }
   }
 
   prove follow(originals, at, 1) == next
   prove every to: Int {
-    if leads_to(originals, next, to) { leads_to(originals, at, to) }
+    if comes_to(originals, next, to) { comes_to(originals, at, to) }
   } by {
-    leading_is_transitive(originals, at, next, to)
+    coming_to_is_transitive(originals, at, next, to)
   }
 }
 
@@ -55,17 +55,17 @@ proof fn stays_among(originals: [Size], among: Set<Size>, from: Size, steps: Int
   if steps > 0 { stays_among(originals, among, originals[from], steps - 1) }
 }
 
-proof fn circle_leads_back(originals: [Size], start: Int, steps: Int) {
+proof fn circle_comes_back(originals: [Size], start: Int, steps: Int) {
   spec next = originals.get(start) else start
 
-  require leads_to(originals, next, start)
+  require comes_to(originals, next, start)
 
-  claim leads_to(originals, follow(originals, start, steps), start)
+  claim comes_to(originals, follow(originals, start, steps), start)
 
   decreases max(steps, 0)
 
   one_step(originals, start)
-  if steps > 0 { circle_leads_back(originals, start, steps - 1) }
+  if steps > 0 { circle_comes_back(originals, start, steps - 1) }
 }
 
 proof fn unmarked_stays(originals: [Size], at: Size, steps: Int) {
@@ -76,9 +76,9 @@ proof fn unmarked_stays(originals: [Size], at: Size, steps: Int) {
   if steps > 0 { unmarked_stays(originals, at, steps - 1) }
 }
 
-proof fn unmarked_leads_nowhere(originals: [Size], at: Size) {
+proof fn unmarked_comes_to_no_other(originals: [Size], at: Size) {
   require originals.get(at) == at
-  claim every other: Int { leads_to(originals, at, other) == (other == at) }
+  claim every other: Int { comes_to(originals, at, other) == (other == at) }
 
   prove every steps: Steps { follow(originals, at, steps.count) == at } by {
     unmarked_stays(originals, at, steps.count)
