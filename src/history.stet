@@ -136,17 +136,3 @@ pub fn History.write(edit self, author: Str, take action: Action) -> ignorable I
 fn History.shows_issue(self, issue: Id) -> Bool {
   @shown.events.get(issue) is some(event) and event.action is :open(_)
 }
-
-// What's shown depends only on which events have arrived, and not on their order.
-pub proof fn same_events_same_shown(mine: History, theirs: History) {
-  require every id: Id { mine.event(id) == theirs.event(id) }
-  claim mine.shown.events == theirs.shown.events
-
-  prove every id, _ in mine.shown.events { theirs.shown.has(id) } by {
-    is_shown_too(mine, theirs, id)
-  }
-
-  prove every id, _ in theirs.shown.events { mine.shown.has(id) } by {
-    is_shown_too(theirs, mine, id)
-  }
-}

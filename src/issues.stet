@@ -114,14 +114,3 @@ pub fn list(graph: Graph) -> List<Issue> {
 
   issues.values()
 }
-
-// Two laptops that show the same events list the same issues, in whatever order the events came.
-pub proof fn same_events_same_issues(mine: Graph, theirs: Graph) {
-  require mine.events == theirs.events
-  claim if list(mine) returns ours and list(theirs) returns others { ours == others }
-
-  same_order(mine, theirs)
-  if list(mine) returns _ and list(theirs) returns _ {
-    same_issues_so_far(mine, theirs, reading_order(mine).size)
-  }
-}

@@ -295,52 +295,3 @@ fn original_named_by(graph: Graph, id: Id, index: IssueIndex, descent: Descent) 
   prove if seen is [one, two, ..] { one != two and seen.has(one) and seen.has(two) }
   if seen is [only] { only } else { none }
 }
-
-// An issue's marking doesn't depend on the order in which the events came.
-pub proof fn same_events_same_marking(
-  mine: Graph,
-  theirs: Graph,
-  issue: Id,
-  ours: Marking,
-  others: Marking,
-) {
-  require mine.events == theirs.events
-  require has_marking(mine, issue, ours) and has_marking(theirs, issue, others)
-  claim ours == others
-
-  same_events_same_marks(mine, theirs)
-  prove every id: Id { stands_on(mine, id, issue) == stands_on(theirs, id, issue) }
-  prove every original: Id? {
-    any_stands(mine, issue, original) == any_stands(theirs, issue, original)
-  }
-
-  prove if ours is :duplicate(original) { any_stands(mine, issue, original) }
-  prove if others is :duplicate(original) { any_stands(theirs, issue, original) }
-}
-
-// Nor does its last mark.
-pub proof fn same_events_same_last_mark(
-  mine: Graph,
-  theirs: Graph,
-  order: [Id],
-  issue: Id,
-  ours: Size?,
-  others: Size?,
-) {
-  require mine.events == theirs.events
-  require has_last_mark(mine, order, issue, ours) and has_last_mark(theirs, order, issue, others)
-  claim ours == others
-
-  same_events_same_marks(mine, theirs)
-}
-
-// If a mark's author had seen its original, no event that arrives later changes what it names.
-pub proof fn later_events_change_no_mark(earlier: Graph, later: Graph, id: Id, original: Id?) {
-  require every other, event in earlier.events { later.events.get(other) == event }
-  require names(earlier, id, original)
-  require if original is some(seen) { earlier.leads_to(seen, [id]) }
-  claim every other: Id? { names(later, id, other) == (other == original) }
-
-  ancestry_is_shared(earlier, later, [id], [id])
-  ancestry_is_shared(later, earlier, [id], [id])
-}

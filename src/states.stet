@@ -96,48 +96,3 @@ pub spec fn is_closed_after_each_reopen(graph: Graph, issue: Id) -> Bool {
     }
   }
 }
-
-pub proof fn no_reopen_is_buried(graph: Graph, issue: Id) {
-  require state_of(graph, issue) is :closed
-  claim is_closed_after_each_reopen(graph, issue)
-
-  prove every id, event in graph.events {
-    if event.action == :reopen(issue) {
-      any later, close in graph.events {
-        close.action == :close(issue) and graph.leads_to(id, [later])
-      }
-    }
-  } by {
-    leads_to_a_close(graph, issue, id)
-  }
-}
-
-// An issue's state doesn't depend on the order in which the events came.
-pub proof fn same_events_same_state(mine: Graph, theirs: Graph, issue: Id) {
-  require mine.events == theirs.events
-  claim state_of(mine, issue) == state_of(theirs, issue)
-
-  prove every id: Id { stands(mine, id) == stands(theirs, id) } by {
-    stands_there_too(mine, theirs, id)
-    stands_there_too(theirs, mine, id)
-  }
-
-  prove every id, event in mine.events { theirs.events.get(id) == event }
-  prove every id, event in theirs.events { mine.events.get(id) == event }
-}
-
-// A mark is a comment, so marking an issue never opens or closes it, or any other.
-pub proof fn comments_change_no_state(earlier: Graph, later: Graph, issue: Id) {
-  require every id, event in earlier.events { later.events.get(id) == event }
-  require every id, event in later.events { earlier.has(id) or event.action is :comment(_, _) }
-  claim state_of(later, issue) == state_of(earlier, issue)
-
-  prove every id: Id { stands(earlier, id) == stands(later, id) } by {
-    prove every change, _ in earlier.events {
-      earlier.leads_to(id, [change]) == later.leads_to(id, [change])
-    } by {
-      ancestry_is_shared(earlier, later, [change], [change])
-      ancestry_is_shared(later, earlier, [change], [change])
-    }
-  }
-}

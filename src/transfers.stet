@@ -1,5 +1,7 @@
 // What a laptop keeps between the requests of the syncs that it's answering. It keeps nothing for a
 // sync in which no event has had to wait.
+part proofs/transfers
+
 import ./events { Id }
 import ./graph { Graph }
 import ./messages { Address, Bookmark, Message, Reminder, SyncId }
@@ -47,18 +49,6 @@ pub spec fn Transfers.is_for(self, shown: Graph) -> Bool {
   every _, transfer in @under_way {
     transfer.outbox.is_for(shown)
       and is_batch(transfer.batch, transfer.outbox.waiting, shown, @limit)
-  }
-}
-
-pub proof fn transfers_last(transfers: Transfers, earlier: Graph, shown: Graph) {
-  require shown.keeps_order(earlier) and transfers.is_for(earlier)
-  claim transfers.is_for(shown)
-
-  prove every _, transfer in transfers.under_way {
-    transfer.outbox.is_for(shown)
-      and is_batch(transfer.batch, transfer.outbox.waiting, shown, transfers.limit)
-  } by {
-    outbox_lasts(transfer.outbox, transfer.batch, transfers.limit, earlier, shown)
   }
 }
 

@@ -1,4 +1,4 @@
-// Lemmas for the proofs in duplicates.stet.
+// Lemmas about duplicates.stet.
 part of duplicates
 
 proof fn steps_add_up(originals: [Size], from: Int, first: Int, second: Int) {

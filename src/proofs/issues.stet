@@ -1,5 +1,16 @@
-// Lemmas for the proofs in issues.stet.
+// Lemmas about issues.stet.
 part of issues
+
+// Two laptops that show the same events list the same issues, in whatever order the events came.
+pub proof fn same_events_same_issues(mine: Graph, theirs: Graph) {
+  require mine.events == theirs.events
+  claim if list(mine) returns ours and list(theirs) returns others { ours == others }
+
+  same_order(mine, theirs)
+  if list(mine) returns _ and list(theirs) returns _ {
+    same_issues_so_far(mine, theirs, reading_order(mine).size)
+  }
+}
 
 proof fn same_depth(mine: Graph, theirs: Graph, ours: Map<Id, Int>, others: Map<Id, Int>, id: Id) {
   require mine.events == theirs.events and are_depths(ours, mine) and are_depths(others, theirs)

@@ -1,4 +1,4 @@
-// Lemmas for the proofs in laptop.stet.
+// Lemmas about laptop.stet.
 part of laptop
 
 // The events that were waiting keep their places as more are shown.

@@ -1,4 +1,4 @@
-// Lemmas for the proofs in network.stet.
+// Lemmas about network.stet.
 part of network
 
 // What was true of the laptops stays true as they gain events.

@@ -1,4 +1,4 @@
-// Lemmas for the proofs in standing.stet.
+// Lemmas about standing.stet.
 part of standing
 
 spec fn has_bit_for(sets: Map<Id, BitSet>, id: Id, bit: Int) -> Bool {
