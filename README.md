@@ -180,7 +180,7 @@ it isn't proved that the list has every issue and event, or that they're still i
   two events have the same SHA-256 hash.
 - They're about `Network` and the laptops in it, whose messages are values that nobody forges. The
   simulation that drives it, with its clock, is outside them.
-- The lone sync is `run` in src/lone_sync.stet. It delivers each request and reply once, and
+- The lone sync is `run` in src/proofs/syncs/lone_sync.stet. It delivers each request and reply once, and
   meanwhile nobody writes, forgets or times out, and no other message arrives.
 - A peer should drop a sync's waiting events only when it forgets, or that sync has ended. It isn't
   proved that another sync's messages leave them alone.

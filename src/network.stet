@@ -2,15 +2,15 @@
 // arrives, is lost or is repeated next, so its claims hold for every such choice.
 part proofs/network
 
-import ./announcements {
-  Announced, after_receiving, announcements_last, calls_go_on, calls_keep_to_announced,
-  keeps_announcements, keeps_to_announced, response_keeps_to_announced, transfers_go_on,
-  transfers_keep_to_announced,
-}
 import ./events { Action, Id }
 import ./laptop { Laptop, Meeting, Reaction, Settings, announced_by_peer }
 import ./messages { Address, Message, SyncId }
 import ./outbox { is_right_size }
+import ./proofs/syncs/announcements {
+  Announced, after_receiving, announcements_last, calls_go_on, calls_keep_to_announced,
+  keeps_announcements, keeps_to_announced, response_keeps_to_announced, transfers_go_on,
+  transfers_keep_to_announced,
+}
 
 // Names one copy of a message that's in flight.
 pub type Packet = Size

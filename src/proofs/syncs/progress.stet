@@ -1,15 +1,15 @@
 // Why each message of a sync brings one side's announced events closer to the other side. Nothing
 // here runs.
-import ./bloom { Filter }
-import ./events { Id }
-import ./graph {
+import ../../bloom { Filter }
+import ../../events { Id }
+import ../../graph {
   Graph, ancestry_is_shared, everything_leads_to_a_head, heads_stand_for_everything, places_last,
 }
-import ./history { History }
-import ./laptop { responds, sends_batch }
-import ./messages { Message }
-import ./outbox { BatchSize, are_different }
-import ./summary { Summary, only_mistaken_matches_are_concealed, shown_events_are_not_sent }
+import ../../history { History }
+import ../../laptop { responds, sends_batch }
+import ../../messages { Message }
+import ../../outbox { BatchSize, are_different }
+import ../../summary { Summary, only_mistaken_matches_are_concealed, shown_events_are_not_sent }
 
 // How many of the announced events the filter matches, though they haven't reached its laptop.
 pub spec fn mistaken_matches(filter: Filter, history: History, announced: Graph) -> Int {

@@ -1,5 +1,5 @@
-import ./laptop { Settings }
-import ./simulation { diverged_network }
+import ../../laptop { Settings }
+import ../../simulation { diverged_network }
 
 fn round_trips(issue_counts: [Size; 2], settings: Settings) -> Int? {
   var network = diverged_network(issue_counts, settings)

@@ -1,14 +1,14 @@
 // One sync on a network that works. The command doesn't use this: it's here for its claims, which
 // say what the real network and laptops achieve, whatever went wrong before.
-import ./bloom { Filter }
-import ./graph { Graph, heads_stand_for_everything }
-import ./messages { Address, Message, SyncId }
-import ./network { Network, Outcome, Packet }
+import ../../bloom { Filter }
+import ../../graph { Graph, heads_stand_for_everything }
+import ../../messages { Address, Message, SyncId }
+import ../../network { Network, Outcome, Packet }
+import ../../transfers { TransferId }
 import ./progress {
   asks_for_holes, backlog, batch_makes_progress, batches, events_arrive, has_asked, is_within,
   mistaken_matches, response_asks, shows_all, summary_leaves_mistakes,
 }
-import ./transfers { TransferId }
 
 pub data Cost {
   caller_filter: Filter,
