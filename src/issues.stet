@@ -74,6 +74,8 @@ fn reading_order(graph: Graph) -> List<Id> {
 
 pub fn list(graph: Graph) -> List<Issue> {
   claim every issue in result { issue.state == state_of(graph, issue.id) }
+
+  // This follows from `state_of`, and stays because it would catch a mistake in that rule.
   claim every issue in result {
     if issue.state is :closed { is_closed_after_each_reopen(graph, issue.id) }
   }

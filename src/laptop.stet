@@ -157,7 +157,6 @@ pub fn Laptop.forget(edit self) {
 
 // Sends a request again, unless it has had its reply or its last try.
 pub fn Laptop.time_out(edit self, sync: SyncId, round: Int) -> Reaction {
-  claim result is not :complete(_, _)
   claim every id, call in @calls {
     (old @calls).get(id) is some(was)
       and call.own_heads == was.own_heads
@@ -191,18 +190,6 @@ pub fn Laptop.receive(edit self, message: Message) -> Reaction {
   claim @learns_only_from(old self, message, result)
   claim @keeps_only_what_is_due(old self, message)
   claim if result.message() is some(sent) { @stands_by(sent) }
-  claim if result is :complete(meeting, _) {
-    (old @calls).get(message.sync) is some(call)
-      and call.request.to == message.from
-      and meeting.caller_heads == call.own_heads
-      and meeting.peer_heads == announced_by_peer(call, message)
-      and meeting.caller_heads.all(head => message.confirmed.has(head))
-      and @history.shown.has_all(meeting.peer_heads)
-  }
-
-  claim if result is :reply(sent) and sent.kind is :welcome(summary) {
-    summary.heads == @history.shown.heads
-  }
 
   // A message only touches the call whose reply it is.
   claim every sync: SyncId {

@@ -34,7 +34,8 @@ pub type Network {
 }
   claim every address, laptop in @laptops { laptop.address == address }
   claim every _, message in @in_flight { is_truthful(message, @laptops) }
-  // No message carries more events than a batch, and one that leaves any waiting is full.
+  // No message carries more events than a batch, and one that leaves any waiting is full. That
+  // follows from `is_truthful`, but users rely on it, so it mustn't change along with that.
   claim every _, message in @in_flight {
     is_right_size(message.events.size, message.has_more, @settings.batch)
   }
@@ -146,7 +147,6 @@ pub fn Network.call(edit self, caller: Address, peer: Address) -> Packet {
 }
 
 pub fn Network.time_out(edit self, caller: Address, sync: SyncId, round: Int) -> Outcome {
-  claim result is not :completed(_, _)
   claim @reaction(result) is some(reaction)
     and @laptops[caller].has_timed_out((old @laptops)[caller], sync, round, reaction)
   claim @only_changes_call(old self, caller, sync)
@@ -170,7 +170,8 @@ pub fn Network.deliver(edit self, packet: Packet) -> Outcome {
     other == packet or identical(@in_flight.get(other), some(message))
   }
 
-  // A sync is only complete if each side holds what the other announced.
+  // A sync is only complete if each side holds what the other announced. `has_responded` only has
+  // the peer's word for its side, and this says that the peer really does.
   claim if result is :completed(meeting, _) {
     (old @in_flight).get(packet) is some(reply)
       and (old @laptops)[reply.to].calls.get(reply.sync) is some(call)
