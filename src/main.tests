@@ -1,7 +1,7 @@
 // The command line, the trace and the exit codes. These tests run the real main on a simulated
 // machine.
 import server/scenarios { CommandResult, run_command, start_command }
-import ./command { column, counts, recorded }
+import ./command { column, counts, recorded, report_of }
 
 const two_branches = """
   maintainers ann bob
@@ -36,6 +36,20 @@ test "plays a scenario from a file or from standard input" with scenarios {
     expect run_command("--brief play -", input: two_branches) == CommandResult { stdout: expected }
     expect run_command("play in").stdout.contains("  bob: Only on Tuesdays  (after ")
   })
+}
+
+const readme: [u8] = embed "../README.md"
+
+// The lines of the text that come between these two.
+fn between(text: Str, start: Str, end: Str) -> Str {
+  rest = text.cut_text("{start}\n").1 else panic("the first line is there")
+  rest.cut_text("{end}\n").0
+}
+
+test "the example in README.md runs as shown" with scenarios {
+  page = readme.utf8_lossy()
+  expect report_of(between(page, "tmp/main play - <<'END'", "END"))
+    == between(page, "```text", "```")
 }
 
 test "each option reaches the simulation" with scenarios {
